@@ -60,6 +60,10 @@ pub fn read_stations(text: Str) -> Line {
       fail origin.mistake("station {row.station} is listed twice")
     }
 
+    if platforms.has("pass") {
+      fail origin.mistake("'pass' is kept for trains that don't stop")
+    }
+
     if platforms.is_empty() {
       fail origin.mistake("station {row.station} has no platforms")
     }

@@ -17,6 +17,8 @@ test "a mistake names its file and line" {
   expect mistake_in("A,あ,a,1\nA,い,b,1") == "stations.csv, line 3: station A is listed twice"
   expect mistake_in("A,あ,,1") == "stations.csv, line 2: a name is needed in both ja and en"
   expect mistake_in("A,あ,a,") == "stations.csv, line 2: station A has no platforms"
+  expect mistake_in("A,あ,a,pass")
+    == "stations.csv, line 2: 'pass' is kept for trains that don't stop"
   expect mistake_in("A,あ,a,1 1") == "stations.csv, line 2: a platform is listed twice"
   expect mistake_in("A,あ,a")
     == "stations.csv, line 2: a row has a different number of cells than the header"

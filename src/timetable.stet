@@ -1,0 +1,69 @@
+// The day's trains, each as a series of hops from one stop to the next.
+import ./clock { Time }
+import ./language { Bilingual }
+import ./line { Line, Platform, Station, StationId }
+import ./transfers { Transfers }
+
+pub type TrainId = index of Timetable.trains
+pub type KindId = index of Timetable.kinds
+
+// A type of train, such as Local or Express.
+pub data Kind { code: Text, name: Bilingual<Text> }
+
+// A train's run from one stop to the next, which also stands for its departure from the first and
+// its arrival at the second. `position` counts the hops that the train has already made.
+pub data Hop {
+  train: TrainId,
+  position: Size,
+  kind: KindId,
+  from: Platform,
+  depart: Time,
+  to: Platform,
+  arrive: Time,
+} where depart < arrive
+
+// The time at which a train runs through a station without stopping.
+pub data Pass { station: StationId, time: Time }
+
+pub data Train { code: Text, hops: List<Hop>, passes: List<Pass> }
+pub data Timetable { line: Line, transfers: Transfers, kinds: List<Kind>, trains: List<Train> }
+
+// Returns true if the train runs in the order of stations.csv.
+pub fn Hop.is_down(self) -> Bool { @from.station < @to.station }
+
+pub fn Timetable.station(self, id: StationId) -> read Station { @line.stations[id] }
+
+// Returns the hops that a train makes from this departure on.
+pub fn Timetable.onward(self, departure: Hop) -> [Hop] {
+  @trains[departure.train].hops[departure.position..]
+}
+
+pub fn Timetable.stops(self, departure: Hop) -> List<StationId> {
+  @onward(departure).map(hop => hop.to.station)
+}
+
+pub fn Timetable.destination(self, departure: Hop) -> StationId {
+  last = @onward(departure).last() else panic("a departure is one of its train's hops")
+  last.to.station
+}
+
+// Returns the stations that lie ahead of a departure as far as the end of the line, nearest first.
+pub fn Timetable.stations_ahead(self, departure: Hop) -> List<StationId> {
+  here = Int(departure.from.station)
+  all = List.filled_by(@line.stations.size, at => StationId.at(@line.stations, at))
+  if departure.is_down() { copy all[here + 1..] } else { all[..here].reversed() }
+}
+
+// Returns the stations that a train runs through on the way to its destination.
+pub fn Timetable.skipped(self, departure: Hop) -> List<StationId> {
+  stops = @stops(departure)
+  distance = (Int(@destination(departure)) - Int(departure.from.station)).abs()
+  @stations_ahead(departure)[..distance].filter(station => not stops.has(station))
+}
+
+// Returns a platform's departures in order of time.
+pub fn Timetable.departures_from(self, platform: Platform) -> List<Hop> {
+  @trains
+    .filter_map(train => train.hops.first_where(hop => hop.from == platform))
+    .sorted_by(hop => hop.depart)
+}

@@ -1,0 +1,143 @@
+// Reads types.csv and timetable.csv, and refuses a train that couldn't run as it's written.
+import csv
+import ./clock { Time }
+import ./line { Line, Platform, StationId, read_name }
+import ./sheet { Origin }
+import ./timetable { Hop, Kind, KindId, Pass, Timetable, Train, TrainId }
+import ./transfers { Transfers }
+
+data KindRow { code: Text, ja: Text, en: Text }
+KindRow is csv.Csv { code as "type" }
+
+pub fn read_kinds(text: Str) -> List<Kind> {
+  var kinds = List<Kind>()
+  for (origin, row) in sheet.rows<KindRow>("types.csv", text) {
+    if kinds.any(kind => kind.code == row.code) {
+      fail origin.mistake("type {row.code} is listed twice")
+    }
+
+    kinds.push(Kind { code: row.code, name: read_name(origin, row.ja, row.en) })
+  }
+
+  kinds
+}
+
+data CallRow {
+  train: Text,
+  kind: Text?,
+  station: Text,
+  platform: Text,
+  arrive: Text?,
+  depart: Text?,
+}
+
+CallRow is csv.Csv { kind as "type" }
+
+// A row of the timetable, with its names looked up. A train that doesn't stop has no platform.
+data Call {
+  origin: Origin,
+  kind: KindId?,
+  station: StationId,
+  platform: Platform?,
+  arrive: Time,
+  depart: Time,
+}
+
+fn read_time(origin: Origin, cell: Text?) -> Time {
+  text = cell else fail origin.mistake("give a time under arrive or depart")
+  clock.parse(text) else fail origin.mistake("'{text}' isn't a time such as 8:05 or 24:10:30")
+}
+
+fn read_kind(origin: Origin, timetable: Timetable, code: Str) -> KindId {
+  at = timetable.kinds.find_where(kind => kind.code == code)
+    else fail origin.mistake("there's no type '{code}' in types.csv")
+  KindId.at(timetable.kinds, at)
+}
+
+fn read_call(origin: Origin, row: CallRow, timetable: Timetable) -> Call {
+  if row.train.is_empty() { fail origin.mistake("the row names no train") }
+  station = timetable.line.station_in(origin, row.station)
+  arrive = read_time(origin, row.arrive else row.depart)
+  depart = read_time(origin, row.depart else row.arrive)
+  if depart < arrive { fail origin.mistake("the train leaves before it arrives") }
+  is_passing = row.platform == "pass"
+  if is_passing and arrive != depart { fail origin.mistake("a passing train has just one time") }
+
+  Call {
+    origin,
+    kind: if row.kind is some(code) { read_kind(origin, timetable, code) } else { none },
+    station,
+    platform: if is_passing {
+      none
+    } else {
+      timetable.line.platform_in(origin, station, row.platform)
+    },
+    arrive,
+    depart,
+  }
+}
+
+// Checks that a train keeps to one direction, and that its times never go backward.
+fn check_order(calls: [Call]) {
+  for at in 1..calls.size {
+    before = calls[at - 1]
+    call = calls[at]
+    is_down = calls[0].station < calls[1].station
+    if call.station == before.station or (before.station < call.station) != is_down {
+      fail call.origin.mistake("a train's rows have to follow the line in one direction")
+    }
+
+    if call.arrive < before.depart {
+      fail call.origin.mistake("the train gets here before it leaves the station before")
+    }
+  }
+}
+
+fn read_train(id: TrainId, code: Str, calls: [Call]) -> Train {
+  first = calls[0]
+  last = calls[calls.size - 1]
+  if calls.size < 2 { fail first.origin.mistake("train {code} has only one row") }
+  if last.platform is none { fail last.origin.mistake("a train has to end at a platform") }
+  var from = first.platform else fail first.origin.mistake("a train has to start at a platform")
+  var kind = first.kind else fail first.origin.mistake("a train's first row needs its type")
+  check_order(calls)
+
+  var train = Train { code, hops: [], passes: [] }, depart = first.depart
+  for call in calls[1..] {
+    if call.platform is some(to) {
+      if call.arrive <= depart {
+        fail call.origin.mistake("the train takes no time from its last stop, so give seconds too")
+      }
+
+      position = train.hops.size
+      train.hops.push(Hop { train: id, position, kind, from, depart, to, arrive: call.arrive })
+      from = to
+      depart = call.depart
+    } else {
+      train.passes.push(Pass { station: call.station, time: call.depart })
+    }
+
+    kind = call.kind else kind
+  }
+
+  train
+}
+
+pub fn read_timetable(
+  text: Str,
+  take line: Line,
+  take transfers: Transfers,
+  take kinds: List<Kind>,
+) -> Timetable {
+  var timetable = Timetable { line, transfers, kinds, trains: [] }
+  var calls_by_train = Map<Text, List<Call>>()
+  for (origin, row) in sheet.rows<CallRow>("timetable.csv", text) {
+    calls_by_train.get_or_insert(row.train, []).push(read_call(origin, row, timetable))
+  }
+
+  for code, calls in calls_by_train {
+    timetable.trains.push(read_train(TrainId(timetable.trains.size), code, calls))
+  }
+
+  timetable
+}

@@ -1,0 +1,43 @@
+import ./fixtures { from_rows }
+
+fn mistake_in(rows: Str) -> Text {
+  _ = from_rows(rows) catch e { return "{e}".trim_prefix("timetable.csv, line ") }
+  "no mistake"
+}
+
+test "a train keeps its type until a row changes it, and its rows may be among another's" {
+  timetable = from_rows(
+    "1,X,A,1,,8:00\n2,L,F,1,,8:00\n1,,C,1,,8:03\n2,,E,1,8:02,\n1,L,D,1,,8:05\n1,,E,1,8:07,"
+  )
+  expect timetable.trains[0].hops.map(hop => timetable.kinds[hop.kind].code) == ["X", "X", "L"]
+  expect timetable.trains[1].hops.size == 1
+}
+
+test "a row has to make sense" {
+  expect mistake_in(",L,A,1,,8:00") == "2: the row names no train"
+  expect mistake_in("1,Z,A,1,,8:00") == "2: there's no type 'Z' in types.csv"
+  expect mistake_in("1,L,Z,1,,8:00") == "2: there's no station 'Z' in stations.csv"
+  expect mistake_in("1,L,A,3,,8:00") == "2: A has no platform '3' in stations.csv"
+  expect mistake_in("1,L,A,1,,") == "2: give a time under arrive or depart"
+  expect mistake_in("1,L,A,1,,800") == "2: '800' isn't a time such as 8:05 or 24:10:30"
+  expect mistake_in("1,L,A,1,8:01,8:00") == "2: the train leaves before it arrives"
+  expect mistake_in("1,L,A,pass,8:00,8:01") == "2: a passing train has just one time"
+}
+
+test "a train has to be able to run" {
+  start = "1,L,B,1,,8:00\n"
+  expect mistake_in(start) == "2: train 1 has only one row"
+  expect mistake_in("1,,B,1,,8:00\n1,,C,1,,8:02") == "2: a train's first row needs its type"
+  expect mistake_in("1,L,B,pass,,8:00\n1,,C,1,,8:02") == "2: a train has to start at a platform"
+  expect mistake_in("{start}1,,C,pass,,8:02") == "3: a train has to end at a platform"
+  expect mistake_in("{start}1,,C,1,,7:59")
+    == "3: the train gets here before it leaves the station before"
+  expect mistake_in("{start}1,,C,1,,8:00")
+    == "3: the train takes no time from its last stop, so give seconds too"
+  expect mistake_in("{start}1,,D,1,,8:02\n1,,{each("C", "D")},1,,8:04")
+    == "4: a train's rows have to follow the line in one direction"
+}
+
+test "a type is listed once" {
+  expect read_kinds("type,ja,en\nL,普通,Local\nL,各停,Local") fails sheet.Mistake { line: 3, .. }
+}
