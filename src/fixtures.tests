@@ -49,3 +49,66 @@ pub fn departure(timetable: Timetable, code: Str, station: Str) -> Hop {
 pub fn letters(timetable: Timetable, ids: [StationId]) -> Text {
   ids.map(id => timetable.station(id).code).join("")
 }
+
+// The makings of a generated timetable. Times are whole minutes in a short span, so that trains
+// often meet and tie.
+pub type Few = Int where 0 <= it <= 3
+pub type Minutes = Int where 0 <= it <= 12
+pub data DrawnCall { stops: Few, is_second_platform: Bool, run: Few, wait: Few }
+pub data DrawnTrain { direction: Few, skip: Few, start: Minutes, calls: [DrawnCall; 6], trim: Few }
+pub data Drawn { trains: [DrawnTrain; 7], same_platform: Few, one_to_two: Few, two_to_one: Few }
+
+fn DrawnTrain.text(self, number: Int) -> Text {
+  first = @skip
+  last = max(5 - @trim, first + 1)
+  var calls = List<Text>(), minute = 10 + @start
+  for step in first..=last {
+    call = @calls[step]
+    station = Char(if @direction == 3 { "FEDCBA"[step] } else { "ABCDEF"[step] })
+    if call.stops != 3 or step == first or step == last {
+      platform = if call.is_second_platform { 2 } else { 1 }
+      calls.push("{station}{platform} 8:{minute}-8:{minute + call.wait}")
+      minute += call.wait + 1 + call.run / 2
+    } else if call.is_second_platform {
+      calls.push("{station} 8:{minute}")
+    }
+  }
+
+  "L{number}: {calls.join(", ")}"
+}
+
+pub fn Drawn.timetable(self) -> Timetable {
+  trains = List.filled_by(@trains.size, at => @trains[at].text(at))
+  var transfers = ",,,{@same_platform * 30}\n"
+  for station in "ABCDEF".chars {
+    transfers.add("{station},1,2,{@one_to_two * 60}\n{station},2,1,{@two_to_one * 60}\n")
+  }
+
+  from_trains(trains.map(train => train[..]), transfers)
+}
+
+// A slow model of the passenger, who tries every train that can be caught until none is left. It
+// returns the soonest arrival at each station that can be reached.
+pub fn model_arrivals(timetable: Timetable, from: StationId, since: Int) -> Map<StationId, Int> {
+  hops = timetable.trains.flat_map(train => train.hops)
+  var ridden = hops.filter(hop => hop.from.station == from and hop.depart >= since), done = 0
+  var soonest = Map<StationId, Int>()
+  while done < ridden.size {
+    last = ridden[done]
+    done += 1
+    edit best = soonest.get_or_insert(last.to.station, last.arrive)
+    best = min(best, last.arrive)
+    for hop in hops {
+      stays_on = hop.train == last.train and hop.position == last.position + 1
+      if stays_on or model_can_change(timetable, last, hop) { ridden.push_unique(hop) }
+    }
+  }
+
+  soonest
+}
+
+pub fn model_can_change(timetable: Timetable, off: Hop, on: Hop) -> Bool {
+  off.train != on.train
+    and timetable.transfers.seconds.get((off.to, on.from)) is some(needed)
+    and off.arrive + needed <= on.depart
+}

@@ -1,0 +1,59 @@
+// What it means to get from one station to another. The claims about first trains and connections
+// are stated in these terms.
+import ./clock { Time }
+import ./line { Platform, StationId }
+import ./timetable { Hop, Timetable }
+
+pub spec fn runs(timetable: Timetable, hop: Hop) -> Bool {
+  any train in timetable.trains { train.hops.has(hop) }
+}
+
+// Someone who is on a platform at this time can walk to the departure before it leaves.
+pub spec fn has_time(timetable: Timetable, platform: Platform, time: Int, departure: Hop) -> Bool {
+  platform.station == departure.from.station
+    and timetable.transfers.seconds.get((platform, departure.from)) is some(needed)
+    and time + needed <= departure.depart
+}
+
+// A passenger can ride one hop after the other, by staying on the train or by changing.
+pub spec fn can_follow(timetable: Timetable, before: Hop, after: Hop) -> Bool {
+  if before.train == after.train {
+    before.to.station == after.from.station and before.arrive <= after.depart
+  } else {
+    has_time(timetable, before.to, before.arrive, after)
+  }
+}
+
+// A journey may have any number of changes, and may double back.
+pub spec fn is_journey(timetable: Timetable, hops: [Hop]) -> Bool {
+  hops.size > 0
+    and (every hop in hops { runs(timetable, hop) })
+    and every at in 1..hops.size { can_follow(timetable, hops[at - 1], hops[at]) }
+}
+
+// No journey that leaves `from` at `since` or later reaches `to` before `time`.
+pub spec fn is_unbeaten(
+  timetable: Timetable,
+  from: StationId,
+  since: Int,
+  to: StationId,
+  time: Int,
+) -> Bool {
+  every hops: [Hop] {
+    if is_journey(timetable, hops)
+        and hops[0].from.station == from
+        and hops[0].depart >= since
+        and hops[hops.size - 1].to.station == to {
+      time <= hops[hops.size - 1].arrive
+    }
+  }
+}
+
+pub fn can_catch(timetable: Timetable, platform: Platform, time: Time, departure: Hop) -> Bool {
+  claim result == has_time(timetable, platform, time, departure)
+
+  if platform.station != departure.from.station { return false }
+  needed = timetable.transfers.seconds.get((platform, departure.from))
+    else panic("every pair of a station's platforms has a transfer time")
+  departure.depart - time >= needed
+}
