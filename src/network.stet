@@ -2,6 +2,8 @@
 //
 // Every hop takes some time, so whatever can follow a hop leaves later than it does. One pass over
 // the hops from the last departure to the first therefore settles each from those already done.
+part proofs/network
+
 import ./clock { Time, day_end }
 import ./journeys { can_catch, can_follow, is_journey, is_unbeaten, runs }
 import ./line { StationId }
@@ -17,9 +19,19 @@ type Schedule {
   next_here: List<Size>,   // the next departure from the station that the hop leaves
   next_there: List<Size>,  // the first departure after the hop arrives, from that station
 }
+  claim is_in_order(@hops) and @next_here.size == @hops.size and @next_there.size == @hops.size
+  claim every at in 0..@hops.size {
+    is_next_from(@hops, at + 1, @hops[at].from.station, @next_here[at])
+  }
+  claim every at in 0..@hops.size {
+    is_first_departure(@hops, @hops[at].to.station, @hops[at].arrive, @next_there[at])
+  }
 
 // Returns the position of the first hop from `start` on that leaves this station.
 fn find_from(hops: [Hop], start: Size, station: StationId) -> Size {
+  require start <= hops.size
+  claim is_next_from(hops, start, station, result)
+
   for at in start..hops.size {
     if hops[at].from.station == station { return at }
   }
@@ -28,10 +40,15 @@ fn find_from(hops: [Hop], start: Size, station: StationId) -> Size {
 }
 
 fn first_departure(hops: [Hop], station: StationId, since: Time) -> Size {
+  proved require is_in_order(hops)
+  claim is_first_departure(hops, station, since, result)
+
   find_from(hops, hops.partition_point(hop => hop.depart < since), station)
 }
 
 fn Schedule.new(timetable: Timetable) -> Schedule {
+  claim has_every_hop(timetable, result.hops)
+
   hops = timetable.trains.flat_map(train => train.hops).sorted_by(hop => hop.depart)
   next_here = List.filled_by(hops.size, at => find_from(hops, at + 1, hops[at].from.station))
   next_there = hops.map(hop => first_departure(hops, hop.to.station, hop.arrive))
@@ -52,10 +69,26 @@ fn soonest_riding(
   at: Size,
   destination: StationId,
 ) -> Arrival {
+  require at < schedule.hops.size
+  proved require is_settled(timetable, schedule.hops, later, destination, at + 1)
+  claim if schedule.hops[at].to.station == destination { result <= schedule.hops[at].arrive }
+  claim every next in 0..schedule.hops.size {
+    if can_follow(timetable, schedule.hops[at], schedule.hops[next]) {
+      result <= later.riding[next]
+    }
+  }
+
   hop = schedule.hops[at]
   var soonest: Arrival = if hop.to.station == destination { hop.arrive } else { day_end }
   var next = schedule.next_there[at]
   while later.waiting[next] < soonest {
+    invariant at < next <= schedule.hops.size
+    invariant if next < schedule.hops.size { schedule.hops[next].from.station == hop.to.station }
+    invariant if hop.to.station == destination { soonest <= hop.arrive }
+    invariant every seen in 0..next {
+      if can_follow(timetable, hop, schedule.hops[seen]) { soonest <= later.riding[seen] }
+    }
+
     onward = schedule.hops[next]
     if onward.train == hop.train or can_catch(timetable, hop.to, hop.arrive, onward) {
       soonest = min(soonest, later.riding[next])
@@ -68,9 +101,13 @@ fn soonest_riding(
 }
 
 fn arrivals_at(timetable: Timetable, schedule: Schedule, destination: StationId) -> Arrivals {
+  claim is_settled(timetable, schedule.hops, result, destination, 0)
+
   unreachable = List<Arrival>.filled(schedule.hops.size + 1, day_end)
   var arrivals = Arrivals { riding: unreachable, waiting: unreachable }
   for at in reverse 0..schedule.hops.size {
+    invariant is_settled(timetable, schedule.hops, arrivals, destination, at)
+
     soonest = soonest_riding(timetable, schedule, arrivals, at, destination)
     arrivals.riding[at] = soonest
     arrivals.waiting[at] = min(soonest, arrivals.waiting[schedule.next_here[at]])
@@ -84,6 +121,11 @@ pub type Network {
   schedule: Schedule,
   by_destination: List<Arrivals>,
 }
+  claim has_every_hop(@timetable, @schedule.hops)
+  claim @by_destination.size == @timetable.line.stations.size
+  claim every id: StationId, _ in @timetable.line.stations {
+    is_settled(@timetable, @schedule.hops, @by_destination[Int(id)], id, 0)
+  }
 
 pub fn Network.new(take timetable: Timetable) -> Network {
   schedule = Schedule(timetable)
@@ -97,6 +139,25 @@ pub fn Network.new(take timetable: Timetable) -> Network {
 // Returns the soonest arrival at each station of the line, by its id, for someone who is at `from`
 // and may take any train that leaves at `since` or later.
 pub fn Network.soonest_arrivals(self, from: StationId, since: Time) -> List<Arrival> {
+  claim result.size == @timetable.line.stations.size
+  claim every to: StationId, _ in @timetable.line.stations {
+    is_unbeaten(@timetable, from, since, to, result[Int(to)])
+  }
+
   first = first_departure(@schedule.hops, from, since)
+  prove every to: StationId, _ in @timetable.line.stations {
+    is_unbeaten(@timetable, from, since, to, @by_destination[Int(to)].waiting[first])
+  } by {
+    waiting_is_unbeaten(
+      @timetable,
+      @schedule.hops,
+      @by_destination[Int(to)],
+      from,
+      since,
+      to,
+      first,
+    )
+  }
+
   @by_destination.map(arrivals => arrivals.waiting[first])
 }
