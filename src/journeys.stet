@@ -49,6 +49,15 @@ pub spec fn is_unbeaten(
   }
 }
 
+// The train that makes this departure goes on to stop at `to`, no later than the deadline.
+pub spec fn stops_by(timetable: Timetable, departure: Hop, to: StationId, deadline: Int) -> Bool {
+  timetable.trains.get(Int(departure.train)) is some(train)
+    and departure.position <= train.hops.size
+    and any hop in train.hops[departure.position..] {
+      hop.to.station == to and hop.arrive <= deadline
+    }
+}
+
 pub fn can_catch(timetable: Timetable, platform: Platform, time: Time, departure: Hop) -> Bool {
   claim result == has_time(timetable, platform, time, departure)
 

@@ -5,8 +5,8 @@
 part proofs/network
 
 import ./clock { Time, day_end }
-import ./journeys { can_catch, can_follow, is_journey, is_unbeaten, runs }
-import ./line { StationId }
+import ./journeys { can_catch, can_follow, has_time, is_journey, is_unbeaten, runs, stops_by }
+import ./line { Platform, StationId }
 import ./timetable { Hop, Timetable }
 
 // A time of arrival, which is `day_end` if there's no way to get there today.
@@ -160,4 +160,34 @@ pub fn Network.soonest_arrivals(self, from: StationId, since: Time) -> List<Arri
   }
 
   @by_destination.map(arrivals => arrivals.waiting[first])
+}
+
+// Returns the first departure that someone on this platform at this time can catch, and that itself
+// reaches `to` by the deadline.
+pub fn Network.direct_train(
+  self,
+  platform: Platform,
+  time: Time,
+  to: StationId,
+  deadline: Arrival,
+) -> Hop? {
+  claim if result is some(departure) {
+    has_time(@timetable, platform, time, departure)
+      and stops_by(@timetable, departure, to, deadline)
+  }
+
+  waiting = @by_destination[Int(to)].waiting
+  var at = first_departure(@schedule.hops, platform.station, time)
+  while at < @schedule.hops.size and waiting[at] <= deadline {
+    departure = @schedule.hops[at]
+    if can_catch(@timetable, platform, time, departure)
+        and @timetable.onward(departure)
+          .any(hop => hop.to.station == to and hop.arrive <= deadline) {
+      return departure
+    }
+
+    at = @schedule.next_here[at]
+  }
+
+  none
 }

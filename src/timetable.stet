@@ -31,6 +31,11 @@ pub data Timetable { line: Line, transfers: Transfers, kinds: List<Kind>, trains
 // Returns true if the train runs in the order of stations.csv.
 pub fn Hop.is_down(self) -> Bool { @from.station < @to.station }
 
+// Returns true if this train, or one that runs the same way, meets `near` before `far`.
+pub fn Hop.meets_before(self, near: StationId, far: StationId) -> Bool {
+  if @is_down() { near < far } else { near > far }
+}
+
 pub fn Timetable.station(self, id: StationId) -> read Station { @line.stations[id] }
 
 // Returns the hops that a train makes from this departure on.
