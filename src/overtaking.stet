@@ -16,6 +16,13 @@ pub fn Place.start(self) -> StationId {
   }
 }
 
+// Returns the place's station, or the second of its two.
+pub fn Place.end(self) -> StationId {
+  match self {
+    :at(station) | :between(_, station) => station
+  }
+}
+
 // A train's arrival at a station, or its departure from one. Passing through counts as both.
 // `progress` grows along the train's way, and is the same for all trains that run that way.
 data Timing { station: StationId, progress: Int, time: Time }

@@ -1,0 +1,56 @@
+// Gathers all that's known about each departure from a platform.
+import ./advice { Tip, Way }
+import ./clock { Time, day_start }
+import ./line { Platform, StationId }
+import ./network { Network }
+import ./overtaking { Overtaking }
+import ./timetable { Hop, Timetable }
+
+// How many seconds before a departure its announcement begins.
+pub type Lead = Int where it >= 1
+
+pub data Briefing {
+  departure: Hop,
+  start: Time,                    // when the announcement begins
+  first: List<Hop>,               // the arrivals at which the train is first
+  overtakings: List<Overtaking>,  // those that are still to come
+  tips: List<Tip>,
+}
+
+pub data Planner { network: Network, overtakings: List<List<Overtaking>>, lead: Lead }
+
+pub fn Planner.new(take timetable: Timetable, lead: Lead) -> Planner {
+  overtakings = overtaking.overtakings(timetable)
+  Planner { network: Network(timetable), overtakings, lead }
+}
+
+// An announcement waits for the platform's previous train to leave, so that "this train" can only
+// mean one.
+pub fn Planner.briefings(self, platform: Platform) -> List<Briefing> {
+  var briefings = List<Briefing>(), previous: Time = day_start
+  for departure in @network.timetable.departures_from(platform) {
+    start: Time = max(previous, departure.depart - @lead)
+    briefings.push(Briefing {
+      departure,
+      start,
+      first: advice.first_arrivals(@network, departure, start),
+      overtakings: @overtakings[Int(departure.train)].filter(
+        each => departure.meets_before(departure.from.station, each.place.end())
+      ),
+      tips: advice.tips(@network, departure),
+    })
+
+    previous = departure.depart
+  }
+
+  briefings
+}
+
+pub fn Briefing.first_stops(self) -> List<StationId> { @first.map(hop => hop.to.station) }
+
+// Returns each way that the tips name, with the stations that it's for.
+pub fn Briefing.ways(self) -> Map<Way, List<StationId>> {
+  var ways = Map<Way, List<StationId>>()
+  for tip in @tips { ways.get_or_insert(tip.way, []).push(tip.station) }
+  ways
+}

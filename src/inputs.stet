@@ -1,0 +1,21 @@
+// Loads the staff's sheets from their folder.
+import io
+import ./line { read_stations }
+import ./sheet { Mistake }
+import ./timetable { Timetable }
+import ./timetable_sheets { read_kinds, read_timetable }
+import ./transfers { read_transfers }
+
+fn read_sheet(folder: Path, file: Str) -> Text {
+  // Excel in Japan saves plain "CSV" as Shift JIS.
+  io.read_text("{folder}/{file}") catch io.Error { reason: :not_utf8, .. } {
+    fail Mistake { file, line: none, message: "it isn't UTF-8, so save it again as CSV UTF-8" }
+  }
+}
+
+pub fn load_timetable(folder: Path) -> Timetable {
+  line = read_stations(read_sheet(folder, "stations.csv"))
+  transfers = read_transfers(read_sheet(folder, "transfers.csv"), line)
+  kinds = read_kinds(read_sheet(folder, "types.csv"))
+  read_timetable(read_sheet(folder, "timetable.csv"), line, transfers, kinds)
+}
