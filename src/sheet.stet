@@ -22,8 +22,10 @@ pub fn rows<T: csv.Csv + Owned>(file: Str, text: Str) -> List<(Origin, T)> fails
   decode_rows<T>(file, text) catch e {
     fail match e {
       csv.ParseError(error) => Origin { file, line: error.line }.mistake("{error.kind.message()}")
-      csv.RecordError(error) =>
-        Origin { file, line: error.line }.mistake("{error.column}: {error.message}")
+      csv.RecordError(error) => {
+        hint = if error.hint.is_empty() { "" } else { " ({error.hint})" }
+        Origin { file, line: error.line }.mistake("{error.column}: {error.message}{hint}")
+      }
     }
   }
 }

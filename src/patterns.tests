@@ -1,0 +1,39 @@
+fn from_rows(rows: Str) -> List<Pattern> { read_patterns("topic,priority,ja,en\n{rows}") }
+
+fn mistake_in(rows: Str) -> Text {
+  _ = from_rows(rows) catch e { return "{e}".trim_prefix("patterns.csv, line ") }
+  "no mistake"
+}
+
+test "a pattern is cut into phrases at its slots" {
+  pattern = from_rows(`departure,required,次は、{type}です。,"Next, please: the {type}."`)[0]
+  expect pattern.parts.ja
+    == [:phrase("次は"), :mark("、"), :slot(:kind), :phrase("です"), :mark("。")]
+  expect pattern.parts.en == [:phrase("Next, please: the"), :mark(" "), :slot(:kind), :mark(".")]
+}
+
+test "both languages need the same slots" {
+  expect mistake_in(`departure,required,{stops},Hello`)
+    == "2: \{stops} has to be in both languages or in neither"
+  expect mistake_in(`connection,1,{at},{at} {stations}`)
+    == "2: \{stations} has to be in both languages or in neither"
+  expect mistake_in("departure,required,はい,.") == "2: a pattern is needed in both ja and en"
+}
+
+test "a slot has to be well written, and belong to the topic" {
+  expect mistake_in("first,1,{each(`{stops`, `stops}`, "\u{ff5b}stops\u{ff5d}")},x")
+    == "2: write a slot as \{name}"
+  expect mistake_in(`first,1,{at},{at}`) == "2: the topic first has no slot \{at}"
+  expect mistake_in(`first,1,{kind},{kind}`) == "2: the topic first has no slot \{kind}"
+}
+
+test "topics and priorities are checked" {
+  expect mistake_in("first,{each("0", "", "yes")},あ,a")
+    == "2: the priority has to be 'required' or a number from 1"
+  expect mistake_in("frist,1,あ,a").starts_with("2: topic: must be one of the allowed values (")
+  expect mistake_in("departure,1,あ,a") == "patterns.csv: one departure pattern has to be required"
+}
+
+test "damaged patterns are refused without a crash" (ja: Text, en: Text) {
+  _ = mistake_in("connection,1,\{at}{ja},{en}")
+}
