@@ -1,6 +1,7 @@
 // Loads the staff's sheets from their folder.
 import io
 import ./line { read_stations }
+import ./patterns { Pattern, read_patterns }
 import ./sheet { Mistake }
 import ./timetable { Timetable }
 import ./timetable_sheets { read_kinds, read_timetable }
@@ -18,4 +19,8 @@ pub fn load_timetable(folder: Path) -> Timetable {
   transfers = read_transfers(read_sheet(folder, "transfers.csv"), line)
   kinds = read_kinds(read_sheet(folder, "types.csv"))
   read_timetable(read_sheet(folder, "timetable.csv"), line, transfers, kinds)
+}
+
+pub fn load_patterns(folder: Path) -> List<Pattern> {
+  read_patterns(read_sheet(folder, "patterns.csv"))
 }

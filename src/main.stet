@@ -28,6 +28,7 @@ type Failure = bad_input(Text) | write_failed(Text)
 
 fn show(sheets: Path, filter: Filter, lead: Lead) {
   planner = Planner(inputs.load_timetable(sheets), lead) catch e { fail Failure.bad_input("{e}") }
+  patterns = inputs.load_patterns(sheets) catch e { fail Failure.bad_input("{e}") }
   timetable = planner.network.timetable
   if filter.station is some(code) and timetable.line.find_station(code) is none {
     fail Failure.bad_input("there's no station '{code}' in stations.csv")
@@ -46,7 +47,7 @@ fn show(sheets: Path, filter: Filter, lead: Lead) {
           continue
         }
 
-        print(report.describe(timetable, briefing))
+        print(report.describe(timetable, patterns, briefing))
       }
     }
   }) catch e {

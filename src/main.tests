@@ -14,7 +14,7 @@ fn refusal(message: Str) -> CommandResult {
   CommandResult { exit_code: 2, stderr: "announce: {message}\n" }
 }
 
-test "show gives the stops, first arrivals, overtakings and tips" with scenarios {
+test "show gives the stops, first arrivals, overtakings, tips and script" with scenarios {
   with_sample(() => {
     expect run_command("show in --station unabara --train 101") == CommandResult {
       stdout: """
@@ -24,6 +24,20 @@ test "show gives the stops, first arrivals, overtakings and tips" with scenarios
           overtaken at Nakagawa by Express 201
           overtaken at Midorino by Limited Express 301
           for Takamori, Yunosawa: change at Nakagawa to Express 201 (08:09:30, platform 2)
+          ja: 1番線の電車は、8時ちょうど発、各駅停車、湯ノ沢行きです。
+          ja: 終点まで各駅に止まります。
+          ja: 緑野まで、この電車が先に着きます。
+          ja: 高森、湯ノ沢へは、中川で、2番線の急行にお乗り換えください。
+          ja: 緑野で、特急の通過待ちをいたします。
+          ja: 中川では、急行が先に発車します。
+          ja: 黄色い線の内側でお待ちください。
+          en: The next train from platform 1 is the 8:00 Local for Yunosawa.
+          en: It stops at every station.
+          en: This train arrives first as far as Midorino.
+          en: For Takamori and Yunosawa, change at Nakagawa to the Express on platform 2.
+          en: At Midorino this train waits for the Limited Express to pass.
+          en: At Nakagawa the Express leaves first.
+          en: Please wait behind the yellow line.
 
         """,
     }

@@ -5,16 +5,17 @@ import ./language { Bilingual }
 import ./sheet { Mistake, Origin }
 
 // What a pattern is about. It's spoken once for each such fact about a departure.
-pub table Topic   | has_stations: Bool | has_at: Bool | has_other_train: Bool {
-  departure       | false              | false        | false
-  every_station   | false              | false        | false
-  skips           | true               | false        | false
-  first           | true               | false        | false
-  first_as_far_as | false              | true         | false
-  passed          | false              | true         | true
-  overtaken       | false              | true         | true
-  connection      | true               | true         | true
-  wait_for        | true               | false        | true
+// A train that passes has no platform or departure time at that station.
+pub table Topic   | has_stations: Bool | has_at: Bool | has_other_train: Bool | has_other_stop: Bool {
+  departure       | false              | false        | false                 | false
+  every_station   | false              | false        | false                 | false
+  skips           | true               | false        | false                 | false
+  first           | true               | false        | false                 | false
+  first_as_far_as | false              | true         | false                 | false
+  passed          | false              | true         | true                  | false
+  overtaken       | false              | true         | true                  | true
+  connection      | true               | true         | true                  | true
+  wait_for        | true               | false        | true                  | true
 }
 
 pub type Slot =
@@ -38,7 +39,8 @@ pub fn Topic.offers(self, slot: Slot) -> Bool {
     :here | :platform | :time | :kind | :destination | :stops => true
     :stations => @has_stations
     :at => @has_at
-    :other_platform | :other_time | :other_kind | :other_destination => @has_other_train
+    :other_kind | :other_destination => @has_other_train
+    :other_platform | :other_time => @has_other_stop
   }
 }
 

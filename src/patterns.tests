@@ -24,6 +24,7 @@ test "a slot has to be well written, and belong to the topic" {
   expect mistake_in("first,1,{each(`{stops`, `stops}`, "\u{ff5b}stops\u{ff5d}")},x")
     == "2: write a slot as \{name}"
   expect mistake_in(`first,1,{at},{at}`) == "2: the topic first has no slot \{at}"
+  expect mistake_in(`passed,1,{other_time},x`) == "2: the topic passed has no slot \{other_time}"
   expect mistake_in(`first,1,{kind},{kind}`) == "2: the topic first has no slot \{kind}"
 }
 

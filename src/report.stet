@@ -1,7 +1,10 @@
 // Describes a departure for the staff, so that they can check it against the timetable.
 import ./briefing { Briefing }
 import ./clock
+import ./language { Language }
 import ./line { StationId }
+import ./patterns { Pattern }
+import ./sentences
 import ./timetable { Hop, Timetable }
 
 fn names(timetable: Timetable, stations: [StationId]) -> Text {
@@ -17,7 +20,7 @@ fn time_and_platform(timetable: Timetable, departure: Hop) -> Text {
   "{clock.format(departure.depart)}, platform {timetable.line.label(departure.from)}"
 }
 
-pub fn describe(timetable: Timetable, briefing: Briefing) -> Text {
+pub fn describe(timetable: Timetable, patterns: [Pattern], briefing: Briefing) -> Text {
   departure = briefing.departure
   here = names(timetable, [departure.from.station])
   destination = names(timetable, [timetable.destination(departure)])
@@ -44,6 +47,11 @@ pub fn describe(timetable: Timetable, briefing: Briefing) -> Text {
 
     text.add("  for {names(timetable, stations)}: {action} {train_name(timetable, other)}")
     text.add(" ({time_and_platform(timetable, other)})\n")
+  }
+
+  script = sentences.script(timetable, patterns, briefing)
+  for language in Language.all {
+    for sentence in script { text.add("  {language.name}: {sentence.text(language)}\n") }
   }
 
   text
