@@ -1,0 +1,84 @@
+// Chooses the sentences that there's time for.
+import ./language { Bilingual }
+import ./patterns { Priority }
+import ./recordings { Clip, Recordings }
+import ./sentences { Sentence }
+
+// The silence after each sentence, in milliseconds.
+pub const pause = 500
+
+// A sentence that can be played in both languages. `position` is its place in the script.
+pub data Spoken { position: Size, priority: Priority, clips: Bilingual<List<Clip>> }
+
+pub fn Spoken.new(recordings: Recordings, sentence: Sentence, position: Size) -> Spoken? {
+  ja = try recordings.clips(:ja, sentence.words.ja)
+  en = try recordings.clips(:en, sentence.words.en)
+  Spoken { position, priority: sentence.priority, clips: Bilingual { ja, en } }
+}
+
+pub spec fn time_for(clips: [Clip]) -> Int { clips.sum(clip => clip.length) + pause }
+
+pub spec fn time_for_both(spoken: Spoken) -> Int {
+  time_for(spoken.clips.ja) + time_for(spoken.clips.en)
+}
+
+pub spec fn time_for_all(sentences: [Spoken]) -> Int {
+  sentences.sum(spoken => time_for_both(spoken))
+}
+
+fn Spoken.length(self) -> Int {
+  claim result == time_for_both(self) and result > 0
+
+  @clips.ja.sum(clip => clip.length) + @clips.en.sum(clip => clip.length) + 2 * pause
+}
+
+fn Spoken.rank(self) -> Int {
+  match @priority {
+    :required => 0
+    :optional(rank) => rank
+  }
+}
+
+// Returns the sentences to play in `room` milliseconds, in the script's order, or none if the
+// required ones don't fit. Optional ones are tried by rank, and each is kept if it still fits.
+pub fn choose(sentences: [Spoken], room: Int) -> List<Spoken>? {
+  claim (result is none)
+    == (time_for_all(sentences.filter(each => each.priority is :required)) > room)
+  claim if result is some(kept) { time_for_all(kept) <= room }
+  claim if result is some(kept) {
+    every each in kept { sentences.has(each) }
+  }
+
+  // A sentence is dropped only if it's optional, and there's really no time for it.
+  claim if result is some(kept) {
+    every each in sentences {
+      kept.has(each)
+        or (each.priority is :optional(_) and time_for_all(kept) + time_for_both(each) > room)
+    }
+  }
+
+  var kept = sentences.filter(each => each.priority is :required), used = 0
+  for at, each in kept {
+    invariant used == time_for_all(kept[..at])
+
+    used += each.length()
+  }
+
+  if used > room { return none }
+
+  optional = sentences.filter(each => each.priority is :optional(_)).sorted_by(each => each.rank())
+  for at, each in optional {
+    invariant used == time_for_all(kept) and used <= room
+    invariant every one in kept { sentences.has(one) }
+    invariant every one in sentences { one.priority is :optional(_) or kept.has(one) }
+    invariant every one in optional[..at] { kept.has(one) or used + time_for_both(one) > room }
+
+    if each.length() <= room - used {
+      used += each.length()
+      kept.push(each)
+    }
+  }
+
+  kept.sort_by(each => each.position)
+  kept
+}
