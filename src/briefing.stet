@@ -27,10 +27,16 @@ pub fn Planner.new(take timetable: Timetable, lead: Lead) -> Planner {
 // An announcement waits for the platform's previous train to leave, so that "this train" can only
 // mean one.
 pub fn Planner.briefings(self, platform: Platform) -> List<Briefing> {
-  var briefings = List<Briefing>(), previous: Time = day_start
-  for departure in @network.timetable.departures_from(platform) {
+  claim every a in 0..result.size {
+    every b in a + 1..result.size { result[a].departure.depart <= result[b].start }
+  }
+
+  departures = @network.timetable.departures_from(platform)
+  List.filled_by(departures.size, at => {
+    departure = departures[at]
+    previous = if at == 0 { day_start } else { departures[at - 1].depart }
     start: Time = max(previous, departure.depart - @lead)
-    briefings.push(Briefing {
+    Briefing {
       departure,
       start,
       first: advice.first_arrivals(@network, departure, start),
@@ -38,12 +44,8 @@ pub fn Planner.briefings(self, platform: Platform) -> List<Briefing> {
         each => departure.meets_before(departure.from.station, each.place.end())
       ),
       tips: advice.tips(@network, departure),
-    })
-
-    previous = departure.depart
-  }
-
-  briefings
+    }
+  })
 }
 
 pub fn Briefing.first_stops(self) -> List<StationId> { @first.map(hop => hop.to.station) }

@@ -1,14 +1,22 @@
 // Chooses the sentences that there's time for.
 import ./language { Bilingual }
+import ./line { StationId }
 import ./patterns { Priority }
-import ./recordings { Clip, Recordings }
+import ./recordings { Clip, Recordings, plays_name }
 import ./sentences { Sentence }
 
 // The silence after each sentence, in milliseconds.
 pub const pause = 500
 
 // A sentence that can be played in both languages. `position` is its place in the script.
-pub data Spoken { position: Size, priority: Priority, clips: Bilingual<List<Clip>> }
+pub type Spoken {
+  pub readonly position: Size,
+  pub readonly priority: Priority,
+  pub readonly clips: Bilingual<List<Clip>>,
+}
+  claim every station: StationId {
+    plays_name(@clips.ja, station) == plays_name(@clips.en, station)
+  }
 
 pub fn Spoken.new(recordings: Recordings, sentence: Sentence, position: Size) -> Spoken? {
   ja = try recordings.clips(:ja, sentence.words.ja)

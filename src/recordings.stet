@@ -2,7 +2,8 @@
 import csv
 import unicode
 import ./language { Bilingual, Language }
-import ./sentences { Sentence, Word }
+import ./line { StationId }
+import ./sentences { Sentence, Word, names }
 import ./sheet
 
 // In milliseconds. Nothing longer than a day could be played in a day's service.
@@ -51,10 +52,20 @@ pub fn Recordings.missing(self, sentence: Sentence) -> List<Phrase> {
 // A spoken word, with the length of its recording.
 pub data Clip { word: Word, length: Length }
 
+pub spec fn plays_name(clips: [Clip], station: StationId) -> Bool {
+  any clip in clips { clip.word.role == :station(station) }
+}
+
 // Returns none if any of the words is still to be recorded.
 pub fn Recordings.clips(self, language: Language, words: [Word]) -> List<Clip>? {
+  claim if result is some(clips) {
+    every station: StationId { plays_name(clips, station) == names(words, station) }
+  }
+
   var clips = List<Clip>()
-  for word in words {
+  for at, word in words {
+    invariant every station: StationId { plays_name(clips, station) == names(words[..at], station) }
+
     if word.role is not :mark {
       clips.push(Clip { word, length: try @length(language, word) })
     }

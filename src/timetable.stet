@@ -68,6 +68,10 @@ pub fn Timetable.skipped(self, departure: Hop) -> List<StationId> {
 
 // Returns a platform's departures in order of time.
 pub fn Timetable.departures_from(self, platform: Platform) -> List<Hop> {
+  claim every a in 0..result.size {
+    every b in a..result.size { result[a].depart <= result[b].depart }
+  }
+
   @trains
     .filter_map(train => train.hops.first_where(hop => hop.from == platform))
     .sorted_by(hop => hop.depart)

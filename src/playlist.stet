@@ -1,0 +1,183 @@
+// Lays each platform's announcements out in time, in milliseconds since midnight.
+import ./briefing { Briefing, Planner }
+import ./fitting { Spoken, pause, time_for, time_for_all }
+import ./language { Bilingual, Language }
+import ./line { Platform, StationId }
+import ./patterns { Pattern }
+import ./recordings { Clip, Recordings, plays_name }
+import ./sentences { Sentence, Word }
+import ./timetable { Hop }
+
+pub data Cue { start: Int, end: Int, word: Word }
+
+// The cues play one at a time, in order, and within these times.
+pub spec fn plays_within(cues: [Cue], from: Int, until: Int) -> Bool {
+  (every cue in cues { from <= cue.start < cue.end <= until }) and every a in 0..cues.size {
+    every b in a + 1..cues.size { cues[a].end <= cues[b].start }
+  }
+}
+
+pub spec fn announces(cues: [Cue], station: StationId) -> Bool {
+  any cue in cues { cue.word.role == :station(station) }
+}
+
+// One language's half of an announcement. It ends after the pause that follows its last sentence.
+data Half { cues: List<Cue>, end: Int }
+
+fn Half.add_sentence(edit self, clips: [Clip], from: ProofOnly<Int>) {
+  proved require plays_within(@cues, from, @end) and from <= @end
+  claim plays_within(@cues, from, @end) and @end == old @end + time_for(clips) and @end >= old @end
+  claim every station: StationId {
+    announces(@cues, station) == (announces(old @cues, station) or plays_name(clips, station))
+  }
+
+  for at, clip in clips {
+    invariant plays_within(@cues, from, @end) and @end >= old @end
+    invariant @end == old @end + clips[..at].sum(each => each.length)
+    invariant every station: StationId {
+      announces(@cues, station)
+        == (announces(old @cues, station) or plays_name(clips[..at], station))
+    }
+
+    @cues.push(Cue { start: @end, end: @end + clip.length, word: clip.word })
+    @end += clip.length
+  }
+
+  @end += pause
+}
+
+fn Half.new(sentences: [Spoken], language: Language, start: Int) -> Half {
+  claim plays_within(result.cues, start, result.end) and start <= result.end
+  claim result.end == start + sentences.sum(each => time_for(each.clips.get(language)))
+  claim every station: StationId {
+    announces(result.cues, station)
+      == any each in sentences { plays_name(each.clips.get(language), station) }
+  }
+
+  var half = Half { cues: [], end: start }
+  for at, sentence in sentences {
+    invariant plays_within(half.cues, start, half.end) and start <= half.end
+    invariant half.end == start + sentences[..at].sum(each => time_for(each.clips.get(language)))
+    invariant every station: StationId {
+      announces(half.cues, station)
+        == any each in sentences[..at] { plays_name(each.clips.get(language), station) }
+    }
+
+    half.add_sentence(sentence.clips.get(language), proof_only(start))
+  }
+
+  half
+}
+
+// The whole announcement is played in Japanese, and then in English.
+fn lay_out(sentences: [Spoken], start: Int) -> Bilingual<List<Cue>> {
+  claim plays_within(result.ja + result.en, start, start + time_for_all(sentences))
+  claim every station: StationId {
+    announces(result.ja, station) == announces(result.en, station)
+  }
+
+  ja = Half(sentences, :ja, start)
+  en = Half(sentences, :en, ja.end)
+  Bilingual { ja: ja.cues, en: en.cues }
+}
+
+pub table Reason | text: Str {
+  unrecorded     | "a phrase isn't recorded"
+  no_time        | "no time"
+  train_silent   | "the train isn't announced"
+}
+
+pub data Omission { sentence: Sentence, reason: Reason }
+
+pub data Announcement { departure: Hop, cues: Bilingual<List<Cue>>, omissions: List<Omission> }
+
+// A train isn't announced at all if one of its required sentences can't be.
+pub fn Announcement.is_silent(self) -> Bool { @cues.ja.is_empty() }
+
+pub spec fn all_cues(announcement: Announcement) -> [Cue] {
+  announcement.cues.ja + announcement.cues.en
+}
+
+pub spec fn has_same_stations(announcement: Announcement) -> Bool {
+  every station: StationId {
+    announces(announcement.cues.ja, station) == announces(announcement.cues.en, station)
+  }
+}
+
+fn omissions(script: [Sentence], recorded: [Spoken], kept: [Spoken], room: Int) -> List<Omission> {
+  is_silent = kept.is_empty()
+  is_rushed = fitting.choose(recorded, room) is none
+  var found = List<Omission>()
+  for position, sentence in script {
+    if kept.any(each => each.position == position) { continue }
+    reason: Reason = if not recorded.any(each => each.position == position) {
+      :unrecorded
+    } else if not is_silent or (is_rushed and sentence.priority is :required) {
+      :no_time
+    } else {
+      :train_silent
+    }
+
+    found.push(Omission { sentence, reason })
+  }
+
+  found
+}
+
+fn announce(briefing: Briefing, script: [Sentence], recordings: Recordings) -> Announcement {
+  claim result.departure == briefing.departure and has_same_stations(result)
+  claim plays_within(all_cues(result), briefing.start * 1000, briefing.departure.depart * 1000)
+
+  var recorded = List<Spoken>(), is_complete = true
+  for position, sentence in script {
+    if Spoken(recordings, sentence, position) is some(spoken) {
+      recorded.push(spoken)
+    } else if sentence.priority is :required {
+      is_complete = false
+    }
+  }
+
+  room = (briefing.departure.depart - briefing.start) * 1000
+  kept: List<Spoken> = if is_complete and fitting.choose(recorded, room) is some(chosen) {
+    chosen
+  } else {
+    []
+  }
+
+  Announcement {
+    departure: briefing.departure,
+    cues: lay_out(kept, briefing.start * 1000),
+    omissions: omissions(script, recorded, kept, room),
+  }
+}
+
+// Returns an announcement for each of the platform's departures, in order of time.
+pub fn for_platform(
+  planner: Planner,
+  patterns: [Pattern],
+  recordings: Recordings,
+  platform: Platform,
+) -> List<Announcement> {
+  // One phrase plays at a time, and each announcement is over by the time that its train leaves.
+  claim every each in result {
+    plays_within(all_cues(each), 0, each.departure.depart * 1000)
+  }
+
+  claim every a in 0..result.size {
+    every b in a + 1..result.size {
+      every earlier in all_cues(result[a]) {
+        every later in all_cues(result[b]) { earlier.end <= later.start }
+      }
+    }
+  }
+
+  claim every each in result { has_same_stations(each) }
+
+  planner.briefings(platform).map(
+    briefing => announce(
+      briefing,
+      sentences.script(planner.network.timetable, patterns, briefing),
+      recordings,
+    )
+  )
+}
