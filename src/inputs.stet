@@ -2,6 +2,7 @@
 import io
 import ./line { read_stations }
 import ./patterns { Pattern, read_patterns }
+import ./recordings { Recordings, read_recordings }
 import ./sheet { Mistake }
 import ./timetable { Timetable }
 import ./timetable_sheets { read_kinds, read_timetable }
@@ -23,4 +24,8 @@ pub fn load_timetable(folder: Path) -> Timetable {
 
 pub fn load_patterns(folder: Path) -> List<Pattern> {
   read_patterns(read_sheet(folder, "patterns.csv"))
+}
+
+pub fn load_recordings(folder: Path) -> Recordings {
+  read_recordings(read_sheet(folder, "phrases.csv"))
 }

@@ -1,9 +1,12 @@
 import cli
+import file_trees
 import io
 import system
 import ./briefing { Briefing, Lead, Planner }
 import ./inputs
 import ./line { StationId }
+import ./outputs { Shortfall }
+import ./playlist
 import ./report
 
 // Writes platform announcements from the CSV sheets in a folder.
@@ -13,7 +16,8 @@ data Options {
 }
 
 type Command =
-  | show(sheets: cli.File, Filter)  // print what is worked out for each departure
+  | write(sheets: cli.File, out: cli.File)  // write the playlists to a new folder
+  | show(sheets: cli.File, Filter)          // print what is worked out for each departure
 
 data Filter {
   station: Text?,  // only departures from this station
@@ -25,6 +29,46 @@ Filter is cli.Cli { station as "--station CODE", train as "--train CODE" }
 
 // The ways that a run can fail. Each one holds the message for the user.
 type Failure = bad_input(Text) | write_failed(Text)
+
+// The folder has to be new, and appears whole or not at all, so that it never mixes the playlists
+// of two timetables.
+fn write(sheets: Path, out: Path, lead: Lead) -> u8 {
+  (timetable, patterns, recordings) = (
+    inputs.load_timetable(sheets),
+    inputs.load_patterns(sheets),
+    inputs.load_recordings(sheets),
+  ) catch e {
+    fail Failure.bad_input("{e}")
+  }
+
+  planner = Planner(timetable, lead)
+
+  var shortfall = Shortfall()
+  options = system.TreeOptions {
+    max_total_bytes: Size.largest(),
+    mode: 0o666,
+    allow_empty_target: true,
+  }
+
+  file_trees.save_tree_with(out, options, (edit tree) => {
+    for id: StationId, station in timetable.line.stations {
+      for platform in timetable.line.platforms_at(id) {
+        announcements = playlist.for_platform(planner, patterns, recordings, platform)
+        for announcement in announcements { shortfall.add(timetable, recordings, announcement) }
+        name = "playlists/{station.code}/{timetable.line.label(platform)}.csv"
+        tree.add_file(name, fill: add => add(outputs.playlist_sheet(timetable, announcements)))
+      }
+    }
+
+    tree.add_file("to-record.csv", fill: add => add(shortfall.to_record_sheet()))
+    tree.add_file("left-out.csv", fill: add => add(shortfall.take_left_out_sheet()))
+  }) catch e {
+    fail Failure.write_failed("couldn't make the new folder {out}: {e}")
+  }
+
+  Console.print(shortfall.summary())
+  if shortfall.needs_attention() { 1 } else { 0 }
+}
 
 fn show(sheets: Path, filter: Filter, lead: Lead) {
   planner = Planner(inputs.load_timetable(sheets), lead) catch e { fail Failure.bad_input("{e}") }
@@ -62,10 +106,12 @@ fn report_error(exit_code: u8, message: Str) -> u8 {
 
 fn run(options: Options) -> u8 {
   match options.command {
-    :show(sheets, filter) => show(sheets.path(), filter, options.lead)
+    :write(sheets, out) => write(sheets.path(), out.path(), options.lead)
+    :show(sheets, filter) => {
+      show(sheets.path(), filter, options.lead)
+      0
+    }
   }
-
-  0
 }
 
 fn main() -> u8 {

@@ -1,5 +1,8 @@
 // These tests run the real main on a simulated machine, with the sample line in the folder `in`.
-import server/scenarios { CommandResult, run_command, start_command, write_file }
+import server/scenarios {
+  CommandResult, check_all_or_nothing, check_concurrent, read_file, run_command, start_command,
+  write_file,
+}
 
 const sample = embed "../sample/"
 
@@ -42,6 +45,76 @@ test "show gives the stops, first arrivals, overtakings, tips and script" with s
         """,
     }
   })
+}
+
+fn rows_of(path: Str) -> List<Text> {
+  (read_file(path) else panic("{path} wasn't written")).lines().map(line => copy line)
+}
+
+fn summary(announced: Int, dropped: Int, unrecorded: Int) -> Text {
+  "Departures announced: {announced} of 21\nOptional sentences dropped for time: {dropped}\n"
+    + "Phrases still to be recorded: {unrecorded}\n"
+}
+
+test "write makes a playlist for every platform" with scenarios {
+  with_sample(() => {
+    expect run_command("write in out") == CommandResult { stdout: summary(21, 0, 0) }
+    expect rows_of("out/playlists/unabara/1.csv")[..3] == [
+      "start,end,train,language,phrase",
+      "07:58:30.000,07:58:30.370,101,ja,1",
+      "07:58:30.370,07:58:31.810,101,ja,番線の電車は",
+    ]
+    expect rows_of("out/playlists/yunosawa/1.csv") == ["start,end,train,language,phrase"]
+    expect rows_of("out/to-record.csv").size == 1 and rows_of("out/left-out.csv").size == 1
+  })
+}
+
+test "sentences that are dropped for time are listed" with scenarios {
+  with_sample(() => {
+    expect run_command("write in out --lead 45") == CommandResult { stdout: summary(21, 10, 0) }
+    expect rows_of("out/left-out.csv").size == 11
+    expect rows_of("out/left-out.csv")[2]
+      == "unabara,1,08:00:00,101,yes,no time,"
+        + "黄色い線の内側でお待ちください。,Please wait behind the yellow line."
+  })
+}
+
+test "a train that there's no time to announce needs attention" with scenarios {
+  with_sample(() => {
+    expect run_command("write in out --lead 5")
+      == CommandResult { exit_code: 1, stdout: summary(0, 0, 0) }
+    expect rows_of("out/left-out.csv")[1].starts_with("unabara,1,08:00:00,101,no,no time,")
+  })
+}
+
+test "recording what to-record.csv lists completes the playlists" with scenarios {
+  with_sample(() => {
+    write_file("in/phrases.csv", "language,phrase,seconds\n")
+    expect run_command("write in first")
+      == CommandResult { exit_code: 1, stdout: summary(0, 0, 99) }
+    rows = rows_of("first/to-record.csv")
+    expect rows[1] == "ja,8時,,24"
+
+    write_file("in/phrases.csv", rows.join("\n").replace(",,", ",0.5,").replace(`,"",`, ",0.5,"))
+    expect run_command("write in second") == CommandResult { stdout: summary(21, 0, 0) }
+  })
+}
+
+test "write never replaces a folder's files" with scenarios {
+  with_sample(() => {
+    expect run_command("write in in") == CommandResult {
+      exit_code: 3,
+      stderr: "announce: couldn't make the new folder in: it already exists\n",
+    }
+  })
+}
+
+test "whatever fails, the folder is whole or isn't there" with scenarios {
+  with_sample(() => check_all_or_nothing("write in out"))
+}
+
+test "of two runs at once, just one makes the folder" with scenarios {
+  with_sample(() => check_concurrent("write in out", "write in out --lead 45", busy: ["busy"]))
 }
 
 test "input that can't be used is refused" with scenarios {

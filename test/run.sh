@@ -22,6 +22,11 @@ sample=$(dirname "$0")/../sample
 expect_exit 0 "$PROGRAM" show "$sample" --station unabara
 expect_text out 'overtaken at Nakagawa by Express 201'
 
+expect_exit 0 "$PROGRAM" write "$sample" today
+expect_text today/playlists/unabara/1.csv '101,en,change at'
+expect_exit 3 "$PROGRAM" write "$sample" today
+expect_text err 'it already exists'
+
 expect_exit 2 "$PROGRAM" show missing
 expect_text err 'no such file or folder'
 

@@ -1,0 +1,101 @@
+// The sheets that the write command makes.
+import csv
+import ./clock
+import ./language { Language }
+import ./playlist { Announcement }
+import ./recordings { Phrase, Recordings }
+import ./timetable { Timetable }
+
+// Excel needs this to show Japanese in a UTF-8 file.
+const byte_order_mark = "\u{feff}"
+
+fn cue_time(milliseconds: Int) -> Text {
+  "{clock.format(milliseconds / 1000)}.{(milliseconds % 1000).zero_pad(3)}"
+}
+
+// This one is for the machine that plays it, so its cells are exactly the phrases.
+pub fn playlist_sheet(timetable: Timetable, announcements: [Announcement]) -> Text {
+  var sheet = csv.Writer.for_programs(',', line_ending: :lf)
+  sheet.write_row(["start", "end", "train", "language", "phrase"])
+  for announcement in announcements {
+    train = timetable.trains[announcement.departure.train].code
+    for language in Language.all {
+      for cue in announcement.cues.get(language) {
+        sheet.write_row([
+          cue_time(cue.start),
+          cue_time(cue.end),
+          train,
+          language.name,
+          cue.word.text,
+        ])
+      }
+    }
+  }
+
+  sheet.take_text()
+}
+
+// What the playlists lack, gathered one platform at a time.
+pub type Shortfall {
+  left_out: csv.Writer,
+  uses: Map<Phrase, Int> = Map(),  // how many sentences need each unrecorded phrase
+  departures: Int = 0,
+  silent_departures: Int = 0,
+  dropped_for_time: Int = 0,
+}
+
+pub fn Shortfall.new() -> Shortfall {
+  var left_out = csv.Writer.for_people(',')
+  left_out.write_row(["station", "platform", "depart", "train", "announced", "reason", "ja", "en"])
+  Shortfall { left_out }
+}
+
+pub fn Shortfall.add(
+  edit self,
+  timetable: Timetable,
+  recordings: Recordings,
+  announcement: Announcement,
+) {
+  departure = announcement.departure
+  @departures += 1
+  if announcement.is_silent() { @silent_departures += 1 }
+  for omission in announcement.omissions {
+    if omission.reason is :no_time and not announcement.is_silent() { @dropped_for_time += 1 }
+    for phrase in Set.of(recordings.missing(omission.sentence)) { @uses.increment(phrase) }
+    @left_out.write_row([
+      timetable.station(departure.from.station).code,
+      timetable.line.label(departure.from),
+      clock.format(departure.depart),
+      timetable.trains[departure.train].code,
+      if announcement.is_silent() { "no" } else { "yes" },
+      omission.reason.text,
+      omission.sentence.text(:ja),
+      omission.sentence.text(:en),
+    ])
+  }
+}
+
+pub fn Shortfall.needs_attention(self) -> Bool { @silent_departures > 0 or not @uses.is_empty() }
+
+pub fn Shortfall.take_left_out_sheet(edit self) -> Text {
+  "{byte_order_mark}{@left_out.take_text()}"
+}
+
+// It has the columns of phrases.csv, so that its rows can be pasted there as they're recorded.
+pub fn Shortfall.to_record_sheet(self) -> Text {
+  var sheet = csv.Writer.for_people(',')
+  sheet.write_row(["language", "phrase", "seconds", "uses"])
+  for entry in @uses.entry_list().sorted_by(entry => (Int(entry.key.language), -entry.value)) {
+    sheet.write_row([entry.key.language.name, entry.key.text, "", "{entry.value}"])
+  }
+
+  "{byte_order_mark}{sheet.take_text()}"
+}
+
+pub fn Shortfall.summary(self) -> Text {
+  """
+    Departures announced: {@departures - @silent_departures} of {@departures}
+    Optional sentences dropped for time: {@dropped_for_time}
+    Phrases still to be recorded: {@uses.size}
+    """
+}
