@@ -67,7 +67,8 @@ fn find_way(network: Network, departure: Hop, to: StationId, deadline: Arrival) 
 
 // Returns the quickest way to each station ahead that this train reaches late or not at all. A
 // station gets no tip if its quickest way takes more than one other train, as a tip names only one.
-pub fn tips(network: Network, departure: Hop) -> List<Tip> {
+// A train to wait for is being called first, so it's judged from `since`, as in `first_arrivals`.
+pub fn tips(network: Network, departure: Hop, since: Time) -> List<Tip> {
   claim every tip in result { can_be_followed(network.timetable, departure, tip) }
   claim every tip in result {
     is_unbeaten(
@@ -79,16 +80,23 @@ pub fn tips(network: Network, departure: Hop) -> List<Tip> {
     if tip.way is :change(connection) { network.timetable.onward(departure).has(connection.off) }
   }
 
+  claim every tip in result {
+    if tip.way is :wait_for(_) {
+      is_unbeaten(network.timetable, departure.from.station, since, tip.station, tip.arrival)
+    }
+  }
+
   soonest = network.soonest_arrivals(departure.from.station, departure.depart)
+  soonest_when_heard = network.soonest_arrivals(departure.from.station, since)
   onward = network.timetable.onward(departure)
   var found = List<Tip>()
   for station in network.timetable.stations_ahead(departure) {
     arrival = soonest[Int(station)]
     if arrival == day_end { continue }
     if onward.any(hop => hop.to.station == station and hop.arrive <= arrival) { continue }
-    if find_way(network, departure, station, arrival) is some(way) {
-      found.push(Tip { station, arrival, way })
-    }
+    way = find_way(network, departure, station, arrival) else continue
+    if way is :wait_for(_) and soonest_when_heard[Int(station)] < arrival { continue }
+    found.push(Tip { station, arrival, way })
   }
 
   found

@@ -43,7 +43,8 @@ test "a train isn't called first while a quicker one is still in the station" {
 fn tips_for(trains: [Str], code: Str, transfer_rows: Str = ",,,60") -> List<Text> {
   network = Network(from_trains(trains, transfer_rows))
   timetable = network.timetable
-  tips(network, departure(timetable, code, "A")).map(tip => {
+  hop = departure(timetable, code, "A")
+  tips(network, hop, hop.depart - 90).map(tip => {
     station = timetable.station(tip.station).code
     match tip.way {
       :change(Connection { off, on }) =>
@@ -71,6 +72,12 @@ test "a connection isn't offered if waiting here is quicker still" {
   expect tips_for([local, express, "X3: A2 8:05, F2 8:10"], "L1") == ["F by X3"]
 }
 
+test "nobody is told to wait while a quicker train is still in the station" {
+  later = "X3: A2 8:05, F2 8:13"
+  expect tips_for([local, later, "X5: A2 7:58:29, F2 8:06"], "L1") == ["F by X3"]
+  expect tips_for([local, later, "X5: A2 7:58:30, F2 8:06"], "L1") == []
+}
+
 test "a train that ends early connects at its last stop" {
   trains = ["L1: A1 8:00, B1 8:02, C1 8:04", "L3: A1 8:05, B1 8:07, C1 8:09, D1 8:11"]
   expect tips_for(trains, "L1") == ["D by L3 at C"]
@@ -90,7 +97,7 @@ test "the advice is what a passenger who tries everything would give" (drawn: Dr
     first = ride.filter(hop => soonest.get(hop.to.station) == hop.arrive)
     expect first_arrivals(network, start, start.depart) == first
 
-    given = tips(network, start)
+    given = tips(network, start, start.depart)
     for station, arrival in soonest {
       sign = if start.to.station > start.from.station { 1 } else { -1 }
       is_before = Set.of(

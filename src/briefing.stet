@@ -43,7 +43,7 @@ pub fn Planner.briefings(self, platform: Platform) -> List<Briefing> {
       overtakings: @overtakings[Int(departure.train)].filter(
         each => departure.meets_before(departure.from.station, each.place.end())
       ),
-      tips: advice.tips(@network, departure),
+      tips: advice.tips(@network, departure, start),
     }
   })
 }
