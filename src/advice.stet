@@ -2,7 +2,7 @@
 import ./clock { Time, day_end }
 import ./journeys { has_time, is_unbeaten, stops_by }
 import ./line { StationId }
-import ./network { Arrival, Network }
+import ./network { Arrival, Network, Passenger }
 import ./timetable { Hop, Timetable }
 
 // Returns the arrivals at which this train is first. `since` is when passengers begin to hear that,
@@ -40,29 +40,32 @@ pub spec fn can_be_followed(timetable: Timetable, departure: Hop, tip: Tip) -> B
   }
 }
 
-// Looks for the change that leaves the passenger seated the longest, and doesn't double back.
-fn find_connection(
-  network: Network,
-  departure: Hop,
-  to: StationId,
-  deadline: Arrival,
-) -> Connection? {
-  for off in reverse network.timetable.onward(departure) {
-    if not departure.meets_before(off.to.station, to) { continue }
-    if network.direct_train(off.to, off.arrive, to, deadline) is some(on) {
-      return Connection { off, on }
+// The places where someone who came for a departure could take another train instead.
+data Choices { departure: Hop, waiting: Passenger, alighting: List<(Hop, Passenger)> }
+
+fn Choices.new(network: Network, departure: Hop) -> Choices {
+  Choices {
+    departure,
+    waiting: network.passenger(departure.from, departure.depart),
+    alighting: network.timetable.onward(departure)
+      .map(off => (off, network.passenger(off.to, off.arrive))),
+  }
+}
+
+// Prefers the change that leaves the passenger seated the longest, and never doubles back.
+fn Choices.find_way(self, network: Network, to: StationId, deadline: Arrival) -> Way? {
+  // Once a stop is too late for a change, so is every stop after it.
+  in_time = @alighting.partition_point(
+    ((off, passenger)) => @departure.meets_before(off.to.station, to)
+      and network.might_reach(passenger, to, deadline)
+  )
+  for (off, passenger) in reverse @alighting[..in_time] {
+    if network.direct_train(passenger, to, deadline) is some(on) {
+      return :change(Connection { off, on })
     }
   }
 
-  none
-}
-
-fn find_way(network: Network, departure: Hop, to: StationId, deadline: Arrival) -> Way? {
-  if find_connection(network, departure, to, deadline) is some(connection) {
-    return :change(connection)
-  }
-
-  :wait_for(try network.direct_train(departure.from, departure.depart, to, deadline))
+  :wait_for(try network.direct_train(@waiting, to, deadline))
 }
 
 // Returns the quickest way to each station ahead that this train reaches late or not at all. A
@@ -89,12 +92,13 @@ pub fn tips(network: Network, departure: Hop, since: Time) -> List<Tip> {
   soonest = network.soonest_arrivals(departure.from.station, departure.depart)
   soonest_when_heard = network.soonest_arrivals(departure.from.station, since)
   onward = network.timetable.onward(departure)
+  choices = Choices(network, departure)
   var found = List<Tip>()
   for station in network.timetable.stations_ahead(departure) {
     arrival = soonest[Int(station)]
     if arrival == day_end { continue }
     if onward.any(hop => hop.to.station == station and hop.arrive <= arrival) { continue }
-    way = find_way(network, departure, station, arrival) else continue
+    way = choices.find_way(network, station, arrival) else continue
     if way is :wait_for(_) and soonest_when_heard[Int(station)] < arrival { continue }
     found.push(Tip { station, arrival, way })
   }

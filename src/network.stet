@@ -162,25 +162,40 @@ pub fn Network.soonest_arrivals(self, from: StationId, since: Time) -> List<Arri
   @by_destination.map(arrivals => arrivals.waiting[first])
 }
 
-// Returns the first departure that someone on this platform at this time can catch, and that itself
-// reaches `to` by the deadline.
-pub fn Network.direct_train(
-  self,
-  platform: Platform,
-  time: Time,
-  to: StationId,
-  deadline: Arrival,
-) -> Hop? {
+// Someone who is on a platform at some time. Finding the station's next departure takes a search,
+// so it's kept here for all the destinations that they might ask about.
+pub type Passenger {
+  pub readonly platform: Platform,
+  pub readonly time: Time,
+  next_departure: Size,
+}
+
+pub fn Network.passenger(self, platform: Platform, time: Time) -> Passenger {
+  Passenger {
+    platform,
+    time,
+    next_departure: first_departure(@schedule.hops, platform.station, time),
+  }
+}
+
+// Returns false if not even a passenger who needed no time to change platforms here could make it.
+pub fn Network.might_reach(self, passenger: Passenger, to: StationId, deadline: Arrival) -> Bool {
+  @by_destination[Int(to)].waiting[passenger.next_departure] <= deadline
+}
+
+// Returns the first departure that the passenger can catch, and that itself reaches `to` by the
+// deadline.
+pub fn Network.direct_train(self, passenger: Passenger, to: StationId, deadline: Arrival) -> Hop? {
   claim if result is some(departure) {
-    has_time(@timetable, platform, time, departure)
+    has_time(@timetable, passenger.platform, passenger.time, departure)
       and stops_by(@timetable, departure, to, deadline)
   }
 
   waiting = @by_destination[Int(to)].waiting
-  var at = first_departure(@schedule.hops, platform.station, time)
+  var at = passenger.next_departure
   while at < @schedule.hops.size and waiting[at] <= deadline {
     departure = @schedule.hops[at]
-    if can_catch(@timetable, platform, time, departure)
+    if can_catch(@timetable, passenger.platform, passenger.time, departure)
         and @timetable.onward(departure)
           .any(hop => hop.to.station == to and hop.arrive <= deadline) {
       return departure
