@@ -1,6 +1,7 @@
 // Gathers all that's known about each departure from a platform.
-import ./advice { Tip, Way }
+import ./advice { Tip, Way, can_be_followed }
 import ./clock { Time, day_start }
+import ./journeys { is_unbeaten }
 import ./line { Platform, StationId }
 import ./network { Network }
 import ./overtaking { Overtaking }
@@ -29,6 +30,19 @@ pub fn Planner.new(take timetable: Timetable, lead: Lead) -> Planner {
 pub fn Planner.briefings(self, platform: Platform) -> List<Briefing> {
   claim every a in 0..result.size {
     every b in a + 1..result.size { result[a].departure.depart <= result[b].start }
+  }
+
+  // Nobody who hears that the train is first could have got there sooner some other way.
+  claim every each in result {
+    every hop in each.first {
+      is_unbeaten(
+        @network.timetable, each.departure.from.station, each.start, hop.to.station, hop.arrive,
+      )
+    }
+  }
+
+  claim every each in result {
+    every tip in each.tips { can_be_followed(@network.timetable, each.departure, tip) }
   }
 
   departures = @network.timetable.departures_from(platform)
