@@ -1,8 +1,16 @@
 # Notes
 
 ## Open questions
-- SPEC.md doesn't say whether "a later departure" includes journeys with changes. It's taken to,
-  since that can only make the program call a train first less often.
+SPEC.md is a brief, so these were decided without the owner.
+- **What counts against "first"?** More than SPEC.md asks, since that's the safer side: a journey
+  with changes, even one that doubles back or starts on this same train, and a train that leaves
+  earlier but is still in the station when the announcement begins. A tie in arrival doesn't count.
+- **Should an announcement with an unrecorded phrase be timed by a guess?** It isn't. The sentence
+  is left out of both languages, and if it's required, the train isn't announced.
+- **Are branches, loops, or trains that split or join needed?** They aren't supported. The line is
+  one row of stations, and each train runs one way along it.
+- **Does any service run through 03:00?** The day is taken to end there, and a train that crosses
+  it is refused. One timetable is one day, so weekdays and holidays need a folder each.
 
 ## Rules that must always hold
 1. If I'm told that a train is first to my station, nothing that leaves later gets me there sooner.
@@ -12,3 +20,20 @@
 5. When time is short, only optional sentences are dropped. If a train can't be announced at all,
    the staff are told.
 6. A playlist never calls for a phrase that hasn't been recorded, and every such phrase is listed.
+
+## Other rules
+- A change or a later train is recommended only if it's a quickest way to that station, and the
+  other train stops there itself. A station whose quickest way needs two more trains gets no advice.
+- A change is preferred to waiting for the same arrival, and is made at the last stop that works.
+  Nobody is told to double back.
+- A train to wait for leaves at least the transfer time after the one being announced, and isn't
+  named while a quicker train is still in the station.
+- Having exactly the transfer time is enough. A change on one platform needs its time too.
+- Without a passing time, an overtaking is put at a stop only if that's the one stop where the
+  slower train was standing. Otherwise `show` says "between" two stations, and it isn't announced.
+- An overtaking is announced at the stations before it, and not at the one where it happens.
+- A train that only ends or passes at a platform gets no announcement there, and delays none.
+- Optional sentences of equal priority are tried in the script's order, and a short one may be kept
+  where a more important long one didn't fit.
+- Times are spoken on the 24-hour clock, without their seconds.
+- Only the first mistake in the sheets is reported.
