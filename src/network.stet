@@ -84,7 +84,6 @@ fn soonest_riding(
   while later.waiting[next] < soonest {
     invariant at < next <= schedule.hops.size
     invariant if next < schedule.hops.size { schedule.hops[next].from.station == hop.to.station }
-    invariant if hop.to.station == destination { soonest <= hop.arrive }
     invariant every seen in 0..next {
       if can_follow(timetable, hop, schedule.hops[seen]) { soonest <= later.riding[seen] }
     }
@@ -106,6 +105,7 @@ fn arrivals_at(timetable: Timetable, schedule: Schedule, destination: StationId)
   unreachable = List<Arrival>.filled(schedule.hops.size + 1, day_end)
   var arrivals = Arrivals { riding: unreachable, waiting: unreachable }
   for at in reverse 0..schedule.hops.size {
+    // The hops from `at` on are final, which is all that an earlier hop depends on.
     invariant is_settled(timetable, schedule.hops, arrivals, destination, at)
 
     soonest = soonest_riding(timetable, schedule, arrivals, at, destination)

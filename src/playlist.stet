@@ -31,13 +31,8 @@ fn Half.add_sentence(edit self, clips: [Clip], from: ProofOnly<Int>) {
     announces(@cues, station) == (announces(old @cues, station) or plays_name(clips, station))
   }
 
-  for at, clip in clips {
+  for clip in clips {
     invariant plays_within(@cues, from, @end) and @end >= old @end
-    invariant @end == old @end + clips[..at].sum(each => each.length)
-    invariant every station: StationId {
-      announces(@cues, station)
-        == (announces(old @cues, station) or plays_name(clips[..at], station))
-    }
 
     @cues.push(Cue { start: @end, end: @end + clip.length, word: clip.word })
     @end += clip.length
@@ -55,14 +50,7 @@ fn Half.new(sentences: [Spoken], language: Language, start: Int) -> Half {
   }
 
   var half = Half { cues: [], end: start }
-  for at, sentence in sentences {
-    invariant plays_within(half.cues, start, half.end) and start <= half.end
-    invariant half.end == start + sentences[..at].sum(each => time_for(each.clips.get(language)))
-    invariant every station: StationId {
-      announces(half.cues, station)
-        == any each in sentences[..at] { plays_name(each.clips.get(language), station) }
-    }
-
+  for sentence in sentences {
     half.add_sentence(sentence.clips.get(language), proof_only(start))
   }
 

@@ -63,9 +63,7 @@ pub fn Recordings.clips(self, language: Language, words: [Word]) -> List<Clip>? 
   }
 
   var clips = List<Clip>()
-  for at, word in words {
-    invariant every station: StationId { plays_name(clips, station) == names(words[..at], station) }
-
+  for word in words {
     if word.role is not :mark {
       clips.push(Clip { word, length: try @length(language, word) })
     }

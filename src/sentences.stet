@@ -47,8 +47,6 @@ fn station_words(timetable: Timetable, stations: [StationId], language: Language
 
   var words = List<Word>()
   for at, station in stations {
-    invariant every each: StationId { names(words, each) == stations[..at].has(each) }
-
     if at > 0 {
       words.append(separator(language, is_last: at == stations.size - 1))
     }
@@ -96,13 +94,7 @@ fn fill(timetable: Timetable, parts: [Part], fact: Fact, language: Language) -> 
   }
 
   var words = List<Word>()
-  for at, part in parts {
-    invariant every station: StationId {
-      names(words, station) == any done in parts[..at] { is_filled_with(done, fact, station) }
-    }
-
-    words.append(part_words(timetable, part, fact, language))
-  }
+  for part in parts { words.append(part_words(timetable, part, fact, language)) }
 
   words
 }

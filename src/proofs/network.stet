@@ -72,9 +72,7 @@ proof fn riding_is_unbeaten(
   decreases journey.size
 
   if journey.size > 1 {
-    prove runs(timetable, journey[1]) and hops.has(journey[1])
     if hops.find(journey[1]) is some(next) {
-      prove can_follow(timetable, hops[at], hops[next]) and at < next
       riding_is_unbeaten(timetable, hops, arrivals, journey[1..], next)
     }
   }
@@ -101,7 +99,6 @@ proof fn waiting_is_unbeaten(
       arrivals.waiting[first] <= journey[journey.size - 1].arrive
     }
   } by {
-    prove runs(timetable, journey[0]) and hops.has(journey[0])
     if hops.find(journey[0]) is some(at) {
       riding_is_unbeaten(timetable, hops, arrivals, journey, at)
     }
