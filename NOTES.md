@@ -36,4 +36,5 @@ SPEC.md is a brief, so these were decided without the owner.
 - Optional sentences of equal priority are tried in the script's order, and a short one may be kept
   where a more important long one didn't fit.
 - Times are spoken on the 24-hour clock, without their seconds.
+- A timetable with no trains is refused.
 - Only the first mistake in the sheets is reported.

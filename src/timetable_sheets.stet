@@ -2,7 +2,7 @@
 import csv
 import ./clock { Time }
 import ./line { Line, Platform, StationId, read_name }
-import ./sheet { Origin }
+import ./sheet { Mistake, Origin }
 import ./timetable { Hop, Kind, KindId, Pass, Timetable, Train, TrainId }
 import ./transfers { Transfers }
 
@@ -133,6 +133,11 @@ pub fn read_timetable(
   var calls_by_train = Map<Text, List<Call>>()
   for (origin, row) in sheet.rows<CallRow>("timetable.csv", text) {
     calls_by_train.get_or_insert(row.train, []).push(read_call(origin, row, timetable))
+  }
+
+  // A file that was saved empty would otherwise pass for a quiet day, and silence every platform.
+  if calls_by_train.is_empty() {
+    fail Mistake { file: "timetable.csv", line: none, message: "it has no trains" }
   }
 
   for code, calls in calls_by_train {

@@ -38,6 +38,8 @@ test "a train has to be able to run" {
     == "4: a train's rows have to follow the line in one direction"
 }
 
+test "an empty timetable is refused" { expect mistake_in("") == "timetable.csv: it has no trains" }
+
 test "a type is listed once" {
   expect read_kinds("type,ja,en\nL,普通,Local\nL,各停,Local") fails sheet.Mistake { line: 3, .. }
 }
