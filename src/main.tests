@@ -110,7 +110,16 @@ test "write never replaces a folder's files" with scenarios {
 }
 
 test "whatever fails, the folder is whole or isn't there" with scenarios {
-  with_sample(() => check_all_or_nothing("write in out"))
+  with_sample(() => {
+    // Each file adds faults to try, so the line is cut down to two stations.
+    write_file("in/stations.csv", "station,ja,en,platforms\na,海原,Unabara,1 2\nb,中川,Nakagawa,1")
+    write_file("in/transfers.csv", "station,from,to,seconds\n,,,60")
+    write_file(
+      "in/timetable.csv",
+      "train,type,station,platform,arrive,depart\n1,local,a,1,,8:00\n1,,b,1,8:02,",
+    )
+    check_all_or_nothing("write in out")
+  })
 }
 
 test "of two runs at once, just one makes the folder" with scenarios {
