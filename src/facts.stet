@@ -5,13 +5,34 @@ import ./line { Platform, StationId }
 import ./patterns { Slot, Topic }
 import ./timetable { Hop, KindId, Timetable }
 
+// Something to say about a departure. Topic's table says which of the last three each one needs.
+pub data Fact {
+  topic: Topic,
+  departure: Hop,
+  stations: List<StationId> = [],
+  at: StationId? = none,
+  other: Hop? = none,
+}
+
 pub type Value = stations(List<StationId>) | platform(Platform) | time(Time) | kind(KindId)
 
-// The values of a pattern's slots.
-pub type Fact = Map<Slot, Value>
-
-// What a fact has beyond the departure itself. Topic's table says which of these each one needs.
-data Details { stations: List<StationId> = [], at: StationId? = none, other: Hop? = none }
+// Returns what fills a slot, or none if the fact has nothing for it.
+pub fn Fact.value(self, timetable: Timetable, slot: Slot) -> Value? {
+  match slot {
+    :here => :stations([@departure.from.station])
+    :platform => :platform(@departure.from)
+    :time => :time(@departure.depart)
+    :kind => :kind(@departure.kind)
+    :destination => :stations([timetable.destination(@departure)])
+    :stops => :stations(timetable.stops(@departure))
+    :stations => if @stations.is_empty() { none } else { :stations(@stations) }
+    :at => :stations([try @at])
+    :other_platform => :platform((try @other).from)
+    :other_time => :time((try @other).depart)
+    :other_kind => :kind((try @other).kind)
+    :other_destination => :stations([timetable.destination(try @other)])
+  }
+}
 
 // Returns the last stop such that the train is first at every stop up to it.
 fn first_as_far_as(timetable: Timetable, briefing: Briefing) -> StationId? {
@@ -20,71 +41,46 @@ fn first_as_far_as(timetable: Timetable, briefing: Briefing) -> StationId? {
   onward[..count].last()?.to.station
 }
 
-fn overtaken_at_stops(briefing: Briefing, by_passing_train: Bool) -> List<Details> {
+fn overtaken_at_stops(briefing: Briefing, topic: Topic) -> List<Fact> {
   briefing.overtakings.filter_map(overtaking => {
     :at(station) = overtaking.place else return none
     is_passing = overtaking.by.from.station != station
-    if is_passing == by_passing_train {
-      Details { at: station, other: overtaking.by }
+    if is_passing == (topic is :passed) {
+      Fact { topic, departure: briefing.departure, at: station, other: overtaking.by }
     } else {
       none
     }
   })
 }
 
-fn one_for(stations: [StationId]) -> List<Details> {
-  if stations.is_empty() { [] } else { [Details { stations }] }
-}
-
-fn details_of(topic: Topic, timetable: Timetable, briefing: Briefing) -> List<Details> {
-  match topic {
-    :departure => [Details {}]
-    :every_station => if timetable.skipped(briefing.departure).is_empty() {
-      [Details {}]
-    } else {
-      []
-    }
-    :skips => one_for(timetable.skipped(briefing.departure))
-    :first => one_for(briefing.first_stops())
-    :first_as_far_as => if first_as_far_as(timetable, briefing) is some(at) {
-      [Details { at }]
-    } else {
-      []
-    }
-    :passed => overtaken_at_stops(briefing, by_passing_train: true)
-    :overtaken => overtaken_at_stops(briefing, by_passing_train: false)
-    :connection => briefing.ways().filter_map((way, stations) => {
-      :change(connection) = way else return none
-      Details { stations, at: connection.off.to.station, other: connection.on }
-    })
-    :wait_for => briefing.ways().filter_map((way, stations) => {
-      :wait_for(other) = way else return none
-      Details { stations, other }
-    })
-  }
-}
-
-fn fact_for(timetable: Timetable, departure: Hop, details: Details) -> Fact {
-  var fact = Fact()
-  fact[:here] = :stations([departure.from.station])
-  fact[:platform] = :platform(departure.from)
-  fact[:time] = :time(departure.depart)
-  fact[:kind] = :kind(departure.kind)
-  fact[:destination] = :stations([timetable.destination(departure)])
-  fact[:stops] = :stations(timetable.stops(departure))
-  if not details.stations.is_empty() { fact[:stations] = :stations(details.stations) }
-  if details.at is some(at) { fact[:at] = :stations([at]) }
-  if details.other is some(other) {
-    fact[:other_platform] = :platform(other.from)
-    fact[:other_time] = :time(other.depart)
-    fact[:other_kind] = :kind(other.kind)
-    fact[:other_destination] = :stations([timetable.destination(other)])
-  }
-
-  fact
+fn one_for(topic: Topic, departure: Hop, stations: [StationId]) -> List<Fact> {
+  if stations.is_empty() { [] } else { [Fact { topic, departure, stations }] }
 }
 
 pub fn about(topic: Topic, timetable: Timetable, briefing: Briefing) -> List<Fact> {
-  details_of(topic, timetable, briefing)
-    .map(details => fact_for(timetable, briefing.departure, details))
+  departure = briefing.departure
+  match topic {
+    :departure => [Fact { topic, departure }]
+    :every_station => if timetable.skipped(departure).is_empty() {
+      [Fact { topic, departure }]
+    } else {
+      []
+    }
+    :skips => one_for(topic, departure, timetable.skipped(departure))
+    :first => one_for(topic, departure, briefing.first_stops())
+    :first_as_far_as => if first_as_far_as(timetable, briefing) is some(at) {
+      [Fact { topic, departure, at }]
+    } else {
+      []
+    }
+    :passed | :overtaken => overtaken_at_stops(briefing, topic)
+    :connection => briefing.ways().filter_map((way, stations) => {
+      :change(connection) = way else return none
+      Fact { topic, departure, stations, at: connection.off.to.station, other: connection.on }
+    })
+    :wait_for => briefing.ways().filter_map((way, stations) => {
+      :wait_for(other) = way else return none
+      Fact { topic, departure, stations, other }
+    })
+  }
 }

@@ -69,20 +69,22 @@ fn value_words(timetable: Timetable, value: Value, language: Language) -> List<W
   }
 }
 
-spec fn is_filled_with(part: Part, fact: Fact, station: StationId) -> Bool {
-  part is :slot(slot) and fact.get(slot) is some(:stations(stations)) and stations.has(station)
+spec fn is_filled_with(timetable: Timetable, part: Part, fact: Fact, station: StationId) -> Bool {
+  part is :slot(slot)
+    and fact.value(timetable, slot) is some(:stations(stations))
+    and stations.has(station)
 }
 
 fn part_words(timetable: Timetable, part: Part, fact: Fact, language: Language) -> List<Word> {
   claim every station: StationId {
-    names(result, station) == is_filled_with(part, fact, station)
+    names(result, station) == is_filled_with(timetable, part, fact, station)
   }
 
   match part {
     :phrase(text) => [phrase(text)]
     :mark(text) => [mark(text)]
     :slot(slot) => {
-      value = fact.get(slot) else panic("a fact has every slot that its topic offers")
+      value = fact.value(timetable, slot) else panic("a fact has every slot that its topic offers")
       value_words(timetable, value, language)
     }
   }
@@ -90,7 +92,7 @@ fn part_words(timetable: Timetable, part: Part, fact: Fact, language: Language) 
 
 fn fill(timetable: Timetable, parts: [Part], fact: Fact, language: Language) -> List<Word> {
   claim every station: StationId {
-    names(result, station) == any part in parts { is_filled_with(part, fact, station) }
+    names(result, station) == any part in parts { is_filled_with(timetable, part, fact, station) }
   }
 
   var words = List<Word>()

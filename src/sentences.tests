@@ -53,7 +53,8 @@ test "first as far as a stop means first at every stop on the way" {
   timetable = planner.network.timetable
   briefing = planner.briefings(departure(timetable, "L1", "A").from)[0]
   expect briefing.first.size == 2
-  expect facts.about(:first_as_far_as, timetable, briefing)[0].get(:at) == :stations([StationId(1)])
+  expect facts.about(:first_as_far_as, timetable, briefing)[0].value(timetable, :at)
+    == :stations([StationId(1)])
 }
 
 test "a fact has every slot that its topic offers" (drawn: Drawn) {
@@ -64,7 +65,9 @@ test "a fact has every slot that its topic offers" (drawn: Drawn) {
         .flat_map(platform => planner.briefings(platform)) {
       for topic in Topic.all {
         for fact in facts.about(topic, timetable, briefing) {
-          expect Slot.all.all(slot => fact.has(slot) or not topic.offers(slot))
+          expect Slot.all.all(
+            slot => fact.value(timetable, slot) is not none or not topic.offers(slot)
+          )
         }
       }
     }
