@@ -5,7 +5,7 @@ import ./journeys { is_unbeaten }
 import ./line { Platform, StationId }
 import ./network { Network }
 import ./overtaking { Overtaking }
-import ./timetable { Hop, Timetable }
+import ./timetable { Hop, Timetable, leaving }
 
 // How many seconds before a departure its announcement begins.
 pub type Lead = Int where it >= 1
@@ -28,6 +28,17 @@ pub fn Planner.new(take timetable: Timetable, lead: Lead) -> Planner {
 // An announcement waits for the platform's previous train to leave, so that "this train" can only
 // mean one.
 pub fn Planner.briefings(self, platform: Platform) -> List<Briefing> {
+  // Each of the platform's departures has one briefing.
+  claim is_permutation(result.map(each => each.departure), leaving(@network.timetable, platform))
+
+  // It begins as early as the lead and the previous train allow, so no time is wasted.
+  claim every at, each in result {
+    each.start == max(
+      each.departure.depart - @lead,
+      if at == 0 { day_start } else { result[at - 1].departure.depart },
+    )
+  }
+
   claim every a in 0..result.size {
     every b in a + 1..result.size { result[a].departure.depart <= result[b].start }
   }

@@ -1,12 +1,13 @@
 // Lays each platform's announcements out in time, in milliseconds since midnight.
 import ./briefing { Briefing, Planner }
+import ./clock { Time, day_start }
 import ./fitting { Spoken, pause, time_for, time_for_all }
 import ./language { Bilingual, Language }
 import ./line { Platform, StationId }
 import ./patterns { Pattern }
 import ./recordings { Clip, Recordings, plays_name }
 import ./sentences { Sentence, Word }
-import ./timetable { Hop }
+import ./timetable { Hop, leaving }
 
 pub data Cue { start: Int, end: Int, word: Word }
 
@@ -77,7 +78,12 @@ pub table Reason | text: Str {
 
 pub data Omission { sentence: Sentence, reason: Reason }
 
-pub data Announcement { departure: Hop, cues: Bilingual<List<Cue>>, omissions: List<Omission> }
+pub data Announcement {
+  departure: Hop,
+  start: Time,
+  cues: Bilingual<List<Cue>>,
+  omissions: List<Omission>,
+}
 
 // A train isn't announced at all if one of its required sentences can't be.
 pub fn Announcement.is_silent(self) -> Bool { @cues.ja.is_empty() }
@@ -113,7 +119,8 @@ fn omissions(script: [Sentence], recorded: [Spoken], kept: [Spoken], room: Int) 
 }
 
 fn announce(briefing: Briefing, script: [Sentence], recordings: Recordings) -> Announcement {
-  claim result.departure == briefing.departure and has_same_stations(result)
+  claim result.departure == briefing.departure and result.start == briefing.start
+  claim has_same_stations(result)
   claim plays_within(all_cues(result), briefing.start * 1000, briefing.departure.depart * 1000)
 
   var recorded = List<Spoken>(), is_complete = true
@@ -134,6 +141,7 @@ fn announce(briefing: Briefing, script: [Sentence], recordings: Recordings) -> A
 
   Announcement {
     departure: briefing.departure,
+    start: briefing.start,
     cues: lay_out(kept, briefing.start * 1000),
     omissions: omissions(script, recorded, kept, room),
   }
@@ -146,9 +154,23 @@ pub fn for_platform(
   recordings: Recordings,
   platform: Platform,
 ) -> List<Announcement> {
+  // No train is missed or announced twice.
+  claim is_permutation(
+    result.map(each => each.departure),
+    leaving(planner.network.timetable, platform),
+  )
+
+  // Each has all the time that the lead and the previous train allow.
+  claim every at, each in result {
+    each.start == max(
+      each.departure.depart - planner.lead,
+      if at == 0 { day_start } else { result[at - 1].departure.depart },
+    )
+  }
+
   // One phrase plays at a time, and each announcement is over by the time that its train leaves.
   claim every each in result {
-    plays_within(all_cues(each), 0, each.departure.depart * 1000)
+    plays_within(all_cues(each), each.start * 1000, each.departure.depart * 1000)
   }
 
   claim every a in 0..result.size {

@@ -66,13 +66,19 @@ pub fn Timetable.skipped(self, departure: Hop) -> List<StationId> {
   @stations_ahead(departure)[..distance].filter(station => not stops.has(station))
 }
 
+// All the day's departures from a platform, train by train.
+pub spec fn leaving(timetable: Timetable, platform: Platform) -> [Hop] {
+  timetable.trains.flat_map(train => train.hops.filter(hop => hop.from == platform))
+}
+
 // Returns a platform's departures in order of time.
 pub fn Timetable.departures_from(self, platform: Platform) -> List<Hop> {
+  claim is_permutation(result, leaving(self, platform))
   claim every a in 0..result.size {
     every b in a..result.size { result[a].depart <= result[b].depart }
   }
 
   @trains
-    .filter_map(train => train.hops.first_where(hop => hop.from == platform))
+    .flat_map(train => train.hops.filter(hop => hop.from == platform))
     .sorted_by(hop => hop.depart)
 }
