@@ -1,6 +1,6 @@
 // What to tell the passengers who are waiting for a departure.
 import ./clock { Time, day_end }
-import ./journeys { has_time, is_unbeaten, stops_by }
+import ./journeys { has_time, is_unbeaten, runs, stops_by }
 import ./line { StationId }
 import ./network { Arrival, Network, Passenger }
 import ./timetable { Hop, Timetable }
@@ -29,13 +29,15 @@ pub type Way = change(Connection) | wait_for(Hop)
 
 pub data Tip { station: StationId, arrival: Arrival, way: Way }
 
-// There's time to reach the other train, and it stops at the station when the tip says it does.
+// The other train is in the timetable, there's time to reach it, and it stops at the station when
+// the tip says it does.
 pub spec fn can_be_followed(timetable: Timetable, departure: Hop, tip: Tip) -> Bool {
   match tip.way {
-    :change(connection) => has_time(
-      timetable, connection.off.to, connection.off.arrive, connection.on,
-    ) and stops_by(timetable, connection.on, tip.station, tip.arrival)
-    :wait_for(other) => has_time(timetable, departure.from, departure.depart, other)
+    :change(connection) => runs(timetable, connection.on)
+      and has_time(timetable, connection.off.to, connection.off.arrive, connection.on)
+      and stops_by(timetable, connection.on, tip.station, tip.arrival)
+    :wait_for(other) => runs(timetable, other)
+      and has_time(timetable, departure.from, departure.depart, other)
       and stops_by(timetable, other, tip.station, tip.arrival)
   }
 }

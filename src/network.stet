@@ -48,6 +48,7 @@ fn first_departure(hops: [Hop], station: StationId, since: Time) -> Size {
 
 fn Schedule.new(timetable: Timetable) -> Schedule {
   claim has_every_hop(timetable, result.hops)
+  claim every hop in result.hops { runs(timetable, hop) }
 
   hops = timetable.trains.flat_map(train => train.hops).sorted_by(hop => hop.depart)
   next_here = List.filled_by(hops.size, at => find_from(hops, at + 1, hops[at].from.station))
@@ -122,6 +123,7 @@ pub type Network {
   by_destination: List<Arrivals>,
 }
   claim has_every_hop(@timetable, @schedule.hops)
+  claim every hop in @schedule.hops { runs(@timetable, hop) }
   claim @by_destination.size == @timetable.line.stations.size
   claim every id: StationId, _ in @timetable.line.stations {
     is_settled(@timetable, @schedule.hops, @by_destination[Int(id)], id, 0)
@@ -187,7 +189,8 @@ pub fn Network.might_reach(self, passenger: Passenger, to: StationId, deadline: 
 // deadline.
 pub fn Network.direct_train(self, passenger: Passenger, to: StationId, deadline: Arrival) -> Hop? {
   claim if result is some(departure) {
-    has_time(@timetable, passenger.platform, passenger.time, departure)
+    runs(@timetable, departure)
+      and has_time(@timetable, passenger.platform, passenger.time, departure)
       and stops_by(@timetable, departure, to, deadline)
   }
 

@@ -28,6 +28,16 @@ pub data Pass { station: StationId, time: Time }
 pub data Train { code: Text, hops: List<Hop>, passes: List<Pass> }
 pub data Timetable { line: Line, transfers: Transfers, kinds: List<Kind>, trains: List<Train> }
 
+// A train's hops know their places, and each starts where the last one ended. Looking up the rest
+// of a train from one hop, as `onward` does, depends on this.
+pub spec fn is_one_run(hops: [Hop], id: TrainId) -> Bool {
+  hops.size > 0
+    and (every at, hop in hops { hop.train == id and hop.position == at })
+    and every at in 1..hops.size {
+      hops[at - 1].to == hops[at].from and hops[at - 1].arrive <= hops[at].depart
+    }
+}
+
 // Returns true if the train runs in the order of stations.csv.
 pub fn Hop.is_down(self) -> Bool { @from.station < @to.station }
 

@@ -3,7 +3,7 @@ import csv
 import ./clock { Time }
 import ./line { Line, Platform, StationId, read_name }
 import ./sheet { Mistake, Origin }
-import ./timetable { Hop, Kind, KindId, Pass, Timetable, Train, TrainId }
+import ./timetable { Hop, Kind, KindId, Pass, Timetable, Train, TrainId, is_one_run }
 import ./transfers { Transfers }
 
 data KindRow { code: Text, ja: Text, en: Text }
@@ -41,7 +41,7 @@ data Call {
   platform: Platform?,
   arrive: Time,
   depart: Time,
-}
+} where arrive <= depart
 
 fn read_time(origin: Origin, cell: Text?) -> Time {
   text = cell else fail origin.mistake("give a time under arrive or depart")
@@ -94,6 +94,8 @@ fn check_order(calls: [Call]) {
 }
 
 fn read_train(id: TrainId, code: Str, calls: [Call]) -> Train {
+  claim if succeeds { is_one_run(result.hops, id) }
+
   first = calls[0]
   last = calls[calls.size - 1]
   if calls.size < 2 { fail first.origin.mistake("train {code} has only one row") }
@@ -103,7 +105,11 @@ fn read_train(id: TrainId, code: Str, calls: [Call]) -> Train {
   check_order(calls)
 
   var train = Train { code, hops: [], passes: [] }, depart = first.depart
-  for call in calls[1..] {
+  for at, call in calls[1..] {
+    invariant train.hops.is_empty() or is_one_run(train.hops, id)
+    invariant if train.hops.last() is some(hop) { hop.to == from and hop.arrive <= depart }
+    invariant if at > 0 and calls[at].platform is not none { not train.hops.is_empty() }
+
     if call.platform is some(to) {
       if call.arrive <= depart {
         fail call.origin.mistake("the train takes no time from its last stop, so give seconds too")
@@ -129,6 +135,10 @@ pub fn read_timetable(
   take transfers: Transfers,
   take kinds: List<Kind>,
 ) -> Timetable {
+  claim if succeeds {
+    every id: TrainId, train in result.trains { is_one_run(train.hops, id) }
+  }
+
   var timetable = Timetable { line, transfers, kinds, trains: [] }
   var calls_by_train = Map<Text, List<Call>>()
   for (origin, row) in sheet.rows<CallRow>("timetable.csv", text) {
