@@ -1,7 +1,7 @@
 // Gathers all that's known about each departure from a platform.
 import ./advice { Tip, Way, can_be_followed }
 import ./clock { Time, day_start }
-import ./journeys { is_unbeaten }
+import ./journeys { is_unbeaten, ride }
 import ./line { Platform, StationId }
 import ./network { Network }
 import ./overtaking { Overtaking }
@@ -16,6 +16,23 @@ pub data Briefing {
   first: List<Hop>,               // the arrivals at which the train is first
   overtakings: List<Overtaking>,  // those that are still to come
   tips: List<Tip>,
+}
+
+// The first arrivals and the tips hold for everyone who hears the announcement.
+pub spec fn is_sound(timetable: Timetable, briefing: Briefing) -> Bool {
+  departure = briefing.departure
+  here = departure.from.station
+  (every hop in briefing.first {
+    ride(timetable, departure).has(hop)
+      and is_unbeaten(timetable, here, briefing.start, hop.to.station, hop.arrive)
+  })
+    and every tip in briefing.tips {
+      can_be_followed(timetable, departure, tip) and match tip.way {
+        :change(connection) => ride(timetable, departure).has(connection.off)
+          and is_unbeaten(timetable, here, departure.depart, tip.station, tip.arrival)
+        :wait_for(_) => is_unbeaten(timetable, here, briefing.start, tip.station, tip.arrival)
+      }
+    }
 }
 
 pub data Planner { network: Network, overtakings: List<List<Overtaking>>, lead: Lead }
@@ -43,18 +60,8 @@ pub fn Planner.briefings(self, platform: Platform) -> List<Briefing> {
     every b in a + 1..result.size { result[a].departure.depart <= result[b].start }
   }
 
-  // Nobody who hears that the train is first could have got there sooner some other way.
-  claim every each in result {
-    every hop in each.first {
-      is_unbeaten(
-        @network.timetable, each.departure.from.station, each.start, hop.to.station, hop.arrive,
-      )
-    }
-  }
-
-  claim every each in result {
-    every tip in each.tips { can_be_followed(@network.timetable, each.departure, tip) }
-  }
+  claim every each in result { each.start <= each.departure.depart }
+  claim every each in result { is_sound(@network.timetable, each) }
 
   departures = @network.timetable.departures_from(platform)
   List.filled_by(departures.size, at => {
@@ -77,6 +84,12 @@ pub fn Briefing.first_stops(self) -> List<StationId> { @first.map(hop => hop.to.
 
 // Returns each way that the tips name, with the stations that it's for.
 pub fn Briefing.ways(self) -> Map<Way, List<StationId>> {
+  claim every way, stations in result {
+    not stations.is_empty() and every station in stations {
+      any tip in @tips { tip.way == way and tip.station == station }
+    }
+  }
+
   var ways = Map<Way, List<StationId>>()
   for tip in @tips { ways.get_or_insert(tip.way, []).push(tip.station) }
   ways

@@ -1,6 +1,8 @@
 // Turns a briefing into the facts that a topic's patterns can state, in no particular language.
-import ./briefing { Briefing }
+import ./advice { Connection, Way }
+import ./briefing { Briefing, is_sound }
 import ./clock { Time }
+import ./journeys { has_time, is_quickest, is_unbeaten, ride, runs }
 import ./line { Platform, StationId }
 import ./patterns { Slot, Topic }
 import ./timetable { Hop, KindId, Timetable }
@@ -12,6 +14,39 @@ pub data Fact {
   stations: List<StationId> = [],
   at: StationId? = none,
   other: Hop? = none,
+}
+
+// What a passenger who hears a fact at `since` or later takes it to mean. A change is judged from
+// the departure, since it's for those who have boarded.
+pub spec fn is_true(timetable: Timetable, since: Time, fact: Fact) -> Bool {
+  departure = fact.departure
+  here = departure.from.station
+  hops = ride(timetable, departure)
+  match fact.topic {
+    :first => every station in fact.stations {
+      is_quickest(timetable, departure, here, since, station)
+    }
+    :first_as_far_as => any last in 0..hops.size {
+      fact.at == hops[last].to.station and every at in 0..=last {
+        is_unbeaten(timetable, here, since, hops[at].to.station, hops[at].arrive)
+      }
+    }
+    :connection => fact.other is some(on)
+      and runs(timetable, on)
+      and (any off in hops {
+        fact.at == off.to.station and has_time(timetable, off.to, off.arrive, on)
+      })
+      and every station in fact.stations {
+        is_quickest(timetable, on, here, departure.depart, station)
+      }
+    :wait_for => fact.other is some(other)
+      and runs(timetable, other)
+      and has_time(timetable, departure.from, departure.depart, other)
+      and every station in fact.stations { is_quickest(timetable, other, here, since, station) }
+
+    // A departure states only its slots. The other topics are left to the tests.
+    :departure | :every_station | :skips | :passed | :overtaken => true
+  }
 }
 
 pub type Value = stations(List<StationId>) | platform(Platform) | time(Time) | kind(KindId)
@@ -57,7 +92,36 @@ fn one_for(topic: Topic, departure: Hop, stations: [StationId]) -> List<Fact> {
   if stations.is_empty() { [] } else { [Fact { topic, departure, stations }] }
 }
 
+fn fact_for(departure: Hop, way: Way, stations: [StationId]) -> Fact {
+  match way {
+    :change(Connection { off, on }) => Fact {
+      topic: :connection,
+      departure,
+      stations,
+      at: off.to.station,
+      other: on,
+    }
+    :wait_for(other) => Fact { topic: :wait_for, departure, stations, other }
+  }
+}
+
+fn advice_in(briefing: Briefing, timetable: ProofOnly<Timetable>) -> List<Fact> {
+  claim every fact in result { fact.departure == briefing.departure }
+  claim if is_sound(timetable, briefing) {
+    every fact in result { is_true(timetable, briefing.start, fact) }
+  }
+
+  briefing.ways().map((way, stations) => fact_for(briefing.departure, way, stations))
+}
+
+// Returns all that there is to say on a topic.
 pub fn about(topic: Topic, timetable: Timetable, briefing: Briefing) -> List<Fact> {
+  claim every fact in result { fact.topic == topic and fact.departure == briefing.departure }
+  claim if topic is :departure { result.size == 1 }
+  claim if is_sound(timetable, briefing) {
+    every fact in result { is_true(timetable, briefing.start, fact) }
+  }
+
   departure = briefing.departure
   match topic {
     :departure => [Fact { topic, departure }]
@@ -74,13 +138,7 @@ pub fn about(topic: Topic, timetable: Timetable, briefing: Briefing) -> List<Fac
       []
     }
     :passed | :overtaken => overtaken_at_stops(briefing, topic)
-    :connection => briefing.ways().filter_map((way, stations) => {
-      :change(connection) = way else return none
-      Fact { topic, departure, stations, at: connection.off.to.station, other: connection.on }
-    })
-    :wait_for => briefing.ways().filter_map((way, stations) => {
-      :wait_for(other) = way else return none
-      Fact { topic, departure, stations, other }
-    })
+    :connection | :wait_for =>
+      advice_in(briefing, proof_only(timetable)).filter(fact => fact.topic == topic)
   }
 }

@@ -58,6 +58,26 @@ pub spec fn stops_by(timetable: Timetable, departure: Hop, to: StationId, deadli
     }
 }
 
+// The hops that a train makes from this departure on.
+pub spec fn ride(timetable: Timetable, departure: Hop) -> [Hop] {
+  train = timetable.trains.get(Int(departure.train)) else return []
+  if departure.position <= train.hops.size { train.hops[departure.position..] } else { [] }
+}
+
+// The train that makes this departure goes on to stop at `to`, and no journey that leaves `from` at
+// `since` or later gets there sooner.
+pub spec fn is_quickest(
+  timetable: Timetable,
+  departure: Hop,
+  from: StationId,
+  since: Int,
+  to: StationId,
+) -> Bool {
+  any hop in ride(timetable, departure) {
+    hop.to.station == to and is_unbeaten(timetable, from, since, to, hop.arrive)
+  }
+}
+
 pub fn can_catch(timetable: Timetable, platform: Platform, time: Time, departure: Hop) -> Bool {
   claim result == has_time(timetable, platform, time, departure)
 

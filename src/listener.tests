@@ -126,7 +126,8 @@ test "a listener is told all about the train, and can follow the advice" (drawn:
   for id: StationId, _ in timetable.line.stations {
     for platform in timetable.line.platforms_at(id) {
       var previous = 0
-      for announcement in for_platform(planner, patterns, recordings, platform) {
+      briefings = planner.briefings(platform)
+      for at, announcement in for_platform(planner, patterns, recordings, platform) {
         departure = announcement.departure
         since = max(previous, departure.depart - planner.lead)
         previous = departure.depart
@@ -139,7 +140,14 @@ test "a listener is told all about the train, and can follow the advice" (drawn:
         (heard, expected) = (sentences_heard(announcement), listener.expected())
         expect announcement.cues.ja[0].start == since * 1000
         expect heard.first_items(expected.size) == expected
-        expect heard[expected.size..].filter(advice => not listener.can_follow(advice)) == []
+
+        // Whether the briefing has every tip is tested in advice.tests.
+        advice = heard[expected.size..]
+        expect advice.filter(each => not listener.can_follow(each)) == []
+        expect advice
+            .flat_map(each => copy each[if each[0] == "connection" { 5 } else { 4 }..])
+            .sorted()
+          == briefings[at].tips.map(tip => listener.name(tip.station)).sorted()
       }
     }
   }
