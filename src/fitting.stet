@@ -19,8 +19,8 @@ pub type Spoken {
   }
 
 pub fn Spoken.new(recordings: Recordings, sentence: Sentence, position: Size) -> Spoken? {
-  ja = try recordings.clips(:ja, sentence.words.ja)
-  en = try recordings.clips(:en, sentence.words.en)
+  ja = try recordings.clips(:ja, sentence.words(:ja))
+  en = try recordings.clips(:en, sentence.words(:en))
   Spoken { position, priority: sentence.priority, clips: Bilingual { ja, en } }
 }
 

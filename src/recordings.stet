@@ -43,7 +43,7 @@ pub fn Recordings.length(self, language: Language, word: Word) -> Length? {
 // Returns the phrases of a sentence that have no recording.
 pub fn Recordings.missing(self, sentence: Sentence) -> List<Phrase> {
   Language.all.flat_map(
-    language => sentence.words.get(language)
+    language => sentence.words(language)
       .filter(word => word.role is not :mark and @length(language, word) is none)
       .map(word => Phrase { language, text: word.text })
   )

@@ -1,11 +1,16 @@
 // Fills the patterns in. Both languages are made from one fact, and stay together from then on.
-import ./briefing { Briefing }
+part proofs/sentences
+
+import ./briefing { Briefing, is_sound }
 import ./clock { Time }
-import ./facts { Fact, Value }
+import ./facts { Fact, Value, is_true }
 import ./language { Bilingual, Language }
 import ./line { StationId }
-import ./patterns { Part, Pattern, Priority }
+import ./patterns { Part, Pattern, Priority, Slot }
 import ./timetable { Timetable }
+import ./wording {
+  is_made_from, is_matched, lists, names_the_same, says_part, says_parts, stations_in,
+}
 
 // A mark is only written. The others are spoken, each from one recording.
 pub type Role = mark | phrase | station(StationId)
@@ -15,18 +20,38 @@ pub spec fn names(words: [Word], station: StationId) -> Bool {
   any word in words { word.role == :station(station) }
 }
 
-pub type Sentence { pub readonly priority: Priority, pub readonly words: Bilingual<List<Word>> }
-  claim every station: StationId { names(@words.ja, station) == names(@words.en, station) }
+// What one part of a pattern became. The pattern's own text has no slot.
+pub data Piece { slot: Slot?, words: List<Word> }
+
+pub spec fn words_in(pieces: [Piece]) -> [Word] { pieces.flat_map(piece => piece.words) }
+
+pub type Sentence {
+  pub readonly priority: Priority,
+  pub readonly fact: Fact,
+  pub readonly pieces: Bilingual<List<Piece>>,
+}
+  claim names_the_same(@pieces)
+  claim every station: StationId {
+    names(words_in(@pieces.ja), station) == names(words_in(@pieces.en), station)
+  }
+
+pub fn Sentence.words(self, language: Language) -> List<Word> {
+  claim result == words_in(@pieces.get(language))
+
+  @pieces.get(language).flat_map(piece => piece.words)
+}
 
 pub fn Sentence.text(self, language: Language) -> Text {
-  @words.get(language).map(word => word.text).join("")
+  @words(language).map(word => word.text).join("")
 }
 
 fn phrase(text: Str) -> Word { Word { text, role: :phrase } }
 fn mark(text: Str) -> Word { Word { text, role: :mark } }
 
 // The hour and the minute are recorded apart. In English, ":05" is said "oh five".
-fn time_words(time: Time, language: Language) -> List<Word> {
+pub fn time_words(time: Time, language: Language) -> List<Word> {
+  claim result.size == 2 and stations_in(result).size == 0
+
   hour = time / 3600 % 24
   minute = time / 60 % 60
   match language {
@@ -43,10 +68,12 @@ fn separator(language: Language, is_last: Bool) -> List<Word> {
 }
 
 fn station_words(timetable: Timetable, stations: [StationId], language: Language) -> List<Word> {
-  claim every station: StationId { names(result, station) == stations.has(station) }
+  claim lists(timetable, result, stations, language)
 
   var words = List<Word>()
   for at, station in stations {
+    invariant lists(timetable, words, stations[..at], language)
+
     if at > 0 {
       words.append(separator(language, is_last: at == stations.size - 1))
     }
@@ -69,42 +96,33 @@ fn value_words(timetable: Timetable, value: Value, language: Language) -> List<W
   }
 }
 
-spec fn is_filled_with(timetable: Timetable, part: Part, fact: Fact, station: StationId) -> Bool {
-  part is :slot(slot)
-    and fact.value(timetable, slot) is some(:stations(stations))
-    and stations.has(station)
-}
-
-fn part_words(timetable: Timetable, part: Part, fact: Fact, language: Language) -> List<Word> {
-  claim every station: StationId {
-    names(result, station) == is_filled_with(timetable, part, fact, station)
-  }
+fn fill_part(timetable: Timetable, part: Part, fact: Fact, language: Language) -> Piece {
+  claim says_part(timetable, result, fact, part, language)
 
   match part {
-    :phrase(text) => [phrase(text)]
-    :mark(text) => [mark(text)]
+    :phrase(text) => Piece { slot: none, words: [phrase(text)] }
+    :mark(text) => Piece { slot: none, words: [mark(text)] }
     :slot(slot) => {
       value = fact.value(timetable, slot) else panic("a fact has every slot that its topic offers")
-      value_words(timetable, value, language)
+      Piece { slot, words: value_words(timetable, value, language) }
     }
   }
 }
 
-fn fill(timetable: Timetable, parts: [Part], fact: Fact, language: Language) -> List<Word> {
-  claim every station: StationId {
-    names(result, station) == any part in parts { is_filled_with(timetable, part, fact, station) }
-  }
+fn fill(timetable: Timetable, parts: [Part], fact: Fact, language: Language) -> List<Piece> {
+  claim says_parts(timetable, result, fact, parts, language)
 
-  var words = List<Word>()
-  for part in parts { words.append(part_words(timetable, part, fact, language)) }
-
-  words
+  parts.map(part => fill_part(timetable, part, fact, language))
 }
 
 fn Sentence.new(timetable: Timetable, pattern: Pattern, fact: Fact) -> Sentence {
+  require fact.topic == pattern.topic
+  claim result.fact == fact and is_made_from(timetable, result, pattern)
+
   ja = fill(timetable, pattern.parts.ja, fact, :ja)
   en = fill(timetable, pattern.parts.en, fact, :en)
-  Sentence { priority: pattern.priority, words: Bilingual { ja, en } }
+  proof fillings_agree(timetable, pattern, fact, Bilingual { ja, en })
+  Sentence { priority: pattern.priority, fact, pieces: Bilingual { ja, en } }
 }
 
 // Returns all that there is to say about a departure, in the order of the patterns.

@@ -47,6 +47,17 @@ test "first arrivals, overtakings and tips each have their topics" {
   expect said("L1", "wait_for", "\{stations}: {other}") == ["F: Express F 8:07 2"]
 }
 
+test "a language may move a slot or repeat it, and its stations stay the same" {
+  planner = Planner(from_trains(trains), 90)
+  timetable = planner.network.timetable
+  briefing = planner.briefings(departure(timetable, "X1", "A").from)[0]
+  row = `connection,1,{stations}へは{at}、{at}で,At {at} for {stations}`
+  patterns = read_patterns("topic,priority,ja,en\ndeparture,required,あ,a\n{row}")
+  sentence = script(timetable, patterns, briefing)[1]
+  expect sentence.text(:ja) == "大門へは千歳、千歳で"
+  expect sentence.text(:en) == "At C for D"
+}
+
 test "first as far as a stop means first at every stop on the way" {
   planner =
     Planner(from_trains(["L1: A1 8:00, B1 8:02, C1 8:09, D1 8:11", "X1: A2 8:01, C2 8:04"]), 90)
