@@ -1,9 +1,8 @@
 // Chooses the sentences that there's time for.
 import ./language { Bilingual }
-import ./line { StationId }
 import ./patterns { Priority }
-import ./recordings { Clip, Recordings, plays_name }
-import ./sentences { Sentence }
+import ./recordings { Clip, Recordings, are_clips_of }
+import ./sentences { Sentence, phrases_of }
 
 // The silence after each sentence, in milliseconds.
 pub const pause = 500
@@ -14,11 +13,18 @@ pub type Spoken {
   pub readonly priority: Priority,
   pub readonly clips: Bilingual<List<Clip>>,
 }
-  claim every station: StationId {
-    plays_name(@clips.ja, station) == plays_name(@clips.en, station)
-  }
+
+pub spec fn is_recording_of(recordings: Recordings, spoken: Spoken, sentence: Sentence) -> Bool {
+  spoken.priority == sentence.priority
+    and are_clips_of(recordings, :ja, spoken.clips.ja, phrases_of(sentence, :ja))
+    and are_clips_of(recordings, :en, spoken.clips.en, phrases_of(sentence, :en))
+}
 
 pub fn Spoken.new(recordings: Recordings, sentence: Sentence, position: Size) -> Spoken? {
+  claim if result is some(spoken) {
+    spoken.position == position and is_recording_of(recordings, spoken, sentence)
+  }
+
   ja = try recordings.clips(:ja, sentence.words(:ja))
   en = try recordings.clips(:en, sentence.words(:en))
   Spoken { position, priority: sentence.priority, clips: Bilingual { ja, en } }
@@ -47,6 +53,18 @@ fn Spoken.rank(self) -> Int {
   }
 }
 
+pub spec fn is_in_script_order(sentences: [Spoken]) -> Bool {
+  every a in 0..sentences.size {
+    every b in a + 1..sentences.size { sentences[a].position < sentences[b].position }
+  }
+}
+
+spec fn are_distinct(sentences: [Spoken]) -> Bool {
+  every a in 0..sentences.size {
+    every b in 0..sentences.size { a == b or sentences[a].position != sentences[b].position }
+  }
+}
+
 // Returns the sentences to play in `room` milliseconds, in the script's order, or none if the
 // required ones don't fit. Optional ones are tried by rank, and each is kept if it still fits.
 pub fn choose(sentences: [Spoken], room: Int) -> List<Spoken>? {
@@ -56,6 +74,8 @@ pub fn choose(sentences: [Spoken], room: Int) -> List<Spoken>? {
   claim if result is some(kept) {
     every each in kept { sentences.has(each) }
   }
+
+  claim if result is some(kept) and is_in_script_order(sentences) { is_in_script_order(kept) }
 
   // A sentence is dropped only if it's optional, and there's really no time for it.
   claim if result is some(kept) {
@@ -75,7 +95,10 @@ pub fn choose(sentences: [Spoken], room: Int) -> List<Spoken>? {
   if used > room { return none }
 
   optional = sentences.filter(each => each.priority is :optional(_)).sorted_by(each => each.rank())
+  prove if is_in_script_order(sentences) { are_distinct(optional) }
   for at, each in optional {
+    invariant if is_in_script_order(sentences) { are_distinct(kept) }
+    invariant every one in kept { one.priority is :required or optional[..at].has(one) }
     invariant used == time_for_all(kept) and used <= room
     invariant every one in kept { sentences.has(one) }
     invariant every one in sentences { one.priority is :optional(_) or kept.has(one) }
@@ -88,5 +111,6 @@ pub fn choose(sentences: [Spoken], room: Int) -> List<Spoken>? {
   }
 
   kept.sort_by(each => each.position)
+  prove if is_in_script_order(sentences) { are_distinct(kept) }
   kept
 }

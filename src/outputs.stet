@@ -60,8 +60,9 @@ pub fn Shortfall.add(
   @departures += 1
   if announcement.is_silent() { @silent_departures += 1 }
   for omission in announcement.omissions {
+    sentence = announcement.script[omission.position]
     if omission.reason is :no_time and not announcement.is_silent() { @dropped_for_time += 1 }
-    for phrase in Set.of(recordings.missing(omission.sentence)) { @uses.increment(phrase) }
+    for phrase in Set.of(recordings.missing(sentence)) { @uses.increment(phrase) }
     @left_out.write_row([
       timetable.station(departure.from.station).code,
       timetable.line.label(departure.from),
@@ -69,8 +70,8 @@ pub fn Shortfall.add(
       timetable.trains[departure.train].code,
       if announcement.is_silent() { "no" } else { "yes" },
       omission.reason.text,
-      omission.sentence.text(:ja),
-      omission.sentence.text(:en),
+      sentence.text(:ja),
+      sentence.text(:en),
     ])
   }
 }

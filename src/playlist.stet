@@ -1,13 +1,17 @@
 // Lays each platform's announcements out in time, in milliseconds since midnight.
+part proofs/playlist
+
 import ./briefing { Briefing, Planner }
 import ./clock { Time, day_start }
-import ./fitting { Spoken, pause, time_for, time_for_all }
+import ./facts { is_true }
+import ./fitting { Spoken, is_in_script_order, is_recording_of, pause, time_for, time_for_all }
 import ./language { Bilingual, Language }
 import ./line { Platform, StationId }
 import ./patterns { Pattern }
-import ./recordings { Clip, Recordings, plays_name }
-import ./sentences { Sentence, Word }
+import ./recordings { Clip, Recordings, length_of }
+import ./sentences { Sentence, Word, names, phrases_of }
 import ./timetable { Hop, leaving }
+import ./wording { is_made_from }
 
 pub data Cue { start: Int, end: Int, word: Word }
 
@@ -22,15 +26,24 @@ pub spec fn announces(cues: [Cue], station: StationId) -> Bool {
   any cue in cues { cue.word.role == :station(station) }
 }
 
+// The cues play just these clips, each for its whole length.
+spec fn plays(cues: [Cue], clips: [Clip]) -> Bool {
+  cues.size == clips.size and every at, cue in cues {
+    cue.word == clips[at].word and cue.end - cue.start == clips[at].length
+  }
+}
+
+spec fn clips_in(sentences: [Spoken], language: Language) -> [Clip] {
+  sentences.flat_map(each => each.clips.get(language))
+}
+
 // One language's half of an announcement. It ends after the pause that follows its last sentence.
 data Half { cues: List<Cue>, end: Int }
 
 fn Half.add_sentence(edit self, clips: [Clip], from: ProofOnly<Int>) {
+  claim (old @cues).is_prefix_of(@cues) and plays(@cues[(old @cues).size..], clips)
   proved require plays_within(@cues, from, @end) and from <= @end
   claim plays_within(@cues, from, @end) and @end == old @end + time_for(clips) and @end >= old @end
-  claim every station: StationId {
-    announces(@cues, station) == (announces(old @cues, station) or plays_name(clips, station))
-  }
 
   for clip in clips {
     invariant plays_within(@cues, from, @end) and @end >= old @end
@@ -43,15 +56,14 @@ fn Half.add_sentence(edit self, clips: [Clip], from: ProofOnly<Int>) {
 }
 
 fn Half.new(sentences: [Spoken], language: Language, start: Int) -> Half {
+  claim plays(result.cues, clips_in(sentences, language))
   claim plays_within(result.cues, start, result.end) and start <= result.end
   claim result.end == start + sentences.sum(each => time_for(each.clips.get(language)))
-  claim every station: StationId {
-    announces(result.cues, station)
-      == any each in sentences { plays_name(each.clips.get(language), station) }
-  }
 
   var half = Half { cues: [], end: start }
-  for sentence in sentences {
+  for at, sentence in sentences {
+    invariant plays(half.cues, clips_in(sentences[..at], language))
+
     half.add_sentence(sentence.clips.get(language), proof_only(start))
   }
 
@@ -60,10 +72,8 @@ fn Half.new(sentences: [Spoken], language: Language, start: Int) -> Half {
 
 // The whole announcement is played in Japanese, and then in English.
 fn lay_out(sentences: [Spoken], start: Int) -> Bilingual<List<Cue>> {
+  claim plays(result.ja, clips_in(sentences, :ja)) and plays(result.en, clips_in(sentences, :en))
   claim plays_within(result.ja + result.en, start, start + time_for_all(sentences))
-  claim every station: StationId {
-    announces(result.ja, station) == announces(result.en, station)
-  }
 
   ja = Half(sentences, :ja, start)
   en = Half(sentences, :en, ja.end)
@@ -76,11 +86,14 @@ pub table Reason | text: Str {
   train_silent   | "the train isn't announced"
 }
 
-pub data Omission { sentence: Sentence, reason: Reason }
+// A sentence that isn't played, by its position in the script.
+pub data Omission { position: Size, reason: Reason }
 
 pub data Announcement {
   departure: Hop,
   start: Time,
+  script: List<Sentence>,  // all that there is to say
+  played: List<Size>,      // the positions in the script of what's said
   cues: Bilingual<List<Cue>>,
   omissions: List<Omission>,
 }
@@ -98,6 +111,31 @@ pub spec fn has_same_stations(announcement: Announcement) -> Bool {
   }
 }
 
+spec fn phrases_at(script: [Sentence], position: Int, language: Language) -> [Word] {
+  if script.get(position) is some(sentence) { phrases_of(sentence, language) } else { [] }
+}
+
+// What's heard in a language is the played sentences, whole, in the script's order, and nothing
+// else.
+pub spec fn is_heard(announcement: Announcement, language: Language) -> Bool {
+  played = announcement.played
+  (every at in played { at < announcement.script.size })
+    and (every at in 1..played.size { played[at - 1] < played[at] })
+    and announcement.cues.get(language).map(cue => cue.word)
+      == played.flat_map(at => phrases_at(announcement.script, at, language))
+}
+
+// Each cue has a recording, and lasts just as long.
+pub spec fn is_playable(
+  recordings: Recordings,
+  announcement: Announcement,
+  language: Language,
+) -> Bool {
+  every cue in announcement.cues.get(language) {
+    length_of(recordings, language, cue.word) is some(length) and cue.end - cue.start == length
+  }
+}
+
 fn omissions(script: [Sentence], recorded: [Spoken], kept: [Spoken], room: Int) -> List<Omission> {
   is_silent = kept.is_empty()
   is_rushed = fitting.choose(recorded, room) is none
@@ -112,19 +150,33 @@ fn omissions(script: [Sentence], recorded: [Spoken], kept: [Spoken], room: Int) 
       :train_silent
     }
 
-    found.push(Omission { sentence, reason })
+    found.push(Omission { position, reason })
   }
 
   found
 }
 
-fn announce(briefing: Briefing, script: [Sentence], recordings: Recordings) -> Announcement {
+fn announce(
+  briefing: Briefing,
+  take script: List<Sentence>,
+  recordings: Recordings,
+) -> Announcement {
   claim result.departure == briefing.departure and result.start == briefing.start
+  claim result.script == script
+  claim every language: Language {
+    is_heard(result, language) and is_playable(recordings, result, language)
+  }
+
   claim has_same_stations(result)
   claim plays_within(all_cues(result), briefing.start * 1000, briefing.departure.depart * 1000)
 
   var recorded = List<Spoken>(), is_complete = true
   for position, sentence in script {
+    invariant is_in_script_order(recorded)
+    invariant every each in recorded {
+      each.position < position and is_recording_of(recordings, each, script[each.position])
+    }
+
     if Spoken(recordings, sentence, position) is some(spoken) {
       recorded.push(spoken)
     } else if sentence.priority is :required {
@@ -139,12 +191,19 @@ fn announce(briefing: Briefing, script: [Sentence], recordings: Recordings) -> A
     []
   }
 
-  Announcement {
+  announcement = Announcement {
     departure: briefing.departure,
     start: briefing.start,
     cues: lay_out(kept, briefing.start * 1000),
     omissions: omissions(script, recorded, kept, room),
+    played: kept.map(each => each.position),
+    script,
   }
+
+  proof cues_follow_script(recordings, announcement, kept, :ja)
+  proof cues_follow_script(recordings, announcement, kept, :en)
+  proof halves_agree(announcement)
+  announcement
 }
 
 // Returns an announcement for each of the platform's departures, in order of time.
@@ -182,6 +241,22 @@ pub fn for_platform(
   }
 
   claim every each in result { has_same_stations(each) }
+
+  // Both languages play the same sentences, and only from recordings that exist.
+  claim every each in result {
+    every language: Language {
+      is_heard(each, language) and is_playable(recordings, each, language)
+    }
+  }
+
+  // Each sentence is one of the patterns, filled in from a true fact about that departure.
+  claim every each in result {
+    every sentence in each.script {
+      sentence.fact.departure == each.departure
+        and is_true(planner.network.timetable, each.start, sentence.fact)
+        and any pattern in patterns { is_made_from(planner.network.timetable, sentence, pattern) }
+    }
+  }
 
   planner.briefings(platform).map(
     briefing => announce(

@@ -2,8 +2,7 @@
 import csv
 import unicode
 import ./language { Bilingual, Language }
-import ./line { StationId }
-import ./sentences { Sentence, Word, names }
+import ./sentences { Sentence, Word, phrases_of, spoken_in }
 import ./sheet
 
 // In milliseconds. Nothing longer than a day could be played in a day's service.
@@ -36,7 +35,21 @@ pub fn read_recordings(text: Str) -> Recordings {
   Recordings { lengths }
 }
 
+// The length that phrases.csv gives a word, in milliseconds.
+pub spec fn length_of(recordings: Recordings, language: Language, word: Word) -> Length? {
+  match language {
+    :ja => recordings.lengths.ja.get(word.text)
+    :en => recordings.lengths.en.get(word.text)
+  }
+}
+
+pub spec fn has_recordings(recordings: Recordings, language: Language, words: [Word]) -> Bool {
+  every word in words { length_of(recordings, language, word) is not none }
+}
+
 pub fn Recordings.length(self, language: Language, word: Word) -> Length? {
+  claim result == length_of(self, language, word)
+
   @lengths.get(language).get(word.text)
 }
 
@@ -52,15 +65,21 @@ pub fn Recordings.missing(self, sentence: Sentence) -> List<Phrase> {
 // A spoken word, with the length of its recording.
 pub data Clip { word: Word, length: Length }
 
-pub spec fn plays_name(clips: [Clip], station: StationId) -> Bool {
-  any clip in clips { clip.word.role == :station(station) }
+// The clips are these words' recordings, in order.
+pub spec fn are_clips_of(
+  recordings: Recordings,
+  language: Language,
+  clips: [Clip],
+  words: [Word],
+) -> Bool {
+  clips.map(clip => clip.word) == words
+    and every clip in clips { length_of(recordings, language, clip.word) == clip.length }
 }
 
 // Returns none if any of the words is still to be recorded.
 pub fn Recordings.clips(self, language: Language, words: [Word]) -> List<Clip>? {
-  claim if result is some(clips) {
-    every station: StationId { plays_name(clips, station) == names(words, station) }
-  }
+  claim (result is not none) == has_recordings(self, language, spoken_in(words))
+  claim if result is some(clips) { are_clips_of(self, language, clips, spoken_in(words)) }
 
   var clips = List<Clip>()
   for word in words {

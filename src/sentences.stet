@@ -25,6 +25,8 @@ pub data Piece { slot: Slot?, words: List<Word> }
 
 pub spec fn words_in(pieces: [Piece]) -> [Word] { pieces.flat_map(piece => piece.words) }
 
+pub spec fn spoken_in(words: [Word]) -> [Word] { words.filter(word => word.role is not :mark) }
+
 pub type Sentence {
   pub readonly priority: Priority,
   pub readonly fact: Fact,
@@ -34,6 +36,11 @@ pub type Sentence {
   claim every station: StationId {
     names(words_in(@pieces.ja), station) == names(words_in(@pieces.en), station)
   }
+
+// The phrases that have to be played to say a sentence.
+pub spec fn phrases_of(sentence: Sentence, language: Language) -> [Word] {
+  spoken_in(words_in(sentence.pieces.get(language)))
+}
 
 pub fn Sentence.words(self, language: Language) -> List<Word> {
   claim result == words_in(@pieces.get(language))
@@ -127,6 +134,21 @@ fn Sentence.new(timetable: Timetable, pattern: Pattern, fact: Fact) -> Sentence 
 
 // Returns all that there is to say about a departure, in the order of the patterns.
 pub fn script(timetable: Timetable, patterns: [Pattern], briefing: Briefing) -> List<Sentence> {
+  claim every sentence in result {
+    sentence.fact.departure == briefing.departure
+      and any pattern in patterns { is_made_from(timetable, sentence, pattern) }
+  }
+
+  claim if is_sound(timetable, briefing) {
+    every sentence in result { is_true(timetable, briefing.start, sentence.fact) }
+  }
+
+  claim every pattern in patterns {
+    if pattern.topic is :departure {
+      any sentence in result { is_made_from(timetable, sentence, pattern) }
+    }
+  }
+
   patterns.flat_map(
     pattern => facts.about(pattern.topic, timetable, briefing)
       .map(fact => Sentence(timetable, pattern, fact))
