@@ -1,7 +1,7 @@
 // Chooses the sentences that there's time for.
-import ./language { Bilingual }
+import ./language { Bilingual, Language }
 import ./patterns { Priority }
-import ./recordings { Clip, Recordings, are_clips_of }
+import ./recordings { Clip, Recordings, are_clips_of, is_recorded, length_of }
 import ./sentences { Sentence, phrases_of }
 
 // The silence after each sentence, in milliseconds.
@@ -20,7 +20,18 @@ pub spec fn is_recording_of(recordings: Recordings, spoken: Spoken, sentence: Se
     and are_clips_of(recordings, :en, spoken.clips.en, phrases_of(sentence, :en))
 }
 
+spec fn time_in(recordings: Recordings, sentence: Sentence, language: Language) -> Int {
+  phrases_of(sentence, language).sum(word => length_of(recordings, language, word) else 0) + pause
+}
+
+// How long a recorded sentence takes in both languages, going by phrases.csv.
+pub spec fn time_to_say(recordings: Recordings, sentence: Sentence) -> Int {
+  time_in(recordings, sentence, :ja) + time_in(recordings, sentence, :en)
+}
+
 pub fn Spoken.new(recordings: Recordings, sentence: Sentence, position: Size) -> Spoken? {
+  claim (result is not none) == is_recorded(recordings, sentence)
+  claim if result is some(spoken) { time_for_both(spoken) == time_to_say(recordings, sentence) }
   claim if result is some(spoken) {
     spoken.position == position and is_recording_of(recordings, spoken, sentence)
   }

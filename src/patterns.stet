@@ -117,7 +117,15 @@ fn read_pattern(origin: Origin, row: PatternRow) -> Pattern {
   Pattern { topic: row.topic, priority, parts: Bilingual { ja, en } }
 }
 
+pub spec fn has_required_departure(patterns: [Pattern]) -> Bool {
+  any pattern in patterns {
+    pattern.topic is :departure and pattern.priority is :required
+  }
+}
+
 pub fn read_patterns(text: Str) -> List<Pattern> {
+  claim if succeeds { has_required_departure(result) }
+
   patterns =
     sheet.rows<PatternRow>("patterns.csv", text).map(((origin, row)) => read_pattern(origin, row))
 

@@ -4,11 +4,14 @@ part proofs/playlist
 import ./briefing { Briefing, Planner }
 import ./clock { Time, day_start }
 import ./facts { is_true }
-import ./fitting { Spoken, is_in_script_order, is_recording_of, pause, time_for, time_for_all }
+import ./fitting {
+  Spoken, is_in_script_order, is_recording_of, pause, time_for, time_for_all, time_for_both,
+  time_to_say,
+}
 import ./language { Bilingual, Language }
 import ./line { Platform, StationId }
-import ./patterns { Pattern }
-import ./recordings { Clip, Recordings, length_of }
+import ./patterns { Pattern, has_required_departure }
+import ./recordings { Clip, Recordings, is_recorded, length_of }
 import ./sentences { Sentence, Word, names, phrases_of }
 import ./timetable { Hop, leaving }
 import ./wording { is_made_from }
@@ -99,7 +102,7 @@ pub data Announcement {
 }
 
 // A train isn't announced at all if one of its required sentences can't be.
-pub fn Announcement.is_silent(self) -> Bool { @cues.ja.is_empty() }
+pub fn Announcement.is_silent(self) -> Bool { @played.is_empty() }
 
 pub spec fn all_cues(announcement: Announcement) -> [Cue] {
   announcement.cues.ja + announcement.cues.en
@@ -136,7 +139,59 @@ pub spec fn is_playable(
   }
 }
 
+spec fn room_for(announcement: Announcement) -> Int {
+  (announcement.departure.depart - announcement.start) * 1000
+}
+
+spec fn time_at(recordings: Recordings, script: [Sentence], position: Int) -> Int {
+  if script.get(position) is some(sentence) { time_to_say(recordings, sentence) } else { 0 }
+}
+
+spec fn required_time(recordings: Recordings, script: [Sentence]) -> Int {
+  script.filter(each => each.priority is :required).sum(each => time_to_say(recordings, each))
+}
+
+spec fn has_required_recordings(recordings: Recordings, script: [Sentence]) -> Bool {
+  every each in script {
+    each.priority is :optional(_) or is_recorded(recordings, each)
+  }
+}
+
+// The required sentences are all recorded, and there's time for them before the train leaves.
+pub spec fn can_be_announced(recordings: Recordings, announcement: Announcement) -> Bool {
+  has_required_recordings(recordings, announcement.script)
+    and required_time(recordings, announcement.script) <= room_for(announcement)
+}
+
+// A sentence that isn't played is optional, and is either unrecorded or too long for what's left.
+pub spec fn plays_all_it_can(recordings: Recordings, announcement: Announcement) -> Bool {
+  spare = room_for(announcement)
+    - announcement.played.sum(at => time_at(recordings, announcement.script, at))
+  every at, sentence in announcement.script {
+    announcement.played.has(at)
+      or (sentence.priority is :optional(_)
+        and (not is_recorded(recordings, sentence) or time_to_say(recordings, sentence) > spare))
+  }
+}
+
+// The omissions are just the sentences that aren't played, and say which of them lack a recording.
+pub spec fn owns_up(recordings: Recordings, announcement: Announcement) -> Bool {
+  announcement.omissions.map(each => each.position)
+      == range_list(0, announcement.script.size).filter(at => not announcement.played.has(at))
+    and every each in announcement.omissions {
+      announcement.script.get(each.position) is some(sentence)
+        and (each.reason is :unrecorded) == not is_recorded(recordings, sentence)
+    }
+}
+
 fn omissions(script: [Sentence], recorded: [Spoken], kept: [Spoken], room: Int) -> List<Omission> {
+  claim result.map(each => each.position)
+    == range_list(0, script.size).filter(at => not kept.any(each => each.position == at))
+  claim every one in result {
+    one.position < script.size
+      and (one.reason is :unrecorded) == not recorded.any(each => each.position == one.position)
+  }
+
   is_silent = kept.is_empty()
   is_rushed = fitting.choose(recorded, room) is none
   var found = List<Omission>()
@@ -156,6 +211,38 @@ fn omissions(script: [Sentence], recorded: [Spoken], kept: [Spoken], room: Int) 
   found
 }
 
+// The sentences that can be played in both languages. It's complete if that's all the required
+// ones.
+data Recorded { sentences: List<Spoken>, is_complete: Bool }
+
+fn Recorded.new(script: [Sentence], recordings: Recordings) -> Recorded {
+  claim is_in_script_order(result.sentences)
+    and are_all_recorded(recordings, result.sentences, script)
+  claim result.is_complete == has_required_recordings(recordings, script)
+  claim if result.is_complete {
+    time_for_all(result.sentences.filter(each => each.priority is :required))
+      == required_time(recordings, script)
+  }
+
+  var found = List<Spoken>(), is_complete = true
+  for position, sentence in script {
+    invariant is_in_script_order(found) and are_all_recorded(recordings, found, script[..position])
+    invariant is_complete == has_required_recordings(recordings, script[..position])
+    invariant if is_complete {
+      time_for_all(found.filter(each => each.priority is :required))
+        == required_time(recordings, script[..position])
+    }
+
+    if Spoken(recordings, sentence, position) is some(spoken) {
+      found.push(spoken)
+    } else if sentence.priority is :required {
+      is_complete = false
+    }
+  }
+
+  Recorded { sentences: found, is_complete }
+}
+
 fn announce(
   briefing: Briefing,
   take script: List<Sentence>,
@@ -167,23 +254,17 @@ fn announce(
     is_heard(result, language) and is_playable(recordings, result, language)
   }
 
+  claim if can_be_announced(recordings, result) {
+    plays_all_it_can(recordings, result)
+  } else {
+    result.played.is_empty()
+  }
+
+  claim owns_up(recordings, result)
   claim has_same_stations(result)
   claim plays_within(all_cues(result), briefing.start * 1000, briefing.departure.depart * 1000)
 
-  var recorded = List<Spoken>(), is_complete = true
-  for position, sentence in script {
-    invariant is_in_script_order(recorded)
-    invariant every each in recorded {
-      each.position < position and is_recording_of(recordings, each, script[each.position])
-    }
-
-    if Spoken(recordings, sentence, position) is some(spoken) {
-      recorded.push(spoken)
-    } else if sentence.priority is :required {
-      is_complete = false
-    }
-  }
-
+  Recorded { sentences: recorded, is_complete } = Recorded(script, recordings)
   room = (briefing.departure.depart - briefing.start) * 1000
   kept: List<Spoken> = if is_complete and fitting.choose(recorded, room) is some(chosen) {
     chosen
@@ -203,6 +284,13 @@ fn announce(
   proof cues_follow_script(recordings, announcement, kept, :ja)
   proof cues_follow_script(recordings, announcement, kept, :en)
   proof halves_agree(announcement)
+  proof omissions_own_up(recordings, announcement, recorded, kept)
+  prove if can_be_announced(recordings, announcement) {
+    plays_all_it_can(recordings, announcement)
+  } by {
+    fitting_keeps_all_it_can(recordings, announcement, recorded, kept)
+  }
+
   announcement
 }
 
@@ -213,6 +301,8 @@ pub fn for_platform(
   recordings: Recordings,
   platform: Platform,
 ) -> List<Announcement> {
+  proved require has_required_departure(patterns)
+
   // No train is missed or announced twice.
   claim is_permutation(
     result.map(each => each.departure),
@@ -257,6 +347,20 @@ pub fn for_platform(
         and any pattern in patterns { is_made_from(planner.network.timetable, sentence, pattern) }
     }
   }
+
+  // Each departure pattern is in every script, so a train has something that has to be said.
+  claim every each in result {
+    every pattern in patterns {
+      if pattern.topic is :departure {
+        any sentence in each.script { is_made_from(planner.network.timetable, sentence, pattern) }
+      }
+    }
+  }
+
+  // A train is silent only if it can't be announced. Otherwise every required sentence is played.
+  claim every each in result { each.is_silent() == not can_be_announced(recordings, each) }
+  claim every each in result { each.is_silent() or plays_all_it_can(recordings, each) }
+  claim every each in result { owns_up(recordings, each) }
 
   planner.briefings(platform).map(
     briefing => announce(

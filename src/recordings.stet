@@ -47,6 +47,11 @@ pub spec fn has_recordings(recordings: Recordings, language: Language, words: [W
   every word in words { length_of(recordings, language, word) is not none }
 }
 
+pub spec fn is_recorded(recordings: Recordings, sentence: Sentence) -> Bool {
+  has_recordings(recordings, :ja, phrases_of(sentence, :ja))
+    and has_recordings(recordings, :en, phrases_of(sentence, :en))
+}
+
 pub fn Recordings.length(self, language: Language, word: Word) -> Length? {
   claim result == length_of(self, language, word)
 
