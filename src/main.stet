@@ -6,7 +6,9 @@ import ./briefing { Briefing, Lead, Planner }
 import ./inputs
 import ./line { StationId }
 import ./outputs { Shortfall }
+import ./patterns { Pattern, has_required_departure }
 import ./playlist
+import ./recordings { Recordings }
 import ./report
 
 // Writes platform announcements from the CSV sheets in a folder.
@@ -30,9 +32,72 @@ Filter is cli.Cli { station as "--station CODE", train as "--train CODE" }
 // The ways that a run can fail. Each one holds the message for the user.
 type Failure = bad_input(Text) | write_failed(Text)
 
+// The shortfall has every silent train and unrecorded phrase of the playlists made so far.
+spec fn reports_all(shortfall: Shortfall, recordings: Recordings) -> Bool {
+  every playlist.for_platform(_, _, _, _) returned announcements {
+    every each in announcements { shortfall.reports(recordings, each) }
+  }
+}
+
+// The first `count` platforms of a station have had their playlists made.
+spec fn has_playlists(station: Int, count: Int) -> Bool {
+  every position in 0..count {
+    any playlist.for_platform(_, _, _, platform) returned _ {
+      Int(platform.station) == station and platform.position == position
+    }
+  }
+}
+
+// Writes every platform's playlist, and the two lists of what they lack.
+fn add_sheets(
+  edit tree: file_trees.TreeWriter,
+  planner: Planner,
+  patterns: [Pattern],
+  recordings: Recordings,
+) -> Shortfall {
+  proved require has_required_departure(patterns)
+
+  claim if succeeds {
+    every at, station in planner.network.timetable.line.stations {
+      has_playlists(at, station.platforms.size)
+    }
+  }
+
+  claim if succeeds { reports_all(result, recordings) }
+
+  timetable = planner.network.timetable
+  var shortfall = Shortfall()
+  for id: StationId, station in timetable.line.stations {
+    invariant reports_all(shortfall, recordings)
+    invariant every at in 0..Int(id) {
+      has_playlists(at, timetable.line.stations[at].platforms.size)
+    }
+
+    for done, platform in timetable.line.platforms_at(id) {
+      invariant reports_all(shortfall, recordings) and has_playlists(Int(id), done)
+      invariant every at in 0..Int(id) {
+        has_playlists(at, timetable.line.stations[at].platforms.size)
+      }
+
+      announcements = playlist.for_platform(planner, patterns, recordings, platform)
+      shortfall.add_all(timetable, recordings, announcements)
+      name = "playlists/{station.code}/{timetable.line.label(platform)}.csv"
+      tree.add_file(name, fill: add => add(outputs.playlist_sheet(timetable, announcements)))
+    }
+  }
+
+  tree.add_file("to-record.csv", fill: add => add(shortfall.to_record_sheet()))
+  tree.add_file("left-out.csv", fill: add => add(shortfall.take_left_out_sheet()))
+  shortfall
+}
+
 // The folder has to be new, and appears whole or not at all, so that it never mixes the playlists
 // of two timetables.
 fn write(sheets: Path, out: Path, lead: Lead) -> u8 {
+  claim if succeeds {
+    last add_sheets returned shortfall and result == if shortfall.needs_attention() { 1 } else { 0 }
+  }
+
   (timetable, patterns, recordings) = (
     inputs.load_timetable(sheets),
     inputs.load_patterns(sheets),
@@ -51,17 +116,7 @@ fn write(sheets: Path, out: Path, lead: Lead) -> u8 {
   }
 
   file_trees.save_tree_with(out, options, (edit tree) => {
-    for id: StationId, station in timetable.line.stations {
-      for platform in timetable.line.platforms_at(id) {
-        announcements = playlist.for_platform(planner, patterns, recordings, platform)
-        for announcement in announcements { shortfall.add(timetable, recordings, announcement) }
-        name = "playlists/{station.code}/{timetable.line.label(platform)}.csv"
-        tree.add_file(name, fill: add => add(outputs.playlist_sheet(timetable, announcements)))
-      }
-    }
-
-    tree.add_file("to-record.csv", fill: add => add(shortfall.to_record_sheet()))
-    tree.add_file("left-out.csv", fill: add => add(shortfall.take_left_out_sheet()))
+    shortfall = add_sheets(edit tree, planner, patterns, recordings)
   }) catch e {
     fail Failure.write_failed("couldn't make the new folder {out}: {e}")
   }

@@ -2,8 +2,8 @@
 import csv
 import ./clock
 import ./language { Language }
-import ./playlist { Announcement }
-import ./recordings { Phrase, Recordings }
+import ./playlist { Announcement, owns_up }
+import ./recordings { Phrase, Recordings, lacks }
 import ./timetable { Timetable }
 
 // Excel needs this to show Japanese in a UTF-8 file.
@@ -40,26 +40,68 @@ pub type Shortfall {
   left_out: csv.Writer,
   uses: Map<Phrase, Int> = Map(),  // how many sentences need each unrecorded phrase
   departures: Int = 0,
-  silent_departures: Int = 0,
+  silent_departures: Size = 0,
   dropped_for_time: Int = 0,
 }
 
+pub spec fn Shortfall.lists(self, phrase: Phrase) -> Bool { @uses.has(phrase) }
+pub spec fn Shortfall.has_silent_train(self) -> Bool { @silent_departures > 0 }
+
+pub spec fn needs(recordings: Recordings, announcement: Announcement, phrase: Phrase) -> Bool {
+  any sentence in announcement.script { lacks(recordings, sentence, phrase) }
+}
+
+pub spec fn Shortfall.reports(self, recordings: Recordings, announcement: Announcement) -> Bool {
+  (@has_silent_train() or not announcement.is_silent()) and every phrase: Phrase {
+    @lists(phrase) or not needs(recordings, announcement, phrase)
+  }
+}
+
 pub fn Shortfall.new() -> Shortfall {
+  claim not result.has_silent_train() and every phrase: Phrase { not result.lists(phrase) }
+
   var left_out = csv.Writer.for_people(',')
   left_out.write_row(["station", "platform", "depart", "train", "announced", "reason", "ja", "en"])
   Shortfall { left_out }
 }
 
-pub fn Shortfall.add(
+fn Shortfall.add(
   edit self,
   timetable: Timetable,
   recordings: Recordings,
   announcement: Announcement,
 ) {
+  proved require owns_up(recordings, announcement)
+  claim @has_silent_train() == ((old self).has_silent_train() or announcement.is_silent())
+  claim every phrase: Phrase {
+    @lists(phrase) == ((old self).lists(phrase) or needs(recordings, announcement, phrase))
+  }
+
+  // Each omission gets a row, which says what the sentence is and whether the train is announced.
+  claim csv.Writer.write_row.calls.size == announcement.omissions.size
+  claim before csv.Writer.write_row(_, cells) {
+    omission = announcement.omissions[csv.Writer.write_row.calls.size]
+    sentence = announcement.script[omission.position]
+    cells is [_, _, _, train, announced, reason, ja, en]
+      and train == timetable.trains[announcement.departure.train].code
+      and (announced == "no") == announcement.is_silent()
+      and reason == omission.reason.text
+      and ja == sentence.text(:ja)
+      and en == sentence.text(:en)
+  }
+
   departure = announcement.departure
   @departures += 1
   if announcement.is_silent() { @silent_departures += 1 }
-  for omission in announcement.omissions {
+  for at, omission in announcement.omissions {
+    invariant csv.Writer.write_row.calls.size == at
+    invariant every phrase: Phrase {
+      @lists(phrase)
+        == ((old self).lists(phrase) or any each in announcement.omissions[..at] {
+          lacks(recordings, announcement.script[each.position], phrase)
+        })
+    }
+
     sentence = announcement.script[omission.position]
     if omission.reason is :no_time and not announcement.is_silent() { @dropped_for_time += 1 }
     for phrase in Set.of(recordings.missing(sentence)) { @uses.increment(phrase) }
@@ -76,7 +118,28 @@ pub fn Shortfall.add(
   }
 }
 
-pub fn Shortfall.needs_attention(self) -> Bool { @silent_departures > 0 or not @uses.is_empty() }
+pub fn Shortfall.add_all(
+  edit self,
+  timetable: Timetable,
+  recordings: Recordings,
+  announcements: [Announcement],
+) {
+  proved require every each in announcements { owns_up(recordings, each) }
+  claim @has_silent_train()
+    == ((old self).has_silent_train() or announcements.any(each => each.is_silent()))
+  claim every phrase: Phrase {
+    @lists(phrase)
+      == ((old self).lists(phrase) or any each in announcements { needs(recordings, each, phrase) })
+  }
+
+  for announcement in announcements { @add(timetable, recordings, announcement) }
+}
+
+pub fn Shortfall.needs_attention(self) -> Bool {
+  claim result == (@has_silent_train() or any phrase: Phrase { @lists(phrase) })
+
+  @silent_departures > 0 or not @uses.is_empty()
+}
 
 pub fn Shortfall.take_left_out_sheet(edit self) -> Text {
   "{byte_order_mark}{@left_out.take_text()}"
@@ -84,6 +147,12 @@ pub fn Shortfall.take_left_out_sheet(edit self) -> Text {
 
 // It has the columns of phrases.csv, so that its rows can be pasted there as they're recorded.
 pub fn Shortfall.to_record_sheet(self) -> Text {
+  claim every phrase, _ in @uses {
+    any csv.Writer.write_row(_, cells) returned _ {
+      cells is [language, text, _, _] and language == phrase.language.name and text == phrase.text
+    }
+  }
+
   var sheet = csv.Writer.for_people(',')
   sheet.write_row(["language", "phrase", "seconds", "uses"])
   for entry in @uses.entry_list().sorted_by(entry => (Int(entry.key.language), -entry.value)) {

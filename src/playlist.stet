@@ -176,7 +176,10 @@ pub spec fn plays_all_it_can(recordings: Recordings, announcement: Announcement)
 
 // The omissions are just the sentences that aren't played, and say which of them lack a recording.
 pub spec fn owns_up(recordings: Recordings, announcement: Announcement) -> Bool {
-  announcement.omissions.map(each => each.position)
+  (every at, sentence in announcement.script {
+    is_recorded(recordings, sentence) or not announcement.played.has(at)
+  })
+    and announcement.omissions.map(each => each.position)
       == range_list(0, announcement.script.size).filter(at => not announcement.played.has(at))
     and every each in announcement.omissions {
       announcement.script.get(each.position) is some(sentence)

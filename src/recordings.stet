@@ -58,8 +58,17 @@ pub fn Recordings.length(self, language: Language, word: Word) -> Length? {
   @lengths.get(language).get(word.text)
 }
 
+// The sentence needs this phrase, and there's no recording of it.
+pub spec fn lacks(recordings: Recordings, sentence: Sentence, phrase: Phrase) -> Bool {
+  any word in phrases_of(sentence, phrase.language) {
+    word.text == phrase.text and length_of(recordings, phrase.language, word) is none
+  }
+}
+
 // Returns the phrases of a sentence that have no recording.
 pub fn Recordings.missing(self, sentence: Sentence) -> List<Phrase> {
+  claim every phrase: Phrase { result.has(phrase) == lacks(self, sentence, phrase) }
+
   Language.all.flat_map(
     language => sentence.words(language)
       .filter(word => word.role is not :mark and @length(language, word) is none)

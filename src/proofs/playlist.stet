@@ -110,6 +110,7 @@ proof fn omissions_own_up(
 ) {
   require are_all_recorded(recordings, recorded, announcement.script)
   require announcement.played == kept.map(each => each.position)
+  require every each in kept { recorded.has(each) }
   require announcement.omissions.map(each => each.position)
     == range_list(0, announcement.script.size)
       .filter(at => not kept.any(each => each.position == at))
