@@ -1,4 +1,5 @@
 // These tests run the real main on a simulated machine, with the sample line in the folder `in`.
+import csv
 import server/scenarios {
   CommandResult, check_all_or_nothing, check_concurrent, read_file, run_command, start_command,
   write_file,
@@ -44,6 +45,30 @@ test "show gives the stops, first arrivals, overtakings, tips and script" with s
 
         """,
     }
+  })
+}
+
+test "show names a train to wait for, and an overtaking that has no one place" with scenarios {
+  with_sample(() => {
+    write_file(
+      "in/timetable.csv",
+      """
+        train,type,station,platform,arrive,depart
+        1,local,unabara,1,,8:00
+        1,,wakaba,1,8:09,
+        2,express,unabara,2,,8:02
+        2,,wakaba,2,8:06,
+        """,
+    )
+    shown = run_command("show in --train 1").stdout.lines().map(line => copy line)
+    expect shown[2..5] == [
+      "  first to: none",
+      "  overtaken between Unabara and Wakaba by Express 2",
+      "  for Wakaba: wait for Express 2 (08:02:00, platform 2)",
+    ]
+    expect shown.has("  ja: 若葉へは、2番線、8時2分発の急行が先に着きます。")
+    expect shown.has("  en: For Wakaba, the 8:02 Express from platform 2 arrives first.")
+    expect not shown.any(line => line.contains("as far as"))
   })
 }
 
@@ -97,6 +122,53 @@ test "recording what to-record.csv lists completes the playlists" with scenarios
 
     write_file("in/phrases.csv", rows.join("\n").replace(",,", ",0.5,").replace(`,"",`, ",0.5,"))
     expect run_command("write in second") == CommandResult { stdout: summary(21, 0, 0) }
+  })
+}
+
+// Returns the cells of the rows below the header.
+fn cells_of(path: Str) -> List<List<Text>> {
+  copy csv.rows(read_file(path) else panic("{path} wasn't written"), ',')[1..]
+}
+
+type PhraseRow = Int where 0 <= it < 99
+type PhraseRows = List<PhraseRow> where it.size <= 3
+type ShortLead = Int where 1 <= it <= 60
+
+test "the files account for every train, sentence and phrase" (lost: PhraseRows, lead: ShortLead)
+    with scenarios {
+  with_sample(() => {
+    phrases = cells_of("in/phrases.csv").map(row => (row[0], row[1]))
+    unrecorded = Set.of(lost.map(at => phrases[at]))
+    var sheet = rows_of("in/phrases.csv")
+    for at in lost { sheet[at + 1] = ",," }
+    write_file("in/phrases.csv", sheet.join("\n"))
+    exit_code = run_command("write in out --lead {lead}").exit_code
+
+    // A pause comes before each English sentence, so the gaps count the ones that are played.
+    var announced = Set<(Text, Text)>(), sentences_played = 0
+    for station in cells_of("in/stations.csv") {
+      for platform in station[3].words() {
+        cues = cells_of("out/playlists/{station[0]}/{platform}.csv")
+        for at, cue in cues {
+          expect phrases.has((cue[3], cue[4])) and not unrecorded.has((cue[3], cue[4]))
+          announced.add((station[0], cue[2]))
+          if cue[3] == "en" and cue[0] != cues[at - 1][1] { sentences_played += 1 }
+        }
+      }
+    }
+
+    left_out = cells_of("out/left-out.csv")
+    silent = Set.of(left_out.filter(row => row[4] == "no").map(row => (row[0], row[3])))
+    expect announced.size + silent.size == 21 and not announced.has_any(silent)
+    expect sentences_played + left_out.size
+      == run_command("show in --lead {lead}").stdout.count("\n  en: ")
+
+    // These are the sample's two required patterns.
+    expect left_out
+      .filter(row => row[6].contains("番線の電車は") or row[6].contains("停車駅は"))
+      .all(row => row[4] == "no")
+    expect Set.of(cells_of("out/to-record.csv").map(row => (row[0], row[1]))) == unrecorded
+    expect exit_code == if silent.is_empty() and unrecorded.is_empty() { 0 } else { 1 }
   })
 }
 
