@@ -1,5 +1,5 @@
 // Lays each platform's announcements out in time, in milliseconds since midnight.
-part proofs/playlist
+part playlist_terms, proofs/playlist
 
 import ./briefing { Briefing, Planner }
 import ./clock { Time, day_start }
@@ -18,17 +18,6 @@ import ./wording { is_made_from }
 
 pub data Cue { start: Int, end: Int, word: Word }
 
-// The cues play one at a time, in order, and within these times.
-pub spec fn plays_within(cues: [Cue], from: Int, until: Int) -> Bool {
-  (every cue in cues { from <= cue.start < cue.end <= until }) and every a in 0..cues.size {
-    every b in a + 1..cues.size { cues[a].end <= cues[b].start }
-  }
-}
-
-pub spec fn announces(cues: [Cue], station: StationId) -> Bool {
-  any cue in cues { cue.word.role == :station(station) }
-}
-
 // The cues play just these clips, each for its whole length.
 spec fn plays(cues: [Cue], clips: [Clip]) -> Bool {
   cues.size == clips.size and every at, cue in cues {
@@ -44,8 +33,8 @@ spec fn clips_in(sentences: [Spoken], language: Language) -> [Clip] {
 data Half { cues: List<Cue>, end: Int }
 
 fn Half.add_sentence(edit self, clips: [Clip], from: ProofOnly<Int>) {
-  claim (old @cues).is_prefix_of(@cues) and plays(@cues[(old @cues).size..], clips)
   proved require plays_within(@cues, from, @end) and from <= @end
+  claim (old @cues).is_prefix_of(@cues) and plays(@cues[(old @cues).size..], clips)
   claim plays_within(@cues, from, @end) and @end == old @end + time_for(clips) and @end >= old @end
 
   for clip in clips {
@@ -104,89 +93,6 @@ pub data Announcement {
 // A train isn't announced at all if one of its required sentences can't be.
 pub fn Announcement.is_silent(self) -> Bool { @played.is_empty() }
 
-pub spec fn all_cues(announcement: Announcement) -> [Cue] {
-  announcement.cues.ja + announcement.cues.en
-}
-
-pub spec fn has_same_stations(announcement: Announcement) -> Bool {
-  every station: StationId {
-    announces(announcement.cues.ja, station) == announces(announcement.cues.en, station)
-  }
-}
-
-spec fn phrases_at(script: [Sentence], position: Int, language: Language) -> [Word] {
-  if script.get(position) is some(sentence) { phrases_of(sentence, language) } else { [] }
-}
-
-// What's heard in a language is the played sentences, whole, in the script's order, and nothing
-// else.
-pub spec fn is_heard(announcement: Announcement, language: Language) -> Bool {
-  played = announcement.played
-  (every at in played { at < announcement.script.size })
-    and (every at in 1..played.size { played[at - 1] < played[at] })
-    and announcement.cues.get(language).map(cue => cue.word)
-      == played.flat_map(at => phrases_at(announcement.script, at, language))
-}
-
-// Each cue has a recording, and lasts just as long.
-pub spec fn is_playable(
-  recordings: Recordings,
-  announcement: Announcement,
-  language: Language,
-) -> Bool {
-  every cue in announcement.cues.get(language) {
-    length_of(recordings, language, cue.word) is some(length) and cue.end - cue.start == length
-  }
-}
-
-spec fn room_for(announcement: Announcement) -> Int {
-  (announcement.departure.depart - announcement.start) * 1000
-}
-
-spec fn time_at(recordings: Recordings, script: [Sentence], position: Int) -> Int {
-  if script.get(position) is some(sentence) { time_to_say(recordings, sentence) } else { 0 }
-}
-
-spec fn required_time(recordings: Recordings, script: [Sentence]) -> Int {
-  script.filter(each => each.priority is :required).sum(each => time_to_say(recordings, each))
-}
-
-spec fn has_required_recordings(recordings: Recordings, script: [Sentence]) -> Bool {
-  every each in script {
-    each.priority is :optional(_) or is_recorded(recordings, each)
-  }
-}
-
-// The required sentences are all recorded, and there's time for them before the train leaves.
-pub spec fn can_be_announced(recordings: Recordings, announcement: Announcement) -> Bool {
-  has_required_recordings(recordings, announcement.script)
-    and required_time(recordings, announcement.script) <= room_for(announcement)
-}
-
-// A sentence that isn't played is optional, and is either unrecorded or too long for what's left.
-pub spec fn plays_all_it_can(recordings: Recordings, announcement: Announcement) -> Bool {
-  spare = room_for(announcement)
-    - announcement.played.sum(at => time_at(recordings, announcement.script, at))
-  every at, sentence in announcement.script {
-    announcement.played.has(at)
-      or (sentence.priority is :optional(_)
-        and (not is_recorded(recordings, sentence) or time_to_say(recordings, sentence) > spare))
-  }
-}
-
-// The omissions are just the sentences that aren't played, and say which of them lack a recording.
-pub spec fn owns_up(recordings: Recordings, announcement: Announcement) -> Bool {
-  (every at, sentence in announcement.script {
-    is_recorded(recordings, sentence) or not announcement.played.has(at)
-  })
-    and announcement.omissions.map(each => each.position)
-      == range_list(0, announcement.script.size).filter(at => not announcement.played.has(at))
-    and every each in announcement.omissions {
-      announcement.script.get(each.position) is some(sentence)
-        and (each.reason is :unrecorded) == not is_recorded(recordings, sentence)
-    }
-}
-
 fn omissions(script: [Sentence], recorded: [Spoken], kept: [Spoken], room: Int) -> List<Omission> {
   claim result.map(each => each.position)
     == range_list(0, script.size).filter(at => not kept.any(each => each.position == at))
@@ -214,8 +120,7 @@ fn omissions(script: [Sentence], recorded: [Spoken], kept: [Spoken], room: Int) 
   found
 }
 
-// The sentences that can be played in both languages. It's complete if that's all the required
-// ones.
+// The sentences that can be played in both languages, and whether all the required ones can.
 data Recorded { sentences: List<Spoken>, is_complete: Bool }
 
 fn Recorded.new(script: [Sentence], recordings: Recordings) -> Recorded {
