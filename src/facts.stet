@@ -2,7 +2,7 @@
 import ./advice { Connection, Way }
 import ./briefing { Briefing, is_sound }
 import ./clock { Time }
-import ./journeys { has_time, is_quickest, is_unbeaten, ride, runs }
+import ./journeys { has_time, is_quickest, is_unbeaten, ride, runs, runs_through }
 import ./line { Platform, StationId }
 import ./patterns { Slot, Topic }
 import ./timetable { Hop, KindId, Timetable }
@@ -23,6 +23,10 @@ pub spec fn is_true(timetable: Timetable, since: Time, fact: Fact) -> Bool {
   here = departure.from.station
   hops = ride(timetable, departure)
   match fact.topic {
+    :every_station => every station: StationId { not runs_through(timetable, departure, station) }
+    :skips => every station: StationId {
+      fact.stations.has(station) == runs_through(timetable, departure, station)
+    }
     :first => every station in fact.stations {
       is_quickest(timetable, departure, here, since, station)
     }
@@ -44,9 +48,15 @@ pub spec fn is_true(timetable: Timetable, since: Time, fact: Fact) -> Bool {
       and has_time(timetable, departure.from, departure.depart, other)
       and every station in fact.stations { is_quickest(timetable, other, here, since, station) }
 
-    // A departure states only its slots. The other topics are left to the tests.
-    :departure | :every_station | :skips | :passed | :overtaken => true
+    // A departure states only its slots. Overtaking is left to the tests.
+    :departure | :passed | :overtaken => true
   }
+}
+
+// The topics that have to be in a departure's script. That the others aren't missed is only tested.
+pub spec fn is_due(timetable: Timetable, departure: Hop, topic: Topic) -> Bool {
+  skips_one = any station: StationId { runs_through(timetable, departure, station) }
+  topic is :departure or topic == if skips_one { Topic.skips } else { Topic.every_station }
 }
 
 pub type Value = stations(List<StationId>) | platform(Platform) | time(Time) | kind(KindId)
@@ -117,7 +127,7 @@ fn advice_in(briefing: Briefing, timetable: ProofOnly<Timetable>) -> List<Fact> 
 // Returns all that there is to say on a topic.
 pub fn about(topic: Topic, timetable: Timetable, briefing: Briefing) -> List<Fact> {
   claim every fact in result { fact.topic == topic and fact.departure == briefing.departure }
-  claim if topic is :departure { result.size == 1 }
+  claim if is_due(timetable, briefing.departure, topic) { result.size == 1 }
   claim if is_sound(timetable, briefing) {
     every fact in result { is_true(timetable, briefing.start, fact) }
   }

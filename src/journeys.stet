@@ -64,6 +64,21 @@ pub spec fn ride(timetable: Timetable, departure: Hop) -> [Hop] {
   if departure.position <= train.hops.size { train.hops[departure.position..] } else { [] }
 }
 
+// The station is ahead of a departure and no further than its destination, but isn't a stop.
+pub spec fn runs_through(timetable: Timetable, departure: Hop, station: StationId) -> Bool {
+  hops = ride(timetable, departure)
+  last = hops.last() else return false
+  here = Int(departure.from.station)
+  ahead = if departure.from.station < departure.to.station {
+    Int(station) - here
+  } else {
+    here - Int(station)
+  }
+
+  0 < ahead <= (Int(last.to.station) - here).abs()
+    and every hop in hops { hop.to.station != station }
+}
+
 // The train that makes this departure goes on to stop at `to`, and no journey that leaves `from` at
 // `since` or later gets there sooner.
 pub spec fn is_quickest(

@@ -3,7 +3,7 @@ part playlist_terms, proofs/playlist
 
 import ./briefing { Briefing, Planner }
 import ./clock { Time, day_start }
-import ./facts { is_true }
+import ./facts { is_due, is_true }
 import ./fitting {
   Spoken, is_in_script_order, is_recording_of, pause, time_for, time_for_all, time_for_both,
   time_to_say,
@@ -256,10 +256,10 @@ pub fn for_platform(
     }
   }
 
-  // Each departure pattern is in every script, so a train has something that has to be said.
+  // The script has each pattern about the departure and its stops, so something has to be said.
   claim every each in result {
     every pattern in patterns {
-      if pattern.topic is :departure {
+      if is_due(planner.network.timetable, each.departure, pattern.topic) {
         any sentence in each.script { is_made_from(planner.network.timetable, sentence, pattern) }
       }
     }

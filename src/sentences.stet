@@ -3,7 +3,7 @@ part proofs/sentences
 
 import ./briefing { Briefing, is_sound }
 import ./clock { Time }
-import ./facts { Fact, Value, is_true }
+import ./facts { Fact, Value, is_due, is_true }
 import ./language { Bilingual, Language }
 import ./line { StationId }
 import ./patterns { Part, Pattern, Priority, Slot }
@@ -144,7 +144,7 @@ pub fn script(timetable: Timetable, patterns: [Pattern], briefing: Briefing) -> 
   }
 
   claim every pattern in patterns {
-    if pattern.topic is :departure {
+    if is_due(timetable, briefing.departure, pattern.topic) {
       any sentence in result { is_made_from(timetable, sentence, pattern) }
     }
   }

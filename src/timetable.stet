@@ -1,5 +1,6 @@
 // The day's trains, each as a series of hops from one stop to the next.
 import ./clock { Time }
+import ./journeys { runs_through }
 import ./language { Bilingual }
 import ./line { Line, Platform, Station, StationId }
 import ./transfers { Transfers }
@@ -71,6 +72,10 @@ pub fn Timetable.stations_ahead(self, departure: Hop) -> List<StationId> {
 
 // Returns the stations that a train runs through on the way to its destination.
 pub fn Timetable.skipped(self, departure: Hop) -> List<StationId> {
+  claim every station: StationId {
+    result.has(station) == runs_through(self, departure, station)
+  }
+
   stops = @stops(departure)
   distance = (Int(@destination(departure)) - Int(departure.from.station)).abs()
   @stations_ahead(departure)[..distance].filter(station => not stops.has(station))
