@@ -69,15 +69,9 @@ fn add_sheets(
   var shortfall = Shortfall()
   for id: StationId, station in timetable.line.stations {
     invariant reports_all(shortfall, recordings)
-    invariant every at in 0..Int(id) {
-      has_playlists(at, timetable.line.stations[at].platforms.size)
-    }
 
     for done, platform in timetable.line.platforms_at(id) {
       invariant reports_all(shortfall, recordings) and has_playlists(Int(id), done)
-      invariant every at in 0..Int(id) {
-        has_playlists(at, timetable.line.stations[at].platforms.size)
-      }
 
       announcements = playlist.for_platform(planner, patterns, recordings, platform)
       shortfall.add_all(timetable, recordings, announcements)

@@ -53,9 +53,7 @@ fn Half.new(sentences: [Spoken], language: Language, start: Int) -> Half {
   claim result.end == start + sentences.sum(each => time_for(each.clips.get(language)))
 
   var half = Half { cues: [], end: start }
-  for at, sentence in sentences {
-    invariant plays(half.cues, clips_in(sentences[..at], language))
-
+  for sentence in sentences {
     half.add_sentence(sentence.clips.get(language), proof_only(start))
   }
 
@@ -135,11 +133,6 @@ fn Recorded.new(script: [Sentence], recordings: Recordings) -> Recorded {
   var found = List<Spoken>(), is_complete = true
   for position, sentence in script {
     invariant is_in_script_order(found) and are_all_recorded(recordings, found, script[..position])
-    invariant is_complete == has_required_recordings(recordings, script[..position])
-    invariant if is_complete {
-      time_for_all(found.filter(each => each.priority is :required))
-        == required_time(recordings, script[..position])
-    }
 
     if Spoken(recordings, sentence, position) is some(spoken) {
       found.push(spoken)

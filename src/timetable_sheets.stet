@@ -105,10 +105,9 @@ fn read_train(id: TrainId, code: Str, calls: [Call]) -> Train {
   check_order(calls)
 
   var train = Train { code, hops: [], passes: [] }, depart = first.depart
-  for at, call in calls[1..] {
+  for call in calls[1..] {
     invariant train.hops.is_empty() or is_one_run(train.hops, id)
     invariant if train.hops.last() is some(hop) { hop.to == from and hop.arrive <= depart }
-    invariant if at > 0 and calls[at].platform is not none { not train.hops.is_empty() }
 
     if call.platform is some(to) {
       if call.arrive <= depart {

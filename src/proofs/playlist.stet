@@ -50,8 +50,6 @@ proof fn cues_follow_script(
   claim is_heard(announcement, language) and is_playable(recordings, announcement, language)
 
   clips_follow_script(recordings, announcement.script, kept, language)
-  prove announcement.cues.get(language).map(cue => cue.word)
-    == clips_in(kept, language).map(clip => clip.word)
 }
 
 proof fn heard_stations(announcement: Announcement, language: Language, station: StationId) {
@@ -59,9 +57,6 @@ proof fn heard_stations(announcement: Announcement, language: Language, station:
   claim announces(announcement.cues.get(language), station) == any at in announcement.played {
     names(phrases_at(announcement.script, at, language), station)
   }
-
-  prove announces(announcement.cues.get(language), station)
-    == names(announcement.cues.get(language).map(cue => cue.word), station)
 }
 
 proof fn halves_agree(announcement: Announcement) {

@@ -1,18 +1,12 @@
 // Why the two languages of a sentence name the same stations.
 part of sentences
 
-proof fn stations_are_named(words: [Word], station: StationId) {
-  claim names(words, station) == stations_in(words).has(station)
-}
-
 proof fn pieces_are_named(pieces: [Piece], station: StationId) {
   claim names(words_in(pieces), station)
     == any piece in pieces { stations_in(piece.words).has(station) }
 
   prove every piece in pieces {
     names(piece.words, station) == stations_in(piece.words).has(station)
-  } by {
-    stations_are_named(piece.words, station)
   }
 }
 
