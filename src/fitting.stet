@@ -36,8 +36,8 @@ pub fn Spoken.new(recordings: Recordings, sentence: Sentence, position: Size) ->
     spoken.position == position and is_recording_of(recordings, spoken, sentence)
   }
 
-  ja = try recordings.clips(:ja, sentence.words(:ja))
-  en = try recordings.clips(:en, sentence.words(:en))
+  ja = try recordings.clips(:ja, sentence.pieces.ja)
+  en = try recordings.clips(:en, sentence.pieces.en)
   Spoken { position, priority: sentence.priority, clips: Bilingual { ja, en } }
 }
 

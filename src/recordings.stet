@@ -2,7 +2,7 @@
 import csv
 import unicode
 import ./language { Bilingual, Language }
-import ./sentences { Sentence, Word, phrases_of, spoken_in }
+import ./sentences { Piece, Sentence, Word, phrases_of, spoken_in, words_in }
 import ./sheet
 
 // In milliseconds. Nothing longer than a day could be played in a day's service.
@@ -91,14 +91,27 @@ pub spec fn are_clips_of(
 }
 
 // Returns none if any of the words is still to be recorded.
-pub fn Recordings.clips(self, language: Language, words: [Word]) -> List<Clip>? {
-  claim (result is not none) == has_recordings(self, language, spoken_in(words))
-  claim if result is some(clips) { are_clips_of(self, language, clips, spoken_in(words)) }
+pub fn Recordings.clips(self, language: Language, pieces: [Piece]) -> List<Clip>? {
+  claim (result is not none) == has_recordings(self, language, spoken_in(words_in(pieces)))
+  claim if result is some(clips) {
+    are_clips_of(self, language, clips, spoken_in(words_in(pieces)))
+  }
 
   var clips = List<Clip>()
-  for word in words {
-    if word.role is not :mark {
-      clips.push(Clip { word, length: try @length(language, word) })
+  for done, piece in pieces {
+    invariant are_clips_of(self, language, clips, spoken_in(words_in(pieces[..done])))
+
+    for at, word in piece.words {
+      invariant are_clips_of(
+        self,
+        language,
+        clips,
+        spoken_in(words_in(pieces[..done])) + spoken_in(piece.words[..at]),
+      )
+
+      if word.role is not :mark {
+        clips.push(Clip { word, length: try @length(language, word) })
+      }
     }
   }
 

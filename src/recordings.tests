@@ -5,13 +5,17 @@ fn mistake_in(rows: Str) -> Text {
   "no mistake"
 }
 
+fn unslotted(words: [Word]) -> List<Piece> {
+  words.map(word => Piece { slot: none, words: [word] })
+}
+
 test "each language has its own recordings, and marks need none" {
   recordings = from_rows("ja,1,0.4\nen,1,0.625\nen,2,")
   one = Word { text: "1", role: :phrase }
   stop = Word { text: ".", role: :mark }
-  expect recordings.clips(:ja, [one, stop]) == [Clip { word: one, length: 400 }]
-  expect recordings.clips(:en, [one]) == [Clip { word: one, length: 625 }]
-  expect recordings.clips(:en, [one, Word { text: "2", role: :phrase }]) is none
+  expect recordings.clips(:ja, unslotted([one, stop])) == [Clip { word: one, length: 400 }]
+  expect recordings.clips(:en, unslotted([one])) == [Clip { word: one, length: 625 }]
+  expect recordings.clips(:en, unslotted([one, Word { text: "2", role: :phrase }])) is none
 }
 
 test "a length has to be clear and possible" {

@@ -126,10 +126,13 @@ fn Sentence.new(timetable: Timetable, pattern: Pattern, fact: Fact) -> Sentence 
   require fact.topic == pattern.topic
   claim result.fact == fact and is_made_from(timetable, result, pattern)
 
-  ja = fill(timetable, pattern.parts.ja, fact, :ja)
-  en = fill(timetable, pattern.parts.en, fact, :en)
-  proof fillings_agree(timetable, pattern, fact, Bilingual { ja, en })
-  Sentence { priority: pattern.priority, fact, pieces: Bilingual { ja, en } }
+  pieces = Bilingual {
+    ja: fill(timetable, pattern.parts.ja, fact, :ja),
+    en: fill(timetable, pattern.parts.en, fact, :en),
+  }
+
+  proof fillings_agree(timetable, pattern, fact, pieces)
+  Sentence { priority: pattern.priority, fact, pieces }
 }
 
 // Returns all that there is to say about a departure, in the order of the patterns.

@@ -27,6 +27,7 @@ pub spec fn is_matched(ours: [Piece], theirs: [Piece]) -> Bool {
 }
 
 pub spec fn names_the_same(pieces: Bilingual<List<Piece>>) -> Bool {
+  opaque
   is_matched(pieces.ja, pieces.en) and is_matched(pieces.en, pieces.ja)
 }
 
@@ -120,6 +121,7 @@ pub spec fn says_parts(
   parts: [Part],
   language: Language,
 ) -> Bool {
+  opaque
   pieces.size == parts.size
     and every at in 0..parts.size { says_part(timetable, pieces[at], fact, parts[at], language) }
 }
