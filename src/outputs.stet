@@ -125,6 +125,7 @@ pub fn Shortfall.add_all(
   announcements: [Announcement],
 ) {
   proved require every each in announcements { owns_up(recordings, each) }
+  claim csv.Writer.write_row.calls.size == announcements.sum(each => each.omissions.size)
   claim @has_silent_train()
     == ((old self).has_silent_train() or announcements.any(each => each.is_silent()))
   claim every phrase: Phrase {
