@@ -16,7 +16,7 @@ SPEC.md is a brief, so these were decided without the owner.
 1. If I'm told that a train is first to my station, nothing that leaves later gets me there sooner.
 2. If I'm told to change trains, I have the time that it takes to reach the other platform.
 3. I never hear two announcements at once on a platform, nor one for a train that has left.
-4. I hear the same stops in Japanese and in English.
+4. I hear the same stops in Japanese and in English, in the same order and for the same purpose.
 5. When time is short, only optional sentences are dropped. If a train can't be announced at all,
    the staff are told.
 6. A playlist never calls for a phrase that hasn't been recorded, and every such phrase is listed.
@@ -35,6 +35,7 @@ SPEC.md is a brief, so these were decided without the owner.
 - A train that only ends or passes at a platform gets no announcement there, and delays none.
 - Optional sentences of equal priority are tried in the script's order, and a short one may be kept
   where a more important long one didn't fit.
+- A pattern's two languages may have their slots in different orders, and either may repeat one.
 - Times are spoken on the 24-hour clock, without their seconds.
 - A timetable with no trains is refused.
 - Only the first mistake in the sheets is reported.

@@ -54,22 +54,51 @@ languages have to use the same slots.
 | wait_for | for each later train that's the quickest way somewhere | `{stations}` and the four `{other_…}` |
 
 ## What's proved
-These hold for any timetable, once the sheets have been read.
-- Where a train is found to be first, no journey that leaves with it or later, or from the start of
-  its announcement on, gets there sooner, however many changes it takes.
-- Each connection that's found allows the transfer time, and no journey that leaves with the train
-  or later gets there sooner. The other train does stop at the stations that it's recommended for.
-- A platform's phrases never overlap, and each announcement is over when its train leaves.
-- An announcement's slots name the same stations in both languages. A name that's typed into a
-  pattern's own text isn't checked.
-- Fitting an announcement to its time drops only optional sentences that wouldn't fit beside the
-  rest, and gives up only if the required ones don't fit.
+These hold for any timetable, patterns and recordings, from the sheets as they were read to the
+timed phrases that a playlist is written from. The claims are on `for_platform` in
+src/playlist.stet, and for the last two, in src/outputs.stet and src/main.stet.
+- **What's played.** Both languages play the same sentences, whole and in the same order. Each is
+  one of the patterns, and each slot says the right stations, platform, type or time for that train.
+- **The same stops.** A slot names the same stations in the same order in Japanese and English, so a
+  stop in one language is never a place to change in the other.
+- **First trains.** Where a `first`, `first_as_far_as` or `wait_for` sentence calls a train first,
+  it stops there, and no journey that leaves from the start of the announcement on gets there
+  sooner, however many changes it takes. For `first_as_far_as`, that's each of its stops up to that
+  one.
+- **Connections.** A `connection` is at one of this train's stops, to a train in the timetable, and
+  allows the transfer time. That train stops at the stations that are named, and no journey that
+  leaves with this train or later gets there sooner. A `wait_for` allows the transfer time too.
+- **Skipped stations.** `skips` names just the stations that the train runs through, and
+  `every_station` is said only if there are none.
+- **Timing.** A platform's phrases never overlap, and each announcement is over when its train
+  leaves. Every phrase that's played has a recording, and gets its whole length.
+- **No train is missed.** Every departure has a script, with all the `departure` patterns and the
+  `skips` or `every_station` ones, and all the time that the lead and the previous train allow. It's
+  silent only if a required sentence is unrecorded or the required ones don't fit. Otherwise they're
+  all played, and an optional one is left out only if it's unrecorded or won't fit beside the rest.
+- **What's left out.** Each sentence of a script that isn't played is given a row for left-out.csv,
+  which says whether the train is announced. Each unrecorded phrase is given one for to-record.csv.
+- **The exit code.** Every platform is gone through, and if the folder is written, `write` returns 1
+  whenever a train is silent or a phrase is unrecorded.
+
+Nothing checks a pattern's own text. If it has a station's name typed into it, or a `first` pattern
+says `{stops}` where it means `{stations}`, it's played as it's written.
 
 ## What's only tested
-- That no first arrival or connection is missed, by comparison with a slow model of a passenger.
-- Finding overtakings, the order in which sentences are dropped, and listing what's unrecorded or
-  left out.
-- Reading the sheets, putting what was found into the right slots, and writing the files. One test
-  checks the finished playlists against the timetable for 60 stations and 1,140 trains, which the
-  program writes in about 3 seconds.
+- That no first arrival, connection or train to wait for is missed, by comparison with a slow model
+  of a passenger. The proofs would allow a script with none of them.
+- Finding overtakings, and so whether a `passed` or `overtaken` sentence is true.
+- The words for an hour and a minute, that `{stations}` is in the order of travel, that the script
+  is in the order of the patterns, and the order in which sentences are dropped.
+- Reading the sheets, including which row of transfers.csv applies. Only two things about it are
+  proved: each train's stops join up, and one `departure` pattern is required.
+- All that `show` prints, and putting the phrases and rows into the right files. One test checks
+  that the sample's files account for every train, sentence and phrase, with short leads and missing
+  recordings. Another checks the playlists against the timetable for 60 stations and 1,140 trains,
+  which the program writes in about 3 seconds. It searches for quicker journeys at one departure in
+  47.
 - That the output folder appears whole or not at all, even after a crash.
+
+## What's checked at run time
+The program isn't proved never to panic. It checks as it runs that each pair of platforms has a
+transfer time, that each slot has a value and that each index is in range, and stops if one fails.
