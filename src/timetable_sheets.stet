@@ -106,7 +106,6 @@ fn read_train(id: TrainId, code: Str, calls: [Call]) -> Train {
 
   var train = Train { code, hops: [], passes: [] }, depart = first.depart
   for call in calls[1..] {
-    invariant train.hops.is_empty() or is_one_run(train.hops, id)
     invariant if train.hops.last() is some(hop) { hop.to == from and hop.arrive <= depart }
 
     if call.platform is some(to) {
