@@ -59,8 +59,8 @@ timed phrases that a playlist is written from. The claims are on `for_platform` 
 src/playlist.stet, and for the last two, in src/outputs.stet and src/main.stet.
 - **What's played.** Both languages play the same sentences, whole and in the same order. Each is
   one of the patterns, and each slot says the right stations, platform, type or time for that train.
-- **The same stops.** A slot names the same stations in the same order in Japanese and English, so a
-  stop in one language is never a place to change in the other.
+- **The same stops.** A slot names the same stations in the same order in Japanese and English, so
+  they never disagree on which stations are stops and which is the place to change.
 - **First trains.** Where a `first`, `first_as_far_as` or `wait_for` sentence calls a train first,
   it stops there, and no journey that leaves from the start of the announcement on gets there
   sooner, however many changes it takes. For `first_as_far_as`, that's each of its stops up to that
@@ -95,8 +95,8 @@ says `{stops}` where it means `{stations}`, it's played as it's written.
 - All that `show` prints, and putting the phrases and rows into the right files. One test checks
   that the sample's files account for every train, sentence and phrase, with short leads and missing
   recordings. Another checks the playlists against the timetable for 60 stations and 1,140 trains,
-  which the program writes in about 3 seconds. It searches for quicker journeys at one departure in
-  47.
+  which the program writes in about 3 seconds. Its search for quicker journeys covers only a sample
+  of the departures.
 - That the output folder appears whole or not at all, even after a crash.
 
 ## What's checked at run time
