@@ -5,6 +5,7 @@ import ./language { Language }
 import ./playlist { Announcement, owns_up }
 import ./recordings { Phrase, Recordings, lacks }
 import ./timetable { Timetable }
+import ./sentences { Sentence }
 
 // Excel needs this to show Japanese in a UTF-8 file.
 const byte_order_mark = "\u{feff}"
@@ -65,6 +66,14 @@ pub fn Shortfall.new() -> Shortfall {
   Shortfall { left_out }
 }
 
+fn count_missing(edit counts: Map<Phrase, Int>, recordings: Recordings, sentence: Sentence) {
+  claim every phrase: Phrase {
+    counts.has(phrase) == ((old counts).has(phrase) or lacks(recordings, sentence, phrase))
+  }
+
+  for phrase in Set.of(recordings.missing(sentence)) { counts.increment(phrase) }
+}
+
 fn Shortfall.add(
   edit self,
   timetable: Timetable,
@@ -104,7 +113,7 @@ fn Shortfall.add(
 
     sentence = announcement.script[omission.position]
     if omission.reason is :no_time and not announcement.is_silent() { @dropped_for_time += 1 }
-    for phrase in Set.of(recordings.missing(sentence)) { @uses.increment(phrase) }
+    count_missing(edit @uses, recordings, sentence)
     @left_out.write_row([
       timetable.station(departure.from.station).code,
       timetable.line.label(departure.from),
