@@ -79,12 +79,16 @@ fn soonest_riding(
     }
   }
 
+  claim has_source(timetable, schedule.hops, later, destination, at, result)
+
   hop = schedule.hops[at]
   var soonest: Arrival = if hop.to.station == destination { hop.arrive } else { day_end }
   var next = schedule.next_there[at]
   while later.waiting[next] < soonest {
     invariant at < next <= schedule.hops.size
     invariant if next < schedule.hops.size { schedule.hops[next].from.station == hop.to.station }
+    invariant has_source(timetable, schedule.hops, later, destination, at, soonest)
+    invariant if next < schedule.hops.size { hop.arrive <= schedule.hops[next].depart }
     invariant every seen in 0..next {
       if can_follow(timetable, hop, schedule.hops[seen]) { soonest <= later.riding[seen] }
     }
@@ -102,12 +106,14 @@ fn soonest_riding(
 
 fn arrivals_at(timetable: Timetable, schedule: Schedule, destination: StationId) -> Arrivals {
   claim is_settled(timetable, schedule.hops, result, destination, 0)
+  claim is_founded(timetable, schedule.hops, result, destination, 0)
 
   unreachable = List<Arrival>.filled(schedule.hops.size + 1, day_end)
   var arrivals = Arrivals { riding: unreachable, waiting: unreachable }
   for at in reverse 0..schedule.hops.size {
     // The hops from `at` on are final, which is all that an earlier hop depends on.
     invariant is_settled(timetable, schedule.hops, arrivals, destination, at)
+    invariant is_founded(timetable, schedule.hops, arrivals, destination, at)
 
     soonest = soonest_riding(timetable, schedule, arrivals, at, destination)
     arrivals.riding[at] = soonest
@@ -127,6 +133,7 @@ pub type Network {
   claim @by_destination.size == @timetable.line.stations.size
   claim every id: StationId, _ in @timetable.line.stations {
     is_settled(@timetable, @schedule.hops, @by_destination[Int(id)], id, 0)
+      and is_founded(@timetable, @schedule.hops, @by_destination[Int(id)], id, 0)
   }
 
 pub fn Network.new(take timetable: Timetable) -> Network {
@@ -146,7 +153,19 @@ pub fn Network.soonest_arrivals(self, from: StationId, since: Time) -> List<Arri
     is_unbeaten(@timetable, from, since, to, result[Int(to)])
   }
 
+  // Some journey does arrive by then.
+  claim every to: StationId, _ in @timetable.line.stations {
+    result[Int(to)] == day_end or not is_unbeaten(@timetable, from, since, to, result[Int(to)] + 1)
+  }
+
   first = first_departure(@schedule.hops, from, since)
+  prove every to: StationId, _ in @timetable.line.stations {
+    arrival = @by_destination[Int(to)].waiting[first]
+    arrival == day_end or not is_unbeaten(@timetable, from, since, to, arrival + 1)
+  } by {
+    waiting_is_reached(@timetable, @schedule.hops, @by_destination[Int(to)], from, since, to, first)
+  }
+
   prove every to: StationId, _ in @timetable.line.stations {
     is_unbeaten(@timetable, from, since, to, @by_destination[Int(to)].waiting[first])
   } by {
