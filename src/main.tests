@@ -72,6 +72,28 @@ test "show names a train to wait for, and an overtaking that has no one place" w
   })
 }
 
+test "the train that an announcement waits for doesn't count against it" with scenarios {
+  with_sample(() => {
+    write_file(
+      "in/timetable.csv",
+      """
+        train,type,station,platform,arrive,depart
+        1,express,unabara,1,,8:00
+        1,,sakuradai,1,8:02,
+        1,,nakagawa,2,8:06,
+        2,local,unabara,1,,8:01
+        2,,sakuradai,1,8:03,
+        2,,nakagawa,1,8:12,
+        3,express,unabara,2,,8:04
+        3,,nakagawa,2,8:09,
+        """,
+    )
+    shown = run_command("show in --station unabara --train 2").stdout
+    expect shown.contains("  first to: Sakuradai\n")
+    expect shown.contains("  for Nakagawa: wait for Express 3 (08:04:00, platform 2)\n")
+  })
+}
+
 fn rows_of(path: Str) -> List<Text> {
   (read_file(path) else panic("{path} wasn't written")).lines().map(line => copy line)
 }
