@@ -17,6 +17,18 @@ pub fn first_arrivals(network: Network, departure: Hop, since: Time) -> List<Hop
 
   claim every hop in result { network.timetable.onward(departure).has(hop) }
 
+  // None is missed.
+  claim every hop in network.timetable.onward(departure) {
+    result.has(hop)
+      or not is_unbeaten(
+        network.timetable,
+        departure.from.station,
+        min(since, departure.depart),
+        hop.to.station,
+        hop.arrive,
+      )
+  }
+
   soonest = network.soonest_arrivals(departure.from.station, min(since, departure.depart))
   network.timetable.onward(departure).filter(hop => hop.arrive <= soonest[Int(hop.to.station)])
 }

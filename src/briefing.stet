@@ -18,19 +18,25 @@ pub data Briefing {
   tips: List<Tip>,
 }
 
-// The first arrivals and the tips hold for everyone who hears the announcement.
+// The earliest train that can be taken by someone who hears an announcement leaves at this time.
+// One that leaves as it begins has gone, as the platform's previous train often has.
+pub spec fn open_from(start: Time, departure: Hop) -> Int { min(start + 1, departure.depart) }
+
+// The first arrivals and the tips hold for everyone who hears the announcement, and no first
+// arrival is missed.
 pub spec fn is_sound(timetable: Timetable, briefing: Briefing) -> Bool {
   departure = briefing.departure
   here = departure.from.station
-  (every hop in briefing.first {
-    ride(timetable, departure).has(hop)
-      and is_unbeaten(timetable, here, briefing.start, hop.to.station, hop.arrive)
-  })
+  since = open_from(briefing.start, departure)
+  (every hop in briefing.first { ride(timetable, departure).has(hop) })
+    and (every hop in ride(timetable, departure) {
+      briefing.first.has(hop) == is_unbeaten(timetable, here, since, hop.to.station, hop.arrive)
+    })
     and every tip in briefing.tips {
       can_be_followed(timetable, departure, tip) and match tip.way {
         :change(connection) => ride(timetable, departure).has(connection.off)
           and is_unbeaten(timetable, here, departure.depart, tip.station, tip.arrival)
-        :wait_for(_) => is_unbeaten(timetable, here, briefing.start, tip.station, tip.arrival)
+        :wait_for(_) => is_unbeaten(timetable, here, since, tip.station, tip.arrival)
       }
     }
 }

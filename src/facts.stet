@@ -1,6 +1,6 @@
 // Turns a briefing into the facts that a topic's patterns can state, in no particular language.
 import ./advice { Connection, Way }
-import ./briefing { Briefing, is_sound }
+import ./briefing { Briefing, is_sound, open_from }
 import ./clock { Time }
 import ./journeys { has_time, is_quickest, is_unbeaten, ride, runs, runs_through }
 import ./line { Platform, StationId }
@@ -16,10 +16,17 @@ pub data Fact {
   other: Hop? = none,
 }
 
-// What a passenger who hears a fact at `since` or later takes it to mean. A change is judged from
-// the departure, since it's for those who have boarded.
-pub spec fn is_true(timetable: Timetable, since: Time, fact: Fact) -> Bool {
+// Nobody who hears the departure's announcement could beat this arrival.
+spec fn is_first(timetable: Timetable, start: Time, departure: Hop, arrival: Hop) -> Bool {
+  since = open_from(start, departure)
+  is_unbeaten(timetable, departure.from.station, since, arrival.to.station, arrival.arrive)
+}
+
+// What a passenger takes a fact to mean, in an announcement that begins at `start`. A change is
+// judged from the departure, since it's for those who have boarded.
+pub spec fn is_true(timetable: Timetable, start: Time, fact: Fact) -> Bool {
   departure = fact.departure
+  since = open_from(start, departure)
   here = departure.from.station
   hops = ride(timetable, departure)
   match fact.topic {
@@ -27,13 +34,13 @@ pub spec fn is_true(timetable: Timetable, since: Time, fact: Fact) -> Bool {
     :skips => every station: StationId {
       fact.stations.has(station) == runs_through(timetable, departure, station)
     }
-    :first => every station in fact.stations {
-      is_quickest(timetable, departure, here, since, station)
+    :first => every station: StationId {
+      fact.stations.has(station) == is_quickest(timetable, departure, here, since, station)
     }
     :first_as_far_as => any last in 0..hops.size {
-      fact.at == hops[last].to.station and every at in 0..=last {
-        is_unbeaten(timetable, here, since, hops[at].to.station, hops[at].arrive)
-      }
+      fact.at == hops[last].to.station
+        and (every at in 0..=last { is_first(timetable, start, departure, hops[at]) })
+        and (last == hops.size - 1 or not is_first(timetable, start, departure, hops[last + 1]))
     }
     :connection => fact.other is some(on)
       and runs(timetable, on)
@@ -54,9 +61,17 @@ pub spec fn is_true(timetable: Timetable, since: Time, fact: Fact) -> Bool {
 }
 
 // The topics that have to be in a departure's script. That the others aren't missed is only tested.
-pub spec fn is_due(timetable: Timetable, departure: Hop, topic: Topic) -> Bool {
+pub spec fn is_due(timetable: Timetable, start: Time, departure: Hop, topic: Topic) -> Bool {
+  hops = ride(timetable, departure)
   skips_one = any station: StationId { runs_through(timetable, departure, station) }
-  topic is :departure or topic == if skips_one { Topic.skips } else { Topic.every_station }
+  match topic {
+    :departure => true
+    :every_station => not skips_one
+    :skips => skips_one
+    :first => any hop in hops { is_first(timetable, start, departure, hop) }
+    :first_as_far_as => hops.size > 0 and is_first(timetable, start, departure, hops[0])
+    :passed | :overtaken | :connection | :wait_for => false
+  }
 }
 
 pub type Value = stations(List<StationId>) | platform(Platform) | time(Time) | kind(KindId)
@@ -127,7 +142,11 @@ fn advice_in(briefing: Briefing, timetable: ProofOnly<Timetable>) -> List<Fact> 
 // Returns all that there is to say on a topic.
 pub fn about(topic: Topic, timetable: Timetable, briefing: Briefing) -> List<Fact> {
   claim every fact in result { fact.topic == topic and fact.departure == briefing.departure }
-  claim if is_due(timetable, briefing.departure, topic) { result.size == 1 }
+  claim if is_sound(timetable, briefing)
+      and is_due(timetable, briefing.start, briefing.departure, topic) {
+    result.size == 1
+  }
+
   claim if is_sound(timetable, briefing) {
     every fact in result { is_true(timetable, briefing.start, fact) }
   }

@@ -47,7 +47,7 @@ fn sentences_heard(announcement: Announcement) -> List<List<Text>> {
   heard
 }
 
-// Someone who begins to hear a departure's announcement at `since`.
+// Someone who hears a departure's announcement, and could take any train from `since` on.
 data Listener { timetable: read Timetable, departure: Hop, since: Int }
 
 fn Listener.name(self, station: StationId) -> Text { @timetable.station(station).name.en }
@@ -101,6 +101,21 @@ fn Listener.is_quickest_to(self, stations: [Text], on: Hop, since: Int) -> Bool 
   not stations.is_empty() and reached.filter(name => stations.has(name)) == stations
 }
 
+fn Listener.can_wait_for(self, on: Hop) -> Bool {
+  @timetable.transfers.seconds.get((@departure.from, on.from)) is some(needed)
+    and @departure.depart + needed <= on.depart
+}
+
+// Returns the stations ahead for which it would be quickest to let this train go.
+fn Listener.worth_waiting_for(self) -> List<Text> {
+  first = @stop_names(@quickest(@departure, @since))
+  @timetable.trains
+    .flat_map(train => train.hops)
+    .filter(on => @can_wait_for(on) and on.is_down() == @departure.is_down())
+    .flat_map(on => @stop_names(@quickest(on, @since)))
+    .filter(name => not first.has(name))
+}
+
 fn Listener.can_follow(self, advice: [Text]) -> Bool {
   if advice[0] == "connection" {
     off = @ride(@departure).first_where(hop => @name(hop.to.station) == advice[1]) else return false
@@ -111,11 +126,8 @@ fn Listener.can_follow(self, advice: [Text]) -> Bool {
   }
 
   advice[0] == "wait_for"
-    and @trains_called(@departure.from.station, advice[1..4]).any(
-      on => @timetable.transfers.seconds.get((@departure.from, on.from)) is some(needed)
-        and @departure.depart + needed <= on.depart
-        and @is_quickest_to(advice[4..], on, @since)
-    )
+    and @trains_called(@departure.from.station, advice[1..4])
+      .any(on => @can_wait_for(on) and @is_quickest_to(advice[4..], on, @since))
 }
 
 test "a listener is told all about the train, and can follow the advice" (drawn: Drawn, lead: Few) {
@@ -129,25 +141,26 @@ test "a listener is told all about the train, and can follow the advice" (drawn:
       briefings = planner.briefings(platform)
       for at, announcement in for_platform(planner, patterns, recordings, platform) {
         departure = announcement.departure
-        since = max(previous, departure.depart - planner.lead)
+        start = max(previous, departure.depart - planner.lead)
         previous = departure.depart
 
         // Two trains that leave one platform together leave no time for the second's.
-        expect announcement.is_silent() == (since == departure.depart)
+        expect announcement.is_silent() == (start == departure.depart)
         if announcement.is_silent() { continue }
 
-        listener = Listener { timetable, departure, since }
+        // Nobody can hear an announcement and take a train that leaves as it begins.
+        listener = Listener { timetable, departure, since: start + 1 }
         (heard, expected) = (sentences_heard(announcement), listener.expected())
-        expect announcement.cues.ja[0].start == since * 1000
+        expect announcement.cues.ja[0].start == start * 1000
         expect heard.first_items(expected.size) == expected
 
         // Whether the briefing has every tip is tested in advice.tests.
         advice = heard[expected.size..]
         expect advice.filter(each => not listener.can_follow(each)) == []
-        expect advice
-            .flat_map(each => copy each[if each[0] == "connection" { 5 } else { 4 }..])
-            .sorted()
+        advised = advice.flat_map(each => copy each[if each[0] == "connection" { 5 } else { 4 }..])
+        expect advised.sorted()
           == briefings[at].tips.map(tip => listener.name(tip.station)).sorted()
+        expect listener.worth_waiting_for().filter(name => not advised.has(name)) == []
       }
     }
   }

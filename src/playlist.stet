@@ -249,10 +249,10 @@ pub fn for_platform(
     }
   }
 
-  // The script has each pattern about the departure and its stops, so something has to be said.
+  // The script has each pattern about the departure, its stops and where it's first.
   claim every each in result {
     every pattern in patterns {
-      if is_due(planner.network.timetable, each.departure, pattern.topic) {
+      if is_due(planner.network.timetable, each.start, each.departure, pattern.topic) {
         any sentence in each.script { is_made_from(planner.network.timetable, sentence, pattern) }
       }
     }

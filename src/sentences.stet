@@ -147,7 +147,8 @@ pub fn script(timetable: Timetable, patterns: [Pattern], briefing: Briefing) -> 
   }
 
   claim every pattern in patterns {
-    if is_due(timetable, briefing.departure, pattern.topic) {
+    if is_sound(timetable, briefing)
+        and is_due(timetable, briefing.start, briefing.departure, pattern.topic) {
       any sentence in result { is_made_from(timetable, sentence, pattern) }
     }
   }
