@@ -4,7 +4,8 @@
 SPEC.md is a brief, so these were decided without the owner.
 - **What counts against "first"?** More than SPEC.md asks, since that's the safer side: a journey
   with changes, even one that doubles back or starts on this same train, and a train that leaves
-  earlier but is still in the station when the announcement begins. A tie in arrival doesn't count.
+  earlier but is still in the station once the announcement has begun. A tie in arrival doesn't
+  count, nor does a train that leaves just as the announcement begins.
 - **Should an announcement with an unrecorded phrase be timed by a guess?** It isn't. The sentence
   is left out of both languages, and if it's required, the train isn't announced.
 - **Are branches, loops, or trains that split or join needed?** They aren't supported. The line is

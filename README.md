@@ -62,9 +62,9 @@ src/playlist.stet, and for the last two, in src/outputs.stet and src/main.stet.
 - **The same stops.** A slot names the same stations in the same order in Japanese and English, so
   they never disagree on which stations are stops and which is the place to change.
 - **First trains.** Where a `first`, `first_as_far_as` or `wait_for` sentence calls a train first,
-  it stops there, and no journey that leaves from the start of the announcement on gets there
-  sooner, however many changes it takes. For `first_as_far_as`, that's each of its stops up to that
-  one.
+  it stops there, and no journey that leaves after the announcement begins gets there sooner,
+  however many changes it takes. `first` names every such stop of the train. `first_as_far_as` names
+  the furthest stop up to which they all are.
 - **Connections.** A `connection` is at one of this train's stops, to a train in the timetable, and
   allows the transfer time. That train stops at the stations that are named, and no journey that
   leaves with this train or later gets there sooner. A `wait_for` allows the transfer time too.
@@ -72,10 +72,11 @@ src/playlist.stet, and for the last two, in src/outputs.stet and src/main.stet.
   `every_station` is said only if there are none.
 - **Timing.** A platform's phrases never overlap, and each announcement is over when its train
   leaves. Every phrase that's played has a recording, and gets its whole length.
-- **No train is missed.** Every departure has a script, with all the `departure` patterns and the
-  `skips` or `every_station` ones, and all the time that the lead and the previous train allow. It's
-  silent only if a required sentence is unrecorded or the required ones don't fit. Otherwise they're
-  all played, and an optional one is left out only if it's unrecorded or won't fit beside the rest.
+- **No train is missed.** Every departure has a script, with all the `departure`, `skips`,
+  `every_station`, `first` and `first_as_far_as` patterns that apply, and all the time that the lead
+  and the previous train allow. It's silent only if a required sentence is unrecorded or the
+  required ones don't fit. Otherwise they're all played, and an optional one is left out only if
+  it's unrecorded or won't fit beside the rest.
 - **What's left out.** Each sentence of a script that isn't played is given a row for left-out.csv,
   which says whether the train is announced. Each unrecorded phrase is given one for to-record.csv.
 - **The exit code.** Every platform is gone through, and if the folder is written, `write` returns 1
@@ -85,8 +86,8 @@ Nothing checks a pattern's own text. If it has a station's name typed into it, o
 says `{stops}` where it means `{stations}`, it's played as it's written.
 
 ## What's only tested
-- That no first arrival, connection or train to wait for is missed, by comparison with a slow model
-  of a passenger. The proofs would allow a script with none of them.
+- That no connection or train to wait for is missed, by comparison with a slow model of a passenger.
+  The proofs would allow a script with none of them.
 - Finding overtakings, and so whether a `passed` or `overtaken` sentence is true.
 - The words for an hour and a minute, that `{stations}` is in the order of travel, that the script
   is in the order of the patterns, and the order in which sentences are dropped.

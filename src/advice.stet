@@ -5,8 +5,8 @@ import ./line { StationId }
 import ./network { Arrival, Network, Passenger }
 import ./timetable { Hop, Timetable }
 
-// Returns the arrivals at which this train is first. `since` is when passengers begin to hear that,
-// since a quicker train that's still standing at the next platform would make it untrue for them.
+// Returns the arrivals at which this train is first. Trains count from `since`, as a quicker one
+// that's still standing at the next platform would make it untrue for those who hear it.
 pub fn first_arrivals(network: Network, departure: Hop, since: Time) -> List<Hop> {
   // No departure at this train's time or later gets there sooner, nor one that's yet to leave.
   claim every hop in result {

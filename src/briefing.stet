@@ -74,14 +74,15 @@ pub fn Planner.briefings(self, platform: Platform) -> List<Briefing> {
     departure = departures[at]
     previous = if at == 0 { day_start } else { departures[at - 1].depart }
     start: Time = max(previous, departure.depart - @lead)
+    since: Time = min(start + 1, departure.depart)
     Briefing {
       departure,
       start,
-      first: advice.first_arrivals(@network, departure, start),
+      first: advice.first_arrivals(@network, departure, since),
       overtakings: @overtakings[Int(departure.train)].filter(
         each => departure.meets_before(departure.from.station, each.place.end())
       ),
-      tips: advice.tips(@network, departure, start),
+      tips: advice.tips(@network, departure, since),
     }
   })
 }

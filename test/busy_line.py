@@ -183,8 +183,8 @@ class Day:
         return stops
 
     def check_quickest(self, here, start, topic, stops):
-        # A change is for those who are on the train, and the rest for all who hear it.
-        since = here.depart if topic == "connection" else start
+        # A change is for those who are on the train, and the rest for all who hear it begin.
+        since = here.depart if topic == "connection" else start + 1
         soonest = self.soonest_arrivals(here.station, since)
         assert all(stop.arrive == soonest[stop.station] for stop in stops)
 
