@@ -13,6 +13,11 @@ test "a train keeps its type until a row changes it, and its rows may be among a
   expect timetable.trains[1].hops.size == 1
 }
 
+test "a type that's given where a train passes applies from its next stop" {
+  timetable = from_rows("1,X,A,1,,8:00\n1,L,B,pass,,8:02\n1,,C,1,,8:04\n1,,D,1,8:06,")
+  expect timetable.trains[0].hops.map(hop => timetable.kinds[hop.kind].code) == ["X", "L"]
+}
+
 test "a row has to make sense" {
   expect mistake_in(",L,A,1,,8:00") == "2: the row names no train"
   expect mistake_in("1,Z,A,1,,8:00") == "2: there's no type 'Z' in types.csv"
