@@ -93,8 +93,24 @@ fn check_order(calls: [Call]) {
   }
 }
 
+// The last type that these rows give.
+spec fn kind_after(calls: [Call]) -> KindId? {
+  last = calls.last() else return none
+  last.kind else kind_after(calls[..calls.size - 1])
+}
+
+// One of the rows has the train leave this platform at this time, as this type.
+spec fn has_departure(calls: [Call], from: Platform, depart: Time, kind: KindId) -> Bool {
+  any at, call in calls {
+    call.platform == from and call.depart == depart and kind_after(calls[..at + 1]) == kind
+  }
+}
+
 fn read_train(id: TrainId, code: Str, calls: [Call]) -> Train {
   claim if succeeds { is_one_run(result.hops, id) }
+  claim if succeeds {
+    every hop in result.hops { has_departure(calls, hop.from, hop.depart, hop.kind) }
+  }
 
   first = calls[0]
   last = calls[calls.size - 1]
