@@ -38,5 +38,6 @@ SPEC.md is a brief, so these were decided without the owner.
   where a more important long one didn't fit.
 - A pattern's two languages may have their slots in different orders, and either may repeat one.
 - Times are spoken on the 24-hour clock, without their seconds.
+- A type that's given on a `pass` row applies from the train's next stop.
 - A timetable with no trains is refused.
 - Only the first mistake in the sheets is reported.

@@ -91,8 +91,9 @@ says `{stops}` where it means `{stations}`, it's played as it's written.
 - Finding overtakings, and so whether a `passed` or `overtaken` sentence is true.
 - The words for an hour and a minute, that `{stations}` is in the order of travel, that the script
   is in the order of the patterns, and the order in which sentences are dropped.
-- Reading the sheets, including which row of transfers.csv applies. Only two things about it are
-  proved: each train's stops join up, and one `departure` pattern is required.
+- Reading the sheets, including which row of transfers.csv applies. Only these things about it are
+  proved: each train's stops join up, each departure has the platform, time and type of one of its
+  train's rows, and one `departure` pattern is required.
 - All that `show` prints, and putting the phrases and rows into the right files. One test checks
   that the sample's files account for every train, sentence and phrase, with short leads and missing
   recordings. Another checks the playlists against the timetable for 60 stations and 1,140 trains,

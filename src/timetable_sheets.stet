@@ -120,10 +120,14 @@ fn read_train(id: TrainId, code: Str, calls: [Call]) -> Train {
   var kind = first.kind else fail first.origin.mistake("a train's first row needs its type")
   check_order(calls)
 
-  var train = Train { code, hops: [], passes: [] }, depart = first.depart
-  for call in calls[1..] {
+  var train = Train { code, hops: [], passes: [] }, depart = first.depart, next_kind = kind
+  for done, call in calls[1..] {
     invariant if train.hops.last() is some(hop) { hop.to == from and hop.arrive <= depart }
+    invariant kind_after(calls[..done + 1]) == next_kind
+      and has_departure(calls, from, depart, kind)
+    invariant every hop in train.hops { has_departure(calls, hop.from, hop.depart, hop.kind) }
 
+    next_kind = call.kind else next_kind
     if call.platform is some(to) {
       if call.arrive <= depart {
         fail call.origin.mistake("the train takes no time from its last stop, so give seconds too")
@@ -133,11 +137,10 @@ fn read_train(id: TrainId, code: Str, calls: [Call]) -> Train {
       train.hops.push(Hop { train: id, position, kind, from, depart, to, arrive: call.arrive })
       from = to
       depart = call.depart
+      kind = next_kind
     } else {
       train.passes.push(Pass { station: call.station, time: call.depart })
     }
-
-    kind = call.kind else kind
   }
 
   train
