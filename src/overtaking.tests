@@ -53,6 +53,18 @@ test "a train that starts, ends or runs the other way there doesn't overtake" {
   expect found_in([waits_twice, other]) == []
 }
 
+test "a train isn't passed at a stop that it has left before the other could get there" {
+  expect found_in(["L1: A1 8:00, D1 8:06-8:07, F1 8:20", "X1: A2 8:01, C 8:08, F2 8:15"])
+    == ["L1 by X1 in DF"]
+}
+
+test "a train is overtaken even if it starts or ends where the other has no time" {
+  expect found_in(["L1: B1 8:00, C1 8:02-8:08, D1 8:10", "X1: A2 8:03, D2 8:07"])
+    == ["L1 by X1 at C"]
+  expect found_in(["L1: A1 8:00, B1 8:02-8:08, C1 8:10", "X1: A2 8:03, D2 8:07"])
+    == ["L1 by X1 at B"]
+}
+
 test "a train that leaves later and arrives sooner has overtaken" (drawn: Drawn) {
   timetable = drawn.timetable()
   found = overtakings(timetable)
