@@ -1,4 +1,5 @@
 // Small timetables for the tests, on a line of six stations, A to F, with two platforms each.
+import ./clock
 import ./line { StationId, read_stations }
 import ./timetable { Hop, Timetable }
 import ./timetable_sheets { read_kinds, read_timetable }
@@ -58,27 +59,33 @@ pub data DrawnCall { stops: Few, is_second_platform: Bool, run: Few, wait: Few }
 pub data DrawnTrain { direction: Few, skip: Few, start: Minutes, calls: [DrawnCall; 6], trim: Few }
 pub data Drawn { trains: [DrawnTrain; 7], same_platform: Few, one_to_two: Few, two_to_one: Few }
 
-fn DrawnTrain.text(self, number: Int) -> Text {
+fn after_eight(minutes: Int) -> Text { clock.format(8 * 3600 + minutes * 60) }
+
+fn DrawnTrain.text(self, number: Int, is_uneven: Bool) -> Text {
   first = @skip
   last = max(5 - @trim, first + 1)
   var calls = List<Text>(), minute = 10 + @start
   for step in first..=last {
     call = @calls[step]
     station = Char(if @direction == 3 { "FEDCBA"[step] } else { "ABCDEF"[step] })
-    if call.stops != 3 or step == first or step == last {
+    is_stop = call.stops < if is_uneven { 2 } else { 3 }
+    if is_stop or step == first or step == last {
       platform = if call.is_second_platform { 2 } else { 1 }
-      calls.push("{station}{platform} 8:{minute}-8:{minute + call.wait}")
+      calls.push("{station}{platform} {after_eight(minute)}-{after_eight(minute + call.wait)}")
       minute += call.wait + 1 + call.run / 2
     } else if call.is_second_platform {
-      calls.push("{station} 8:{minute}")
+      calls.push("{station} {after_eight(minute)}")
     }
+
+    if is_uneven { minute += call.run * (number % 4) }
   }
 
   "L{number}: {calls.join(", ")}"
 }
 
-pub fn Drawn.timetable(self) -> Timetable {
-  trains = List.filled_by(@trains.size, at => @trains[at].text(at))
+// Uneven trains skip more stations and differ more in speed, so they often overtake.
+pub fn Drawn.timetable(self, is_uneven: Bool = false) -> Timetable {
+  trains = List.filled_by(@trains.size, at => @trains[at].text(at, is_uneven))
   var transfers = ",,,{@same_platform * 30}\n"
   for station in "ABCDEF".chars {
     transfers.add("{station},1,2,{@one_to_two * 60}\n{station},2,1,{@two_to_one * 60}\n")

@@ -1,4 +1,5 @@
 import ./fixtures { Drawn, from_trains, letters }
+import ./timetable { TrainId }
 
 // Spells each overtaking as "L1 by X1 at C" or "L1 by X1 in BD".
 fn found_in(trains: [Str]) -> List<Text> {
@@ -82,6 +83,85 @@ test "a train that leaves later and arrives sooner has overtaken" (drawn: Drawn)
               and slow.meets_before(each.place.start(), end.to.station)
           )
         }
+      }
+    }
+  }
+}
+
+// A time that the timetable gives for a train. `mile` is where it is along its way, counting a
+// station's way in and way out apart.
+data Sighting { station: StationId, mile: Int, time: Int }
+
+fn sightings(train: Train) -> List<Sighting> {
+  sign = if train.hops[0].is_down() { 1 } else { -1 }
+  var seen = List<(StationId, Int, Int)>()
+  for hop in train.hops {
+    seen.extend([(hop.from.station, 1, hop.depart), (hop.to.station, 0, hop.arrive)])
+  }
+
+  for pass in train.passes {
+    seen.extend([(pass.station, 0, pass.time), (pass.station, 1, pass.time)])
+  }
+
+  seen.map(((station, out, time)) => Sighting {
+    station,
+    mile: 2 * sign * Int(station) + out,
+    time,
+  })
+}
+
+// The other train is known to be no further along at a later time.
+fn Sighting.leads(self, other: [Sighting]) -> Bool {
+  other.any(each => each.mile <= @mile and each.time > @time)
+}
+
+// The other train is known to have been at least as far along at an earlier time.
+fn Sighting.trails(self, other: [Sighting]) -> Bool {
+  other.any(each => each.mile >= @mile and each.time < @time)
+}
+
+test "a train that leads and then trails is overtaken in between" (drawn: Drawn) {
+  timetable = drawn.timetable(is_uneven: each(false, true))
+  for at, found in overtakings(timetable) {
+    way = timetable.trains[at].hops[0]
+    ours = sightings(timetable.trains[at])
+    for id: TrainId, fast in timetable.trains {
+      if fast.hops[0].is_down() != way.is_down() { continue }
+      theirs = sightings(fast)
+      for before in ours.filter(each => each.leads(theirs)) {
+        for after in ours.filter(each => each.mile > before.mile and each.trails(theirs)) {
+          expect found.any(
+            each => each.by.train == id
+              and not way.meets_before(each.place.start(), before.station)
+              and not way.meets_before(after.station, each.place.end())
+          )
+        }
+      }
+    }
+  }
+}
+
+test "an overtaking agrees with all the times of both trains" (drawn: Drawn) {
+  timetable = drawn.timetable(is_uneven: each(false, true))
+  for at, found in overtakings(timetable) {
+    way = timetable.trains[at].hops[0]
+    ours = sightings(timetable.trains[at]).sorted_by(each => each.mile)
+    for Overtaking { place, by } in found {
+      theirs = sightings(timetable.trains[by.train])
+      expect by.is_down() == way.is_down()
+      expect not way.meets_before(place.start(), by.from.station)
+        and way.meets_before(place.start(), by.to.station)
+      expect ours.any(
+        each => not way.meets_before(place.start(), each.station) and each.leads(theirs)
+      )
+      expect ours.any(
+        each => not way.meets_before(each.station, place.end()) and each.trails(theirs)
+      )
+      if place is :at(station) {
+        [arrival, departure] = ours.filter(each => each.station == station)
+          else panic("a train is overtaken only on its way")
+        expect arrival.time < departure.time
+        expect not arrival.trails(theirs) and not departure.leads(theirs)
       }
     }
   }
