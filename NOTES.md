@@ -30,8 +30,9 @@ SPEC.md is a brief, so these were decided without the owner.
 - A train to wait for leaves at least the transfer time after the one being announced, and isn't
   named while a quicker train is still in the station.
 - Having exactly the transfer time is enough. A change on one platform needs its time too.
-- Without a passing time, an overtaking is put at a stop only if that's the one stop where the
-  slower train was standing. Otherwise `show` says "between" two stations, and it isn't announced.
+- An overtaking is put at a stop only if that's the one stop where the slower train was standing
+  that both trains' times allow. Otherwise `show` says "between" the nearest two stations that it
+  can, and it isn't announced.
 - An overtaking is announced at the stations before it, and not at the one where it happens.
 - A train that only ends or passes at a platform gets no announcement there, and delays none.
 - Optional sentences of equal priority are tried in the script's order, and a short one may be kept

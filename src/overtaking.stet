@@ -62,32 +62,37 @@ fn Run.can_meet(self, other: Run) -> Bool {
     and other.hops[0].depart < @hops[@hops.size - 1].arrive
 }
 
-// `behind` and `ahead` are the faster train's timings on either side of the overtaking. It took
-// place at a stop if there's just one between them where the slower train stands in that time.
-fn locate(slow: Run, behind: Timing, ahead: Timing) -> Place {
+// `lead` and `trail` are the slower train's timings on either side of the overtaking. It took place
+// at a stop if there's just one between them where that train stands.
+fn locate(slow: Run, lead: Timing, trail: Timing) -> Place {
   var stops = List<StationId>()
   for at in 1..slow.hops.size {
     arrival = arrival_of(slow.hops[at - 1])
     departure = departure_of(slow.hops[at])
-    is_between = behind.progress <= arrival.progress and departure.progress <= ahead.progress
-    is_in_time = behind.time <= departure.time and arrival.time <= ahead.time
-    if is_between and is_in_time and arrival.time < departure.time { stops.push(arrival.station) }
+    is_between = lead.progress <= arrival.progress and departure.progress <= trail.progress
+    if is_between and arrival.time < departure.time { stops.push(arrival.station) }
   }
 
-  if stops is [only] { :at(only) } else { :between(behind.station, ahead.station) }
+  if stops is [only] { :at(only) } else { :between(lead.station, trail.station) }
 }
 
-// Equal times say nothing of the order, since a timetable may be rounded to minutes.
+// The faster train may have no time where the slower one does, so it's judged by its nearest on
+// either side. Equal times say nothing of the order, since a timetable may be rounded to minutes.
 fn find_overtakings(slow: Run, fast: Run, edit found: List<Overtaking>) {
-  var last_behind: Timing? = none
-  for theirs in fast.timings {
-    ours = slow.timings.get(slow.timings.partition_point(each => each.progress < theirs.progress))
-      else break
-    if ours.progress != theirs.progress { continue }
-    if ours.time < theirs.time {
-      last_behind = theirs
-    } else if ours.time > theirs.time and last_behind.take() is some(behind) {
-      place = locate(slow, behind, theirs)
+  var last_lead: Timing? = none
+  for ours in slow.timings {
+    at = fast.timings.partition_point(each => each.progress < ours.progress)
+    after = fast.timings.get(at) else break
+    before = if after.progress == ours.progress {
+      after
+    } else {
+      fast.timings.get(at - 1) else continue
+    }
+
+    if ours.time < before.time {
+      last_lead = ours
+    } else if ours.time > after.time and last_lead.take() is some(lead) {
+      place = locate(slow, lead, ours)
       by = fast.hops.first_where(hop => hop.meets_before(place.start(), hop.to.station))
         else panic("a train that gets ahead at a place goes on from there")
       found.push(Overtaking { place, by })

@@ -42,7 +42,7 @@ test "a time that's rounded to the local's arrival or departure still counts" {
 test "with no passing times, the place is known only if the local waits at just one" {
   expect found_in([waits_twice, "X1: A2 8:03, F2 8:09"]) == ["L1 by X1 at C"]
   expect found_in([waits_twice, "X1: A2 8:09, F2 8:15"]) == ["L1 by X1 at D"]
-  expect found_in([waits_twice, "X1: A2 8:03, F2 8:15"]) == ["L1 by X1 in AF"]
+  expect found_in([waits_twice, "X1: A2 8:03, F2 8:15"]) == ["L1 by X1 in BE"]
 }
 
 test "a train may be overtaken while it's moving" {
