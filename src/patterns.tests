@@ -28,6 +28,15 @@ test "a slot has to be well written, and belong to the topic" {
   expect mistake_in(`first,1,{kind},{kind}`) == "2: the topic first has no slot \{kind}"
 }
 
+test "a pattern that calls a train first has to say where" {
+  expect mistake_in(`first,1,{stops}へ先着,First to {stops}`)
+    == "2: a first pattern needs \{stations}, to say where the train is first"
+  expect mistake_in(`first_as_far_as,1,{destination}まで先着,First as far as {destination}`)
+    == "2: a first_as_far_as pattern needs \{at}, to say where the train is first"
+  expect mistake_in(`wait_for,1,{other_type}が先着,The {other_type} arrives first`)
+    == "2: a wait_for pattern needs \{stations}, to say where the train is first"
+}
+
 test "topics and priorities are checked" {
   expect mistake_in("first,{each("0", "", "yes")},あ,a")
     == "2: the priority has to be 'required' or a number from 1"
