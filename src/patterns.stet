@@ -58,6 +58,10 @@ pub type Pattern {
 }
   claim every slot: Slot { @parts.ja.has(:slot(slot)) == @parts.en.has(:slot(slot)) }
 
+  // A train may be first to only some of its stops, so calling it first has to say where.
+  claim if @topic is :first | :wait_for { @parts.en.has(:slot(:stations)) }
+  claim if @topic is :first_as_far_as { @parts.en.has(:slot(:at)) }
+
 fn is_mark(c: Char) -> Bool {
   c.is_space() or c is ',' | '.' | '!' | '?' | ';' | '、' | '。' | '，' | '．' | '！' | '？' | '・'
 }
