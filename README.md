@@ -39,7 +39,8 @@ They're CSV files in UTF-8, in one folder. Columns of your own are ignored.
 | phrases.csv | language, phrase, seconds | A phrase is a name, a platform, an hour, a minute, "and", or a pattern's text between slots. The English minute `:05` is said "oh five". |
 
 Any pattern can use `{here}`, `{platform}`, `{time}`, `{type}`, `{destination}` and `{stops}`. Its two
-languages have to use the same slots.
+languages have to use the same slots. A `first` or `wait_for` pattern has to use `{stations}`, and a
+`first_as_far_as` one `{at}`.
 
 | Topic | It's spoken | Its own slots |
 |-|-|-|
@@ -82,8 +83,8 @@ src/playlist.stet, and for the last two, in src/outputs.stet and src/main.stet.
 - **The exit code.** Every platform is gone through, and if the folder is written, `write` returns 1
   whenever a train is silent or a phrase is unrecorded.
 
-Nothing checks a pattern's own text. If it has a station's name typed into it, or a `first` pattern
-says `{stops}` where it means `{stations}`, it's played as it's written.
+Nothing checks a pattern's own text. If it has a station's name typed into it, or calls the train
+first under another topic, it's played as it's written.
 
 ## What's only tested
 - That no connection or train to wait for is missed, by comparison with a slow model of a passenger.
@@ -93,7 +94,8 @@ says `{stops}` where it means `{stations}`, it's played as it's written.
   is in the order of the patterns, and the order in which sentences are dropped.
 - Reading the sheets, including which row of transfers.csv applies. Only these things about it are
   proved: each train's stops join up, each departure has the platform, time and type of one of its
-  train's rows, and one `departure` pattern is required.
+  train's rows, one `departure` pattern is required, and a pattern that's about being first has the
+  slot that says where.
 - All that `show` prints, and putting the phrases and rows into the right files. One test checks
   that the sample's files account for every train, sentence and phrase, with short leads and missing
   recordings. Another checks the playlists against the timetable for 60 stations and 1,140 trains,

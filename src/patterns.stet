@@ -44,6 +44,13 @@ pub fn Topic.offers(self, slot: Slot) -> Bool {
   }
 }
 
+// Returns the slot that says where a train is first, if that's what the topic is about.
+table Topic.first_to(self) -> Slot? {
+  :first or :wait_for => :stations
+  :first_as_far_as    => :at
+  else                => none
+}
+
 // A phrase has a recording. A mark is punctuation or space between phrases, which is only written.
 pub type Part = phrase(Text) | mark(Text) | slot(Slot)
 
@@ -116,6 +123,12 @@ fn read_pattern(origin: Origin, row: PatternRow) -> Pattern {
   en = read_parts(origin, row.topic, row.en)
   if Slot.all.first_where(slot => ja.has(:slot(slot)) != en.has(:slot(slot))) is some(slot) {
     fail origin.mistake("\{{slot.label()}} has to be in both languages or in neither")
+  }
+
+  if row.topic.first_to() is some(slot) and not en.has(:slot(slot)) {
+    fail origin.mistake(
+      "a {row.topic.name} pattern needs \{{slot.label()}}, to say where the train is first"
+    )
   }
 
   Pattern { topic: row.topic, priority, parts: Bilingual { ja, en } }
