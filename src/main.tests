@@ -147,6 +147,27 @@ test "recording what to-record.csv lists completes the playlists" with scenarios
   })
 }
 
+// Does as README.md says: fills in the seconds, and adds the rows to phrases.csv.
+fn record_all(out: Str) {
+  var recorded = csv.Writer.for_programs(',')
+  for row in cells_of("{out}/to-record.csv") { recorded.write_row(row[..2] + ["0.1"] + row[3..]) }
+
+  known = read_file("in/phrases.csv") else panic("the sample has phrases")
+  write_file("in/phrases.csv", "{known}\n{recorded.take_text()}")
+}
+
+test "a row of to-record.csv can be added to phrases.csv" with scenarios {
+  with_sample(() => {
+    write_file(
+      "in/phrases.csv",
+      rows_of("in/phrases.csv").filter(row => not row.contains("Wakaba")).join("\n"),
+    )
+    expect run_command("write in first").stdout == summary(21, 0, 1)
+    record_all("first")
+    expect run_command("write in second") == CommandResult { stdout: summary(21, 0, 0) }
+  })
+}
+
 // Returns the cells of the rows below the header.
 fn cells_of(path: Str) -> List<List<Text>> {
   copy csv.rows(read_file(path) else panic("{path} wasn't written"), ',')[1..]
