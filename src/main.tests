@@ -215,6 +215,30 @@ test "the files account for every train, sentence and phrase" (lost: PhraseRows,
   })
 }
 
+test "whatever is listed, recording it is enough" (lost: PhraseRows, words: Text) with scenarios {
+  with_sample(() => {
+    var sheet = rows_of("in/phrases.csv")
+    for at in lost { sheet[at + 1] = ",," }
+    write_file("in/phrases.csv", sheet.join("\n"))
+
+    // A brace outside a slot is refused.
+    var wording = copy words
+    for brace in "\{}\u{ff5b}\u{ff5d}".chars { wording = wording.replace("{brace}", "") }
+    wording = "\{here}{wording}\{platform}"
+    var patterns = csv.Writer.for_programs(',')
+    for row in csv.rows(read_file("in/patterns.csv") else panic("the sample has patterns"), ',') {
+      patterns.write_row(row)
+    }
+
+    patterns.write_row(["departure", "required", wording, wording])
+    write_file("in/patterns.csv", patterns.take_text())
+
+    _ = run_command("write in first")
+    record_all("first")
+    expect run_command("write in second") == CommandResult { stdout: summary(21, 0, 0) }
+  })
+}
+
 test "write never replaces a folder's files" with scenarios {
   with_sample(() => {
     expect run_command("write in in") == CommandResult {
