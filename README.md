@@ -16,7 +16,7 @@ dropped. `write` makes a folder, which has to be new or empty:
 | File | What it holds |
 |-|-|
 | playlists/STATION/PLATFORM.csv | each phrase to play, with its start and end |
-| to-record.csv | the phrases with no recording. Fill in their seconds, and add the rows to phrases.csv |
+| to-record.csv | the phrases with no recording, each language's most needed first. Fill in their seconds, and add the rows to phrases.csv |
 | left-out.csv | each sentence that isn't played, and why |
 
 An announcement begins 90 seconds before its train leaves (`--lead`), but not before the platform's

@@ -139,10 +139,9 @@ test "recording what to-record.csv lists completes the playlists" with scenarios
     write_file("in/phrases.csv", "language,phrase,seconds\n")
     expect run_command("write in first")
       == CommandResult { exit_code: 1, stdout: summary(0, 0, 99) }
-    rows = rows_of("first/to-record.csv")
-    expect rows[1] == "ja,8時,,24"
+    expect rows_of("first/to-record.csv")[1] == "ja,8時,"
 
-    write_file("in/phrases.csv", rows.join("\n").replace(",,", ",0.5,").replace(`,"",`, ",0.5,"))
+    record_all("first")
     expect run_command("write in second") == CommandResult { stdout: summary(21, 0, 0) }
   })
 }

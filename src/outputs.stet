@@ -155,18 +155,18 @@ pub fn Shortfall.take_left_out_sheet(edit self) -> Text {
   "{byte_order_mark}{@left_out.take_text()}"
 }
 
-// It has the columns of phrases.csv, so that its rows can be pasted there as they're recorded.
+// It has just the columns of phrases.csv, so that its rows can be added there as they're recorded.
 pub fn Shortfall.to_record_sheet(self) -> Text {
   claim every phrase, _ in @uses {
     any csv.Writer.write_row(_, cells) returned _ {
-      cells is [language, text, _, _] and language == phrase.language.name and text == phrase.text
+      cells is [language, text, _] and language == phrase.language.name and text == phrase.text
     }
   }
 
   var sheet = csv.Writer.for_people(',')
-  sheet.write_row(["language", "phrase", "seconds", "uses"])
+  sheet.write_row(["language", "phrase", "seconds"])
   for entry in @uses.entry_list().sorted_by(entry => (Int(entry.key.language), -entry.value)) {
-    sheet.write_row([entry.key.language.name, entry.key.text, "", "{entry.value}"])
+    sheet.write_row([entry.key.language.name, entry.key.text, ""])
   }
 
   "{byte_order_mark}{sheet.take_text()}"
