@@ -12,6 +12,12 @@ test "a pattern is cut into phrases at its slots" {
   expect pattern.parts.en == [:phrase("Next, please: the"), :mark(" "), :slot(:kind), :mark(".")]
 }
 
+test "a bracket beside a slot needs no recording" {
+  pattern = from_rows(`departure,required,「{destination}」行き,({destination}) & more`)[0]
+  expect pattern.parts.ja == [:mark("「"), :slot(:destination), :phrase("」行き")]
+  expect pattern.parts.en == [:mark("("), :slot(:destination), :phrase(") & more")]
+}
+
 test "both languages need the same slots" {
   expect mistake_in(`departure,required,{stops},Hello`)
     == "2: \{stops} has to be in both languages or in neither"
