@@ -53,3 +53,55 @@ test "topics and priorities are checked" {
 test "damaged patterns are refused without a crash" (ja: Text, en: Text) {
   _ = mistake_in("connection,1,\{at}{ja},{en}")
 }
+
+const fragments: List<Str> = [
+  `{here}`,
+  `{type}`,
+  "行き",
+  "for",
+  "&",
+  " ",
+  "\u{3000}",
+  "\u{200b}",
+  "、",
+  "。",
+  ",",
+  ".",
+  ":",
+  "：",
+  "-",
+  "—",
+  "…",
+  "(",
+  ")",
+  "（",
+  "）",
+  "[",
+  "]",
+  "「",
+  "」",
+  "【",
+  "】",
+  "'",
+  "\"",
+  "“",
+  "”",
+]
+
+type Fragment = Int where 0 <= it < 31
+
+test "the phrases are the text that has something to say" (drawn: List<Fragment>) {
+  pattern = "\{here}{drawn.map(at => fragments[at]).join("")}"
+  var written = ""
+  for part in read_parts(Origin { file: "", line: 0 }, :departure, pattern) {
+    match part {
+      :phrase(text) | :mark(text) => {
+        expect (part is :phrase(_)) == ["行き", "for", "&"].any(word => text.contains(word))
+        written.add(text)
+      }
+      :slot(slot) => written.add("\{{slot.label()}}")
+    }
+  }
+
+  expect written == pattern
+}
