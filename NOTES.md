@@ -38,6 +38,8 @@ SPEC.md is a brief, so these were decided without the owner.
 - Optional sentences of equal priority are tried in the script's order, and a short one may be kept
   where a more important long one didn't fit.
 - A pattern's two languages may have their slots in different orders, and either may repeat one.
+- Text between slots needs no recording if it's only spaces, brackets, quotes, dashes or sentence
+  punctuation. A sign such as & or 〜 does.
 - Times are spoken on the 24-hour clock, without their seconds.
 - A type that's given on a `pass` row applies from the train's next stop.
 - A timetable with no trains is refused.

@@ -73,13 +73,24 @@ fn is_mark(c: Char) -> Bool {
   c.is_space() or c is ',' | '.' | '!' | '?' | ';' | '、' | '。' | '，' | '．' | '！' | '？' | '・'
 }
 
-// The text between two slots is one phrase. The marks around it are left out of the phrase, so that
-// one recording serves wherever those words are said.
+// Brackets, quotes and the like aren't read aloud. Signs such as & and 〜 may be.
+fn is_unspoken(c: Char) -> Bool {
+  is_mark(c)
+    or c is ':' | '：' | '-' | '–' | '—' | '―' | '…' | '\'' | '"'
+    or unicode.category(c) is :open_punctuation | :close_punctuation | :initial_punctuation
+      | :final_punctuation | :format
+}
+
+// The text between two slots is one phrase, if it has anything to say. The marks around it are left
+// out of the phrase, so that one recording serves wherever those words are said.
 fn add_text(edit parts: List<Part>, text: Str) {
   (before, rest) = unicode.split_prefix_where(text, c => is_mark(c))
   (phrase, after) = unicode.split_suffix_where(rest, c => is_mark(c))
   if not before.is_empty() { parts.push(:mark(before)) }
-  if not phrase.is_empty() { parts.push(:phrase(phrase)) }
+  if not phrase.is_empty() {
+    parts.push(if phrase.chars.all(c => is_unspoken(c)) { :mark(phrase) } else { :phrase(phrase) })
+  }
+
   if not after.is_empty() { parts.push(:mark(after)) }
 }
 
