@@ -27,6 +27,11 @@ expect_text today/playlists/unabara/1.csv '101,en,change at'
 expect_exit 3 "$PROGRAM" write "$sample" today
 expect_text err 'it already exists'
 
+if [ -e /dev/full ]; then
+  expect_exit 3 sh -c '"$0" write "$1" unreported > /dev/full' "$PROGRAM" "$sample"
+  expect_text err 'the folder was written, but not its summary'
+fi
+
 expect_exit 2 "$PROGRAM" show missing
 expect_text err 'no such file or folder'
 
