@@ -80,8 +80,8 @@ src/playlist.stet, and for the last two, in src/outputs.stet and src/main.stet.
   it's unrecorded or won't fit beside the rest.
 - **What's left out.** Each sentence of a script that isn't played is given a row for left-out.csv,
   which says whether the train is announced. Each unrecorded phrase is given one for to-record.csv.
-- **The exit code.** Every platform is gone through, and if the folder is written, `write` returns 1
-  whenever a train is silent or a phrase is unrecorded.
+- **The exit code.** Every platform is gone through, and if all its output is written, `write`
+  returns 1 whenever a train is silent or a phrase is unrecorded.
 
 Nothing checks a pattern's own text. If it has a station's name typed into it, or calls the train
 first under another topic, it's played as it's written.

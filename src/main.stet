@@ -115,7 +115,10 @@ fn write(sheets: Path, out: Path, lead: Lead) -> u8 {
     fail Failure.write_failed("couldn't make the new folder {out}: {e}")
   }
 
-  Console.print(shortfall.summary())
+  io.with_stdout(print => print("{shortfall.summary()}\n")) catch e {
+    fail Failure.write_failed("the folder was written, but not its summary: {e}")
+  }
+
   if shortfall.needs_attention() { 1 } else { 0 }
 }
 
