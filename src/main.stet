@@ -65,6 +65,11 @@ fn add_sheets(
 
   claim if succeeds { reports_all(result, recordings) }
 
+  // Sentences that are only dropped for time are listed too.
+  claim after playlist.for_platform(_, _, _, _) returned made {
+    Shortfall.add_all(announcements: made) called
+  }
+
   timetable = planner.network.timetable
   var shortfall = Shortfall()
   for id: StationId, station in timetable.line.stations {
