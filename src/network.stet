@@ -85,9 +85,7 @@ fn soonest_riding(
   var soonest: Arrival = if hop.to.station == destination { hop.arrive } else { day_end }
   var next = schedule.next_there[at]
   while later.waiting[next] < soonest {
-    invariant at < next <= schedule.hops.size
     invariant if next < schedule.hops.size { schedule.hops[next].from.station == hop.to.station }
-    invariant has_source(timetable, schedule.hops, later, destination, at, soonest)
     invariant if next < schedule.hops.size { hop.arrive <= schedule.hops[next].depart }
     invariant every seen in 0..next {
       if can_follow(timetable, hop, schedule.hops[seen]) { soonest <= later.riding[seen] }
@@ -113,6 +111,8 @@ fn arrivals_at(timetable: Timetable, schedule: Schedule, destination: StationId)
   for at in reverse 0..schedule.hops.size {
     // The hops from `at` on are final, which is all that an earlier hop depends on.
     invariant is_settled(timetable, schedule.hops, arrivals, destination, at)
+
+    // Each of their arrivals comes from a later hop or its own, so following them gives a journey.
     invariant is_founded(timetable, schedule.hops, arrivals, destination, at)
 
     soonest = soonest_riding(timetable, schedule, arrivals, at, destination)

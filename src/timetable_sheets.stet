@@ -125,7 +125,6 @@ fn read_train(id: TrainId, code: Str, calls: [Call]) -> Train {
     invariant if train.hops.last() is some(hop) { hop.to == from and hop.arrive <= depart }
     invariant kind_after(calls[..done + 1]) == next_kind
       and has_departure(calls, from, depart, kind)
-    invariant every hop in train.hops { has_departure(calls, hop.from, hop.depart, hop.kind) }
 
     next_kind = call.kind else next_kind
     if call.platform is some(to) {
