@@ -6,6 +6,16 @@ SPEC.md is a brief, so these were decided without the owner.
   with changes, even one that doubles back or starts on this same train, and a train that leaves
   earlier but is still in the station once the announcement has begun. A tie in arrival doesn't
   count, nor does a train that leaves just as the announcement begins.
+- **Should a pattern be refused if a station's name is typed into it?** It isn't, so its two
+  languages can name different stops. Searching for names would also refuse ordinary words that
+  contain one, such as 中央口 on a line with a station 中央.
+- **Should an overtaking be announced when its place is only likely?** It is, if the slower train
+  stands at just one stop that the times allow. That's wrong if it's passed on four-track line, or
+  at a stop that has one time. The alternative is to need a passing time for every overtaking.
+- **Should two trains in one platform at once be refused?** They aren't, as they might use its two
+  ends. So a mistyped platform is announced, with that platform's transfer time.
+- **Should an announcement wait for a train that ends at its platform?** It doesn't, so "this train"
+  may be heard beside one that's going out of service. The timetable doesn't say when that leaves.
 - **Should an announcement with an unrecorded phrase be timed by a guess?** It isn't. The sentence
   is left out of both languages, and if it's required, the train isn't announced.
 - **Are branches, loops, or trains that split or join needed?** They aren't supported. The line is
@@ -34,7 +44,7 @@ SPEC.md is a brief, so these were decided without the owner.
   that both trains' times allow. Otherwise `show` says "between" the nearest two stations that it
   can, and it isn't announced.
 - An overtaking is announced at the stations before it, and not at the one where it happens.
-- A train that only ends or passes at a platform gets no announcement there, and delays none.
+- A train that only ends or passes at a platform gets no announcement there.
 - Optional sentences of equal priority are tried in the script's order, and a short one may be kept
   where a more important long one didn't fit.
 - A pattern's two languages may have their slots in different orders, and either may repeat one.
@@ -43,4 +53,5 @@ SPEC.md is a brief, so these were decided without the owner.
 - Times are spoken on the 24-hour clock, without their seconds.
 - A type that's given on a `pass` row applies from the train's next stop.
 - A timetable with no trains is refused.
+- The output folder can't be given as `.`, even if that's empty.
 - Only the first mistake in the sheets is reported.

@@ -89,7 +89,9 @@ first under another topic, it's played as it's written.
 ## What's only tested
 - That no connection or train to wait for is missed, by comparison with a slow model of a passenger.
   The proofs would allow a script with none of them.
-- Finding overtakings, and so whether a `passed` or `overtaken` sentence is true.
+- Finding overtakings, and so whether a `passed` or `overtaken` sentence is true. The tests check
+  that each one which the times show is found, and that no time contradicts its place. Without
+  passing times, that place is only the likely one.
 - The words for an hour and a minute, that `{stations}` is in the order of travel, that the script
   is in the order of the patterns, and the order in which sentences are dropped.
 - Reading the sheets, including which row of transfers.csv applies. Only these things about it are

@@ -18,8 +18,8 @@ pub data Briefing {
   tips: List<Tip>,
 }
 
-// The earliest train that can be taken by someone who hears an announcement leaves at this time.
-// One that leaves as it begins has gone, as the platform's previous train often has.
+// Someone who hears an announcement could take any train that leaves from this time on. One that
+// leaves just as it begins has gone, and that's often the platform's previous train.
 pub spec fn open_from(start: Time, departure: Hop) -> Int { min(start + 1, departure.depart) }
 
 // The first arrivals and the tips hold for everyone who hears the announcement, and no first
