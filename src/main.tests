@@ -287,3 +287,128 @@ test "a reader that goes away ends the tool with 141" with scenarios {
     expect process.wait_for_exit(1m) == 141
   })
 }
+
+fn clash(trains: Str, place: Str, time: Str) -> CommandResult {
+  refusal("timetable.csv: trains {trains} are both at {place} at {time}")
+}
+
+test "a platform that's mistyped as another train's is refused" with scenarios {
+  with_sample(() => {
+    rows = rows_of("in/timetable.csv").join("\n")
+    write_file("in/timetable.csv", rows.replace("201,,nakagawa,2", "201,,nakagawa,1"))
+    expect run_command(each("write in out", "show in", "show in --station wakaba --train 102"))
+      == clash("101 (line 5) and 201 (line 11)", "platform 1 of nakagawa", "08:08:30")
+    expect read_file("out/left-out.csv") is none
+  })
+}
+
+// Runs a command on a line of three stations, with these rows as its timetable.
+fn run_short_line(command: Str, rows: [Text]) -> CommandResult {
+  write_file(
+    "in/stations.csv",
+    "station,ja,en,platforms\naoba,青葉,Aoba,1 2\nbessho,別所,Bessho,1 2\nchuo,中央,Chuo,1 2",
+  )
+  write_file("in/types.csv", "type,ja,en\nlocal,各駅停車,Local\nexpress,急行,Express")
+  write_file("in/transfers.csv", "station,from,to,seconds\n,,,30")
+  pattern = `departure,required,{platform}番線、{destination}行きです。,Platform {platform} for {destination}.`
+  write_file("in/patterns.csv", "topic,priority,ja,en\n{pattern}")
+  ja = "1 2 番線 行きです 青葉 別所 中央".words().map(phrase => "ja,{phrase},1\n")
+  en = "1 2 Platform for Aoba Bessho Chuo".words().map(phrase => "en,{phrase},1\n")
+  write_file("in/phrases.csv", "language,phrase,seconds\n{(ja + en).join("")}")
+  write_file("in/timetable.csv", "train,type,station,platform,arrive,depart\n{rows.join("\n")}")
+  run_command(command)
+}
+
+// Runs a command on that line with a local that stands at Bessho, and another train's rows.
+fn run_beside_local(command: Str, other: [Text]) -> CommandResult {
+  local: List<Text> = ["101,local,aoba,1,,8:00", "101,,bessho,1,8:03,8:07", "101,,chuo,1,8:11,"]
+  run_short_line(command, local + other)
+}
+
+test "a train can't call, come the other way or end where another is standing" with scenarios {
+  scenarios.run(main, autostart: false, () => {
+    expect run_beside_local("write in out", [
+      "201,express,aoba,2,,8:02", "201,,bessho,1,8:04:30,8:05:30", "201,,chuo,2,8:08,",
+    ]) == clash("101 (line 3) and 201 (line 6)", "platform 1 of bessho", "08:04:30")
+    expect run_beside_local("show in", [
+      "102,local,chuo,2,,8:03", "102,,bessho,1,8:06:59,8:08", "102,,aoba,2,8:11,",
+    ]) == clash("101 (line 3) and 102 (line 6)", "platform 1 of bessho", "08:06:59")
+    expect run_beside_local("write in out", ["103,local,aoba,2,,8:02", "103,,bessho,1,8:05,"])
+      == clash("101 (line 3) and 103 (line 6)", "platform 1 of bessho", "08:05:00")
+  })
+}
+
+test "trains clash across midnight, however their times are written" with scenarios {
+  scenarios.run(main, autostart: false, () => {
+    expect run_short_line("show in --station aoba", [
+      "191,local,aoba,1,,23:56",
+      "191,,bessho,2,23:59,0:02",
+      "191,,chuo,1,0:05,",
+      "193,local,bessho,2,,24:00:30",
+      "193,,chuo,2,24:03,",
+    ]) == clash("191 (line 3) and 193 (line 5)", "platform 2 of bessho", "24:00:30")
+  })
+}
+
+test "a train may arrive just as another leaves" with scenarios {
+  scenarios.run(main, autostart: false, () => {
+    expect run_beside_local("show in --station bessho", [
+      "102,local,chuo,2,,8:03", "102,,bessho,1,8:07,8:08", "102,,aoba,2,8:11,",
+    ])
+      == CommandResult {
+        stdout: """
+          Bessho 08:07:00, platform 1: Local 101 for Chuo
+            stops: Chuo
+            first to: Chuo
+            ja: 1番線、中央行きです。
+            en: Platform 1 for Chuo.
+          Bessho 08:08:00, platform 1: Local 102 for Aoba
+            stops: Aoba
+            first to: Aoba
+            ja: 1番線、青葉行きです。
+            en: Platform 1 for Aoba.
+
+          """,
+      }
+  })
+}
+
+test "a train may turn back under a new number" with scenarios {
+  scenarios.run(main, autostart: false, () => {
+    expect run_short_line("write in out", [
+      "101,local,aoba,1,7:55,8:00",
+      "101,,bessho,1,8:03,8:09",
+      "102,local,bessho,1,8:03,8:09",
+      "102,,aoba,1,8:12,",
+    ])
+      == CommandResult {
+        stdout: "Departures announced: 2 of 2\nOptional sentences dropped for time: 0\n"
+          + "Phrases still to be recorded: 0\n",
+      }
+  })
+}
+
+test "a train may pass one that's standing" with scenarios {
+  scenarios.run(main, autostart: false, () => {
+    expect run_beside_local("show in --train 101", [
+      "201,express,aoba,1,,8:03:30", "201,,bessho,pass,,8:05", "201,,chuo,1,8:06:30,",
+    ])
+      == CommandResult {
+        stdout: """
+          Aoba 08:00:00, platform 1: Local 101 for Chuo
+            stops: Bessho, Chuo
+            first to: Bessho
+            overtaken at Bessho by Express 201
+            for Chuo: wait for Express 201 (08:03:30, platform 1)
+            ja: 1番線、中央行きです。
+            en: Platform 1 for Chuo.
+          Bessho 08:07:00, platform 1: Local 101 for Chuo
+            stops: Chuo
+            first to: Chuo
+            ja: 1番線、中央行きです。
+            en: Platform 1 for Chuo.
+
+          """,
+      }
+  })
+}

@@ -32,6 +32,16 @@ if [ -e /dev/full ]; then
   expect_text err 'the folder was written, but not its summary'
 fi
 
+mkdir mistyped
+cp "$sample"/*.csv mistyped
+sed 's/^201,,nakagawa,2/201,,nakagawa,1/' "$sample/timetable.csv" > mistyped/timetable.csv
+expect_exit 2 "$PROGRAM" write mistyped refused
+expect_text err 'trains 101 (line 5) and 201 (line 11) are both at platform 1 of nakagawa'
+if [ -s out ] || [ -e refused ]; then
+  echo "a refused timetable left output behind"
+  exit 1
+fi
+
 expect_exit 2 "$PROGRAM" show missing
 expect_text err 'no such file or folder'
 
