@@ -1,5 +1,6 @@
 // Loads the staff's sheets from their folder.
 import io
+import ./clashes { has_clash }
 import ./line { read_stations }
 import ./patterns { Pattern, read_patterns }
 import ./recordings { Recordings, read_recordings }
@@ -16,6 +17,8 @@ fn read_sheet(folder: Path, file: Str) -> Text {
 }
 
 pub fn load_timetable(folder: Path) -> Timetable {
+  claim if succeeds { not has_clash(result) }
+
   line = read_stations(read_sheet(folder, "stations.csv"))
   transfers = read_transfers(read_sheet(folder, "transfers.csv"), line)
   kinds = read_kinds(read_sheet(folder, "types.csv"))

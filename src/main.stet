@@ -3,6 +3,7 @@ import file_trees
 import io
 import system
 import ./briefing { Briefing, Lead, Planner }
+import ./clashes { has_clash }
 import ./inputs
 import ./line { StationId }
 import ./outputs { Shortfall }
@@ -56,6 +57,7 @@ fn add_sheets(
   recordings: Recordings,
 ) -> Shortfall {
   proved require has_required_departure(patterns)
+  proved require not has_clash(planner.network.timetable)
 
   claim if succeeds {
     every at, station in planner.network.timetable.line.stations {

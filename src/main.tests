@@ -4,6 +4,8 @@ import server/scenarios {
   CommandResult, check_all_or_nothing, check_concurrent, read_file, run_command, start_command,
   write_file,
 }
+import ./clock
+import ./fixtures { Few }
 
 const sample = embed "../sample/"
 
@@ -410,5 +412,67 @@ test "a train may pass one that's standing" with scenarios {
 
           """,
       }
+  })
+}
+
+data DrawnRow { is_second_platform: Bool, passes: Few, wait: Few, run: Few }
+data DrawnRun { is_up: Bool, trim: Few, start: Few, rows: [DrawnRow; 3] }
+
+// A row of the timetable as a person would read it. A train that passes is at no platform.
+data Visit { train: Int, line: Int, place: Text?, from: Int, until: Int }
+
+// Returns a timetable with its trains' rows mixed together, and what each row means. It begins just
+// before midnight, and its times are a few seconds apart, so that they often touch.
+fn draw_rows(runs: [DrawnRun]) -> (List<Text>, List<Visit>) {
+  var rows = List<Text>(), visits = List<Visit>()
+  var times = runs.map(run => 24 * 3600 - 4 + run.start * 2)
+  for step in 0..3 {
+    for train, run in runs {
+      (first, last) = (if run.trim == 1 { 1 } else { 0 }, if run.trim == 2 { 1 } else { 2 })
+      if step < first or step > last { continue }
+      row = run.rows[step]
+      station = ["aoba", "bessho", "chuo"][if run.is_up { 2 - step } else { step }]
+      is_pass = row.passes == 3 and first < step < last
+      platform = if is_pass { "pass" } else if row.is_second_platform { "2" } else { "1" }
+      arrive = times[train]
+      depart = if is_pass { arrive } else { arrive + row.wait * 2 }
+      times[train] = depart + 1 + row.run
+      rows.push("{train},local,{station},{platform},{clock.format(arrive)},{clock.format(depart)}")
+      visits.push(Visit {
+        train,
+        line: rows.size + 1,
+        place: if is_pass { none } else { "platform {platform} of {station}" },
+        from: if step == first { depart } else { arrive },
+        until: if step == last { arrive } else { depart },
+      })
+    }
+  }
+
+  (rows, visits)
+}
+
+test "a timetable is refused just if two trains share a platform, and the message names two that do" (
+  runs: [DrawnRun; 4],
+) with scenarios {
+  (rows, visits) = draw_rows(runs)
+  var refusals = List<CommandResult>()
+  for one in visits {
+    place = one.place else continue
+    for other in visits.filter(each => each.train != one.train and each.place == place) {
+      if one.from < other.until and other.from < one.until {
+        trains = "{one.train} (line {one.line}) and {other.train} (line {other.line})"
+        refusals.push(clash(trains, place, clock.format(max(one.from, other.from))))
+      }
+    }
+  }
+
+  scenarios.run(main, autostart: false, () => {
+    shown = run_short_line("show in", rows)
+    written = run_command("write in out")
+    if refusals.is_empty() {
+      expect shown.exit_code == 0 and written.stdout.starts_with("Departures announced")
+    } else {
+      expect refusals.has(shown) and written == shown and read_file("out/left-out.csv") is none
+    }
   })
 }

@@ -1,5 +1,6 @@
 // The sheets that the write command makes.
 import csv
+import ./clashes { has_clash }
 import ./clock
 import ./language { Language }
 import ./playlist { Announcement, owns_up }
@@ -16,6 +17,8 @@ fn cue_time(milliseconds: Int) -> Text {
 
 // This one is for the machine that plays it, so its cells are exactly the phrases.
 pub fn playlist_sheet(timetable: Timetable, announcements: [Announcement]) -> Text {
+  proved require not has_clash(timetable)
+
   var sheet = csv.Writer.for_programs(',', line_ending: :lf)
   sheet.write_row(["start", "end", "train", "language", "phrase"])
   for announcement in announcements {
