@@ -12,8 +12,6 @@ SPEC.md is a brief, so these were decided without the owner.
 - **Should an overtaking be announced when its place is only likely?** It is, if the slower train
   stands at just one stop that the times allow. That's wrong if it's passed on four-track line, or
   at a stop that has one time. The alternative is to need a passing time for every overtaking.
-- **Should two trains in one platform at once be refused?** They aren't, as they might use its two
-  ends. So a mistyped platform is announced, with that platform's transfer time.
 - **Should an announcement wait for a train that ends at its platform?** It doesn't, so "this train"
   may be heard beside one that's going out of service. The timetable doesn't say when that leaves.
 - **Should an announcement with an unrecorded phrase be timed by a guess?** It isn't. The sentence
@@ -31,6 +29,8 @@ SPEC.md is a brief, so these were decided without the owner.
 5. When time is short, only optional sentences are dropped. If a train can't be announced at all,
    the staff are told.
 6. A playlist never calls for a phrase that hasn't been recorded, and every such phrase is listed.
+7. No playlist is ever written from a timetable that has two trains at one platform at once, and a
+   timetable with no such clash isn't refused for one.
 
 ## Other rules
 - A change or a later train is recommended only if it's a quickest way to that station, and the
@@ -54,4 +54,8 @@ SPEC.md is a brief, so these were decided without the owner.
 - A type that's given on a `pass` row applies from the train's next stop.
 - A timetable with no trains is refused.
 - The output folder can't be given as `.`, even if that's empty.
-- Only the first mistake in the sheets is reported.
+- Only the first mistake in the sheets is reported. Clashes are looked for once every train's own
+  rows make sense, and the one that's named is the earliest at the first platform in stations.csv
+  that has one.
+- Two trains may start from one platform at the same second, since their times only touch. One of
+  them then has no time to be announced, so `write` returns 1.

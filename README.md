@@ -38,6 +38,16 @@ They're CSV files in UTF-8, in one folder. Columns of your own are ignored.
 | patterns.csv | topic, priority, ja, en | In the order that they're spoken. The priority is `required`, or a number, where 1 is the most important. One `departure` pattern has to be required. |
 | phrases.csv | language, phrase, seconds | A phrase is a name, a platform, an hour, a minute, "and", or a pattern's text between slots. The English minute `:05` is said "oh five". |
 
+A timetable is refused if it has two trains at one platform at once, whichever way they're going and
+whatever `--station` and `--train` say. The message names both trains and their lines, since either
+row could be the mistyped one.
+- A train is at a platform from `arrive` to `depart`. Where it starts, only its departure counts,
+  and where it ends, only its arrival, so it can turn back under a new number.
+- Two trains clash if each gets there strictly before the other leaves. So times that only touch are
+  allowed, but a train can't start or end in the middle of another's stop. A `pass` row clashes with
+  nothing.
+- If a platform's two ends are used at once, list them as two platforms, such as 1a and 1b.
+
 Any pattern can use `{here}`, `{platform}`, `{time}`, `{type}`, `{destination}` and `{stops}`. Its two
 languages have to use the same slots. A `first` or `wait_for` pattern has to use `{stations}`, and a
 `first_as_far_as` one `{at}`.
@@ -57,7 +67,7 @@ languages have to use the same slots. A `first` or `wait_for` pattern has to use
 ## What's proved
 These hold for any timetable, patterns and recordings, from the sheets as they were read to the
 timed phrases that a playlist is written from. The claims are on `for_platform` in
-src/playlist.stet, and for the last two, in src/outputs.stet and src/main.stet.
+src/playlist.stet, and for the last three, in src/outputs.stet, src/main.stet and src/clashes.stet.
 - **What's played.** Both languages play the same sentences, whole and in the same order. Each is
   one of the patterns, and each slot says the right stations, platform, type or time for that train.
 - **The same stops.** A slot names the same stations in the same order in Japanese and English, so
@@ -82,6 +92,8 @@ src/playlist.stet, and for the last two, in src/outputs.stet and src/main.stet.
   which says whether the train is announced. Each unrecorded phrase is given one for to-record.csv.
 - **The exit code.** Every platform is gone through, and if all its output is written, `write`
   returns 1 whenever a train is silent or a phrase is unrecorded.
+- **One train at a platform.** No playlist is made from a timetable that has two trains at one
+  platform at once, and the check for that refuses no other timetable.
 
 Nothing checks a pattern's own text. If it has a station's name typed into it, or calls the train
 first under another topic, it's played as it's written.
@@ -98,6 +110,8 @@ first under another topic, it's played as it's written.
   proved: each train's stops join up, each departure has the platform, time and type of one of its
   train's rows, one `departure` pattern is required, and a pattern that's about being first has the
   slot that says where.
+- That a clash is judged by the rows' own arrival times, and that its message names the right trains
+  and lines. A test compares both commands with the rule on generated timetables.
 - All that `show` prints, and putting the phrases and rows into the right files. One test checks
   that the sample's files account for every train, sentence and phrase, with short leads and missing
   recordings. Another checks the playlists against the timetable for 60 stations and 1,140 trains,

@@ -1,6 +1,10 @@
-// Two trains clash if they're at one platform at once.
+// Refuses a timetable that has two trains at one platform at once, which is called a clash.
+part proofs/clashes
+
+import ./clock { Time }
 import ./line { Platform }
-import ./timetable { Timetable, Train }
+import ./sheet { Mistake }
+import ./timetable { Timetable, Train, TrainId, is_one_run }
 
 // A train's stops are numbered from 0, where it starts, to `hops.size`, where it ends.
 spec fn platform_at(train: Train, stop: Int) -> Platform? {
@@ -31,5 +35,104 @@ pub spec fn has_clash(timetable: Timetable) -> Bool {
         any other_stop in 0..=other.hops.size { share_platform(one, its_stop, other, other_stop) }
       }
     }
+  }
+}
+
+// The time that a train spends at one of its stops.
+data Stay { train: TrainId, stop: Size, platform: Platform, arrive: Time, depart: Time }
+
+fn stay_at(id: TrainId, train: Train, stop: Size) -> Stay {
+  if stop == 0 {
+    first = train.hops[0]
+    return Stay {
+      train: id,
+      stop,
+      platform: first.from,
+      arrive: first.depart,
+      depart: first.depart,
+    }
+  }
+
+  hop = train.hops[stop - 1]
+  depart = if stop < train.hops.size { train.hops[stop].depart } else { hop.arrive }
+  Stay { train: id, stop, platform: hop.to, arrive: hop.arrive, depart }
+}
+
+fn all_stays(timetable: Timetable) -> List<Stay> {
+  proved require are_runs(timetable)
+  claim lists_stays(timetable, result)
+
+  var stays = List<Stay>()
+  for id: TrainId, train in timetable.trains {
+    invariant every stay in stays { is_stay(timetable, stay) and Int(stay.train) < Int(id) }
+    invariant stays.all_distinct(stay => (stay.train, stay.stop))
+    invariant every done in 0..Int(id) {
+      every stop in 0..=timetable.trains[TrainId(done)].hops.size { has_stop(stays, done, stop) }
+    }
+
+    for stop in 0..train.hops.size + 1 {
+      invariant every stay in stays {
+        is_stay(timetable, stay)
+          and (Int(stay.train) < Int(id) or (Int(stay.train) == Int(id) and stay.stop < stop))
+      }
+
+      invariant stays.all_distinct(stay => (stay.train, stay.stop))
+      invariant every done in 0..Int(id) {
+        every each in 0..=timetable.trains[TrainId(done)].hops.size { has_stop(stays, done, each) }
+      }
+
+      invariant every each in 0..stop { has_stop(stays, Int(id), each) }
+
+      stays.push(stay_at(id, train, stop))
+    }
+  }
+
+  stays
+}
+
+// Returns the two stays of a clash, with the one that begins sooner first.
+fn find_clash(timetable: Timetable) -> (Stay, Stay)? {
+  proved require are_runs(timetable)
+  claim (result is not none) == has_clash(timetable)
+
+  // A stay of just an instant comes before a longer one that begins with it, since they only touch.
+  // In this order, a platform has no clash if each train has left by the time that the next is
+  // there.
+  stays = all_stays(timetable)
+    .sorted_by(stay => (stay.platform.station, stay.platform.position, stay.arrive, stay.depart))
+  proof permutation_distinct(stays, all_stays(timetable), stay => (stay.train, stay.stop))
+  prove lists_stays(timetable, stays)
+  prove is_in_order(stays)
+  for at in 1..stays.size {
+    invariant take_turns(stays, at)
+
+    (before, next) = (stays[at - 1], stays[at])
+    if before.platform == next.platform and next.arrive < before.depart {
+      proof overlap_is_clash(timetable, before, next)
+      return (before, next)
+    }
+  }
+
+  proof turns_leave_no_clash(timetable, stays)
+  none
+}
+
+fn describe(timetable: Timetable, stay: Stay) -> Text {
+  train = timetable.trains[stay.train]
+  "{train.code} (line {train.stop_lines[stay.stop]})"
+}
+
+// Either row could be the mistyped one, so the message names both.
+pub fn check_platforms(timetable: Timetable) {
+  proved require are_runs(timetable)
+  claim fails == has_clash(timetable)
+
+  (one, other) = find_clash(timetable) else return
+  trains = "{describe(timetable, one)} and {describe(timetable, other)}"
+  place = "{timetable.line.label(one.platform)} of {timetable.station(one.platform.station).code}"
+  fail Mistake {
+    file: "timetable.csv",
+    line: none,
+    message: "trains {trains} are both at platform {place} at {clock.format(other.arrive)}",
   }
 }

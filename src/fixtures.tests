@@ -1,4 +1,5 @@
-// Small timetables for the tests, on a line of six stations, A to F, with two platforms each.
+// Small timetables for the tests, on a line of six stations, A to F, with two platforms each. They
+// aren't checked for two trains at one platform, so that drawn trains can meet in any way.
 import ./clock
 import ./line { StationId, read_stations }
 import ./timetable { Hop, Timetable }

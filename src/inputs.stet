@@ -1,6 +1,6 @@
 // Loads the staff's sheets from their folder.
 import io
-import ./clashes { has_clash }
+import ./clashes { check_platforms, has_clash }
 import ./line { read_stations }
 import ./patterns { Pattern, read_patterns }
 import ./recordings { Recordings, read_recordings }
@@ -22,7 +22,9 @@ pub fn load_timetable(folder: Path) -> Timetable {
   line = read_stations(read_sheet(folder, "stations.csv"))
   transfers = read_transfers(read_sheet(folder, "transfers.csv"), line)
   kinds = read_kinds(read_sheet(folder, "types.csv"))
-  read_timetable(read_sheet(folder, "timetable.csv"), line, transfers, kinds)
+  timetable = read_timetable(read_sheet(folder, "timetable.csv"), line, transfers, kinds)
+  check_platforms(timetable)
+  timetable
 }
 
 pub fn load_patterns(folder: Path) -> List<Pattern> {

@@ -26,7 +26,9 @@ pub data Hop {
 // The time at which a train runs through a station without stopping.
 pub data Pass { station: StationId, time: Time }
 
-pub data Train { code: Text, hops: List<Hop>, passes: List<Pass> }
+// `stop_lines` has the line of timetable.csv for each of its stops, in order.
+pub data Train { code: Text, hops: List<Hop>, passes: List<Pass>, stop_lines: List<Int> }
+
 pub data Timetable { line: Line, transfers: Transfers, kinds: List<Kind>, trains: List<Train> }
 
 // A train's hops know their places, and each starts where the last one ended. Looking up the rest

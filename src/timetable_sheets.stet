@@ -120,7 +120,8 @@ fn read_train(id: TrainId, code: Str, calls: [Call]) -> Train {
   var kind = first.kind else fail first.origin.mistake("a train's first row needs its type")
   check_order(calls)
 
-  var train = Train { code, hops: [], passes: [] }, depart = first.depart, next_kind = kind
+  var train = Train { code, hops: [], passes: [], stop_lines: [first.origin.line] }
+  var depart = first.depart, next_kind = kind
   for done, call in calls[1..] {
     invariant if train.hops.last() is some(hop) { hop.to == from and hop.arrive <= depart }
     invariant kind_after(calls[..done + 1]) == next_kind
@@ -134,6 +135,7 @@ fn read_train(id: TrainId, code: Str, calls: [Call]) -> Train {
 
       position = train.hops.size
       train.hops.push(Hop { train: id, position, kind, from, depart, to, arrive: call.arrive })
+      train.stop_lines.push(call.origin.line)
       from = to
       depart = call.depart
       kind = next_kind
