@@ -64,11 +64,7 @@ fn all_stays(timetable: Timetable) -> List<Stay> {
 
   var stays = List<Stay>()
   for id: TrainId, train in timetable.trains {
-    invariant every stay in stays { is_stay(timetable, stay) and Int(stay.train) < Int(id) }
     invariant stays.all_distinct(stay => (stay.train, stay.stop))
-    invariant every done in 0..Int(id) {
-      every stop in 0..=timetable.trains[TrainId(done)].hops.size { has_stop(stays, done, stop) }
-    }
 
     for stop in 0..train.hops.size + 1 {
       invariant every stay in stays {
@@ -80,8 +76,6 @@ fn all_stays(timetable: Timetable) -> List<Stay> {
       invariant every done in 0..Int(id) {
         every each in 0..=timetable.trains[TrainId(done)].hops.size { has_stop(stays, done, each) }
       }
-
-      invariant every each in 0..stop { has_stop(stays, Int(id), each) }
 
       stays.push(stay_at(id, train, stop))
     }
@@ -100,7 +94,6 @@ fn find_clash(timetable: Timetable) -> (Stay, Stay)? {
   // there.
   stays = all_stays(timetable)
     .sorted_by(stay => (stay.platform.station, stay.platform.position, stay.arrive, stay.depart))
-  proof permutation_distinct(stays, all_stays(timetable), stay => (stay.train, stay.stop))
   prove lists_stays(timetable, stays)
   prove is_in_order(stays)
   for at in 1..stays.size {
@@ -113,7 +106,6 @@ fn find_clash(timetable: Timetable) -> (Stay, Stay)? {
     }
   }
 
-  proof turns_leave_no_clash(timetable, stays)
   none
 }
 

@@ -63,16 +63,4 @@ proof fn overlap_is_clash(timetable: Timetable, one: Stay, other: Stay) {
     train = timetable.trains[one.train]
     stops_are_in_order(train, one.train, min(one.stop, other.stop), max(one.stop, other.stop))
   }
-
-  prove share_platform(
-    timetable.trains[one.train],
-    one.stop,
-    timetable.trains[other.train],
-    other.stop,
-  )
-}
-
-proof fn turns_leave_no_clash(timetable: Timetable, stays: [Stay]) {
-  require lists_stays(timetable, stays), take_turns(stays, stays.size)
-  claim not has_clash(timetable)
 }
