@@ -1,25 +1,7 @@
 # Notes
 
 ## Open questions
-SPEC.md is a brief, so these were decided without the owner.
-- **What counts against "first"?** More than SPEC.md asks, since that's the safer side: a journey
-  with changes, even one that doubles back or starts on this same train, and a train that leaves
-  earlier but is still in the station once the announcement has begun. A tie in arrival doesn't
-  count, nor does a train that leaves just as the announcement begins.
-- **Should a pattern be refused if a station's name is typed into it?** It isn't, so its two
-  languages can name different stops. Searching for names would also refuse ordinary words that
-  contain one, such as 中央口 on a line with a station 中央.
-- **Should an overtaking be announced when its place is only likely?** It is, if the slower train
-  stands at just one stop that the times allow. That's wrong if it's passed on four-track line, or
-  at a stop that has one time. The alternative is to need a passing time for every overtaking.
-- **Should an announcement wait for a train that ends at its platform?** It doesn't, so "this train"
-  may be heard beside one that's going out of service. The timetable doesn't say when that leaves.
-- **Should an announcement with an unrecorded phrase be timed by a guess?** It isn't. The sentence
-  is left out of both languages, and if it's required, the train isn't announced.
-- **Are branches, loops, or trains that split or join needed?** They aren't supported. The line is
-  one row of stations, and each train runs one way along it.
-- **Does any service run through 03:00?** The day is taken to end there, and a train that crosses
-  it is refused. One timetable is one day, so weekdays and holidays need a folder each.
+None.
 
 ## Rules that must always hold
 1. If I'm told that a train is first to my station, nothing that leaves later gets me there sooner.
@@ -31,6 +13,22 @@ SPEC.md is a brief, so these were decided without the owner.
 6. A playlist never calls for a phrase that hasn't been recorded, and every such phrase is listed.
 7. No playlist is ever written from a timetable that has two trains at one platform at once, and a
    timetable with no such clash isn't refused for one.
+
+## Rules that the owner has decided
+- More counts against "first" than SPEC.md asks: a journey with changes, even one that doubles back
+  or starts on this same train, and a train that leaves earlier but is still in the station once the
+  announcement has begun. A tie in arrival doesn't count, nor does a train that leaves just as the
+  announcement begins.
+- A station's name that's typed into a pattern is played as it's written, even if the two languages
+  then name different stops.
+- An overtaking is announced at its one likely stop, and needs no passing time.
+- An announcement doesn't wait for a train that ends at its platform.
+- An unrecorded phrase's length is never guessed. Its sentence is left out of both languages, and if
+  it's required, the train isn't announced.
+- There are no branches, loops, or trains that split or join. The line is one row of stations, and
+  each train runs one way along it.
+- The day ends at 03:00, and a train that crosses that time is refused. One timetable is one day, so
+  weekdays and holidays need a folder each.
 
 ## Other rules
 - A change or a later train is recommended only if it's a quickest way to that station, and the
