@@ -352,6 +352,26 @@ test "trains clash across midnight, however their times are written" with scenar
   })
 }
 
+test "a clash names the stop's own line, after a pass and a blank row" with scenarios {
+  with_sample(() => {
+    write_file(
+      "in/timetable.csv",
+      """
+        train,type,station,platform,arrive,depart
+        1,express,unabara,2,,8:02
+        1,,sakuradai,pass,,8:03
+
+        1,,wakaba,1,8:05,
+        2,local,unabara,1,,8:00
+        2,,wakaba,1,8:04,8:06
+        2,,nakagawa,1,8:08,
+        """,
+    )
+    expect run_command("show in")
+      == clash("2 (line 7) and 1 (line 5)", "platform 1 of wakaba", "08:05:00")
+  })
+}
+
 test "a train may arrive just as another leaves" with scenarios {
   scenarios.run(main, autostart: false, () => {
     expect run_beside_local("show in --station bessho", [
