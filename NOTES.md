@@ -12,7 +12,11 @@ None.
    the staff are told.
 6. A playlist never calls for a phrase that hasn't been recorded, and every such phrase is listed.
 7. No playlist is ever written from a timetable that has two trains at one platform at once, and a
-   timetable with no such clash isn't refused for one.
+   timetable with no such clash isn't refused for one. A train that runs through beside a platform
+   is at it for that instant.
+8. Each warning that's due is heard whole, in both languages, before its train gets there, or the
+   staff are told.
+9. I hear nothing else on a platform while a warning holds it.
 
 ## Rules that the owner has decided
 - More counts against "first" than SPEC.md asks: a journey with changes, even one that doubles back
@@ -22,7 +26,7 @@ None.
 - A station's name that's typed into a pattern is played as it's written, even if the two languages
   then name different stops.
 - An overtaking is announced at its one likely stop, and needs no passing time.
-- An announcement doesn't wait for a train that ends at its platform.
+- An announcement doesn't wait for a train that ends at its platform, but only for its warning.
 - An unrecorded phrase's length is never guessed. Its sentence is left out of both languages, and if
   it's required, the train isn't announced.
 - There are no branches, loops, or trains that split or join. The line is one row of stations, and
@@ -42,18 +46,30 @@ None.
   that both trains' times allow. Otherwise `show` says "between" the nearest two stations that it
   can, and it isn't announced.
 - An overtaking is announced at the stations before it, and not at the one where it happens.
-- A train that only ends or passes at a platform gets no announcement there.
+- A train that only ends or passes at a platform gets no announcement there, apart from a warning.
 - Optional sentences of equal priority are tried in the script's order, and a short one may be kept
   where a more important long one didn't fit.
 - A pattern's two languages may have their slots in different orders, and either may repeat one.
 - Text between slots needs no recording if it's only spaces, brackets, quotes, dashes or sentence
   punctuation. A sign such as & or 〜 does.
 - Times are spoken on the 24-hour clock, without their seconds.
-- A type that's given on a `pass` row applies from the train's next stop.
+- A type that's given on a `pass` or `pass 2` row applies from the train's next stop.
 - A timetable with no trains is refused.
 - The output folder can't be given as `.`, even if that's empty.
 - Only the first mistake in the sheets is reported. Clashes are looked for once every train's own
   rows make sense, and the one that's named is the earliest at the first platform in stations.csv
-  that has one.
+  that has one. Missing `pass` rows are looked for once patterns.csv has been read, and the one
+  that's named is the first on the way of the first train that lacks one.
 - Two trains may start from one platform at the same second, since their times only touch. One of
   them then has no time to be announced, so `write` returns 1.
+- A train may run through beside a platform at the very second that another arrives, leaves or runs
+  through there, since their times only touch. Whichever comes second has no time for its warning.
+- A warning waits for the platform's previous train even if that one gets no warning itself. A train
+  that starts at a platform gets there as it leaves.
+- Trains whose times at a platform are the same come in the order of their rows for that station.
+- An `approaching` warning's hold includes the half second after its last sentence.
+- A sentence waits for a hold in each language separately, so a warning may come between any two.
+- `show` puts a warning ahead of a departure only if they have the same time and platform. Platforms
+  are in the order of stations.csv.
+- In left-out.csv, each platform's warnings come after its departures. All of a warning's rows have
+  one reason, and a missing recording comes before a lack of time.
