@@ -1,87 +1,28 @@
 // Refuses a timetable that has two trains at one platform at once, which is called a clash.
 part proofs/clashes
 
-import ./clock { Time }
-import ./line { Platform }
+import ./clock
 import ./sheet { Mistake }
-import ./timetable { Timetable, Train, TrainId, is_one_run }
-
-// A train's stops are numbered from 0, where it starts, to `hops.size`, where it ends.
-spec fn platform_at(train: Train, stop: Int) -> Platform? {
-  if stop == 0 { train.hops.first()?.from } else { train.hops.get(stop - 1)?.to }
+import ./stays {
+  Stay, all_stays, call_count, gets_to, is_stay, leaves, lists_stays, pass_at, platform_at,
 }
+import ./timetable { Timetable, Train, TrainId, are_runs, is_one_run }
 
-// Where a train starts, only its departure counts.
-spec fn gets_to(train: Train, stop: Int) -> Int {
-  (if stop == 0 { train.hops.first()?.depart } else { train.hops.get(stop - 1)?.arrive }) else 0
-}
-
-// Where it ends, only its arrival does.
-spec fn leaves(train: Train, stop: Int) -> Int {
-  train.hops.get(stop)?.depart else gets_to(train, stop)
-}
-
-spec fn share_platform(one: Train, its_stop: Int, other: Train, other_stop: Int) -> Bool {
-  platform_at(one, its_stop) is not none
-    and platform_at(one, its_stop) == platform_at(other, other_stop)
-    and gets_to(one, its_stop) < leaves(other, other_stop)
-    and gets_to(other, other_stop) < leaves(one, its_stop)
+spec fn share_platform(one: Train, its_call: Int, other: Train, other_call: Int) -> Bool {
+  platform_at(one, its_call) is not none
+    and platform_at(one, its_call) == platform_at(other, other_call)
+    and gets_to(one, its_call) < leaves(other, other_call)
+    and gets_to(other, other_call) < leaves(one, its_call)
 }
 
 pub spec fn has_clash(timetable: Timetable) -> Bool {
   any a, one in timetable.trains {
     any b, other in timetable.trains {
-      a != b and any its_stop in 0..=one.hops.size {
-        any other_stop in 0..=other.hops.size { share_platform(one, its_stop, other, other_stop) }
+      a != b and any its_call in 0..call_count(one) {
+        any other_call in 0..call_count(other) { share_platform(one, its_call, other, other_call) }
       }
     }
   }
-}
-
-// The time that a train spends at one of its stops.
-data Stay { train: TrainId, stop: Size, platform: Platform, arrive: Time, depart: Time }
-
-fn stay_at(id: TrainId, train: Train, stop: Size) -> Stay {
-  if stop == 0 {
-    first = train.hops[0]
-    return Stay {
-      train: id,
-      stop,
-      platform: first.from,
-      arrive: first.depart,
-      depart: first.depart,
-    }
-  }
-
-  hop = train.hops[stop - 1]
-  depart = if stop < train.hops.size { train.hops[stop].depart } else { hop.arrive }
-  Stay { train: id, stop, platform: hop.to, arrive: hop.arrive, depart }
-}
-
-fn all_stays(timetable: Timetable) -> List<Stay> {
-  proved require are_runs(timetable)
-  claim lists_stays(timetable, result)
-
-  var stays = List<Stay>()
-  for id: TrainId, train in timetable.trains {
-    invariant stays.all_distinct(stay => (stay.train, stay.stop))
-
-    for stop in 0..train.hops.size + 1 {
-      invariant every stay in stays {
-        is_stay(timetable, stay)
-          and (Int(stay.train) < Int(id) or (Int(stay.train) == Int(id) and stay.stop < stop))
-      }
-
-      invariant stays.all_distinct(stay => (stay.train, stay.stop))
-      invariant every done in 0..Int(id) {
-        every each in 0..=timetable.trains[TrainId(done)].hops.size { has_stop(stays, done, each) }
-      }
-
-      stays.push(stay_at(id, train, stop))
-    }
-  }
-
-  stays
 }
 
 // Returns the two stays of a clash, with the one that begins sooner first.
@@ -110,8 +51,7 @@ fn find_clash(timetable: Timetable) -> (Stay, Stay)? {
 }
 
 fn describe(timetable: Timetable, stay: Stay) -> Text {
-  train = timetable.trains[stay.train]
-  "{train.code} (line {train.stop_lines[stay.stop]})"
+  "{timetable.trains[stay.train].code} (line {stay.line})"
 }
 
 // Either row could be the mistyped one, so the message names both.

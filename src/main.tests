@@ -435,10 +435,20 @@ test "a train may pass one that's standing" with scenarios {
   })
 }
 
+test "a train can't run through beside a platform where another is standing" with scenarios {
+  scenarios.run(main, autostart: false, () => {
+    expect run_beside_local(each("write in out", "show in"), [
+      "201,express,aoba,2,,8:02",
+      "201,,bessho,pass 1,,8:04:30",
+      "201,,chuo,2,8:07,",
+    ]) == clash("101 (line 3) and 201 (line 6)", "platform 1 of bessho", "08:04:30")
+  })
+}
+
 data DrawnRow { is_second_platform: Bool, passes: Few, wait: Few, run: Few }
 data DrawnRun { is_up: Bool, trim: Few, start: Few, rows: [DrawnRow; 3] }
 
-// A row of the timetable as a person would read it. A train that passes is at no platform.
+// A row of the timetable as a person would read it. A plain `pass` is at no platform.
 data Visit { train: Int, line: Int, place: Text?, from: Int, until: Int }
 
 // Returns a timetable with its trains' rows mixed together, and what each row means. It begins just
@@ -452,16 +462,18 @@ fn draw_rows(runs: [DrawnRun]) -> (List<Text>, List<Visit>) {
       if step < first or step > last { continue }
       row = run.rows[step]
       station = ["aoba", "bessho", "chuo"][if run.is_up { 2 - step } else { step }]
-      is_pass = row.passes == 3 and first < step < last
-      platform = if is_pass { "pass" } else if row.is_second_platform { "2" } else { "1" }
+      is_pass = row.passes >= 2 and first < step < last
+      is_plain_pass = is_pass and row.passes == 3
+      platform = if row.is_second_platform { "2" } else { "1" }
+      cell = if is_plain_pass { "pass" } else if is_pass { "pass {platform}" } else { platform }
       arrive = times[train]
       depart = if is_pass { arrive } else { arrive + row.wait * 2 }
       times[train] = depart + 1 + row.run
-      rows.push("{train},local,{station},{platform},{clock.format(arrive)},{clock.format(depart)}")
+      rows.push("{train},local,{station},{cell},{clock.format(arrive)},{clock.format(depart)}")
       visits.push(Visit {
         train,
         line: rows.size + 1,
-        place: if is_pass { none } else { "platform {platform} of {station}" },
+        place: if is_plain_pass { none } else { "platform {platform} of {station}" },
         from: if step == first { depart } else { arrive },
         until: if step == last { arrive } else { depart },
       })

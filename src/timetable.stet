@@ -23,8 +23,9 @@ pub data Hop {
   arrive: Time,
 } where depart < arrive
 
-// The time at which a train runs through a station without stopping.
-pub data Pass { station: StationId, time: Time }
+// A train's run through a station without stopping, which may be beside a platform. `hop` is the
+// position of the hop that it's making, and `line` is its line of timetable.csv.
+pub data Pass { station: StationId, platform: Platform?, time: Time, hop: Size, line: Int }
 
 // `stop_lines` has the line of timetable.csv for each of its stops, in order.
 pub data Train { code: Text, hops: List<Hop>, passes: List<Pass>, stop_lines: List<Int> }
@@ -39,6 +40,19 @@ pub spec fn is_one_run(hops: [Hop], id: TrainId) -> Bool {
     and every at in 1..hops.size {
       hops[at - 1].to == hops[at].from and hops[at - 1].arrive <= hops[at].depart
     }
+}
+
+// Each pass is made during the hop that it names.
+pub spec fn passes_on_the_way(train: Train) -> Bool {
+  every pass in train.passes {
+    train.hops.get(pass.hop) is some(hop) and hop.depart <= pass.time <= hop.arrive
+  }
+}
+
+pub spec fn are_runs(timetable: Timetable) -> Bool {
+  every id: TrainId, train in timetable.trains {
+    is_one_run(train.hops, id) and passes_on_the_way(train)
+  }
 }
 
 // Returns true if the train runs in the order of stations.csv.

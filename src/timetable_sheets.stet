@@ -1,9 +1,12 @@
 // Reads types.csv and timetable.csv, and refuses a train that couldn't run as it's written.
 import csv
+import unicode
 import ./clock { Time }
 import ./line { Line, Platform, StationId, read_name }
 import ./sheet { Mistake, Origin }
-import ./timetable { Hop, Kind, KindId, Pass, Timetable, Train, TrainId, is_one_run }
+import ./timetable {
+  Hop, Kind, KindId, Pass, Timetable, Train, TrainId, are_runs, is_one_run, passes_on_the_way,
+}
 import ./transfers { Transfers }
 
 data KindRow { code: Text, ja: Text, en: Text }
@@ -33,12 +36,15 @@ data CallRow {
 
 CallRow is csv.Csv { kind as "type" }
 
-// A row of the timetable, with its names looked up. A train that doesn't stop has no platform.
+// A train stops at a platform, or runs through beside one, or on a track that has none.
+type Track = stop(Platform) | pass(Platform?)
+
+// A row of the timetable, with its names looked up.
 data Call {
   origin: Origin,
   kind: KindId?,
   station: StationId,
-  platform: Platform?,
+  track: Track,
   arrive: Time,
   depart: Time,
 } where arrive <= depart
@@ -54,23 +60,29 @@ fn read_kind(origin: Origin, timetable: Timetable, code: Str) -> KindId {
   KindId.at(timetable.kinds, at)
 }
 
+// Returns the label in a cell such as "pass 2".
+fn label_passed(cell: Str) -> Str? {
+  if cell.starts_with("pass") and unicode.words(cell) is ["pass", label] { label } else { none }
+}
+
 fn read_call(origin: Origin, row: CallRow, timetable: Timetable) -> Call {
   if row.train.is_empty() { fail origin.mistake("the row names no train") }
   station = timetable.line.station_in(origin, row.station)
   arrive = read_time(origin, row.arrive else row.depart)
   depart = read_time(origin, row.depart else row.arrive)
   if depart < arrive { fail origin.mistake("the train leaves before it arrives") }
-  is_passing = row.platform == "pass"
+  beside = label_passed(row.platform)
+  is_passing = row.platform == "pass" or beside is not none
   if is_passing and arrive != depart { fail origin.mistake("a passing train has just one time") }
 
   Call {
     origin,
     kind: if row.kind is some(code) { read_kind(origin, timetable, code) } else { none },
     station,
-    platform: if is_passing {
-      none
+    track: if is_passing {
+      :pass(beside.map(label => timetable.line.platform_in(origin, station, label)))
     } else {
-      timetable.line.platform_in(origin, station, row.platform)
+      :stop(timetable.line.platform_in(origin, station, row.platform))
     },
     arrive,
     depart,
@@ -102,12 +114,12 @@ spec fn kind_after(calls: [Call]) -> KindId? {
 // One of the rows has the train leave this platform at this time, as this type.
 spec fn has_departure(calls: [Call], from: Platform, depart: Time, kind: KindId) -> Bool {
   any at, call in calls {
-    call.platform == from and call.depart == depart and kind_after(calls[..at + 1]) == kind
+    call.track == :stop(from) and call.depart == depart and kind_after(calls[..at + 1]) == kind
   }
 }
 
 fn read_train(id: TrainId, code: Str, calls: [Call]) -> Train {
-  claim if succeeds { is_one_run(result.hops, id) }
+  claim if succeeds { is_one_run(result.hops, id) and passes_on_the_way(result) }
   claim if succeeds {
     every hop in result.hops { has_departure(calls, hop.from, hop.depart, hop.kind) }
   }
@@ -115,32 +127,41 @@ fn read_train(id: TrainId, code: Str, calls: [Call]) -> Train {
   first = calls[0]
   last = calls[calls.size - 1]
   if calls.size < 2 { fail first.origin.mistake("train {code} has only one row") }
-  if last.platform is none { fail last.origin.mistake("a train has to end at a platform") }
-  var from = first.platform else fail first.origin.mistake("a train has to start at a platform")
+  if last.track is :pass(_) { fail last.origin.mistake("a train has to end at a platform") }
+  :stop(start) = first.track else fail first.origin.mistake("a train has to start at a platform")
   var kind = first.kind else fail first.origin.mistake("a train's first row needs its type")
   check_order(calls)
 
   var train = Train { code, hops: [], passes: [], stop_lines: [first.origin.line] }
-  var depart = first.depart, next_kind = kind
+  var from = start, depart = first.depart, next_kind = kind
   for done, call in calls[1..] {
     invariant if train.hops.last() is some(hop) { hop.to == from and hop.arrive <= depart }
     invariant kind_after(calls[..done + 1]) == next_kind
       and has_departure(calls, from, depart, kind)
 
     next_kind = call.kind else next_kind
-    if call.platform is some(to) {
-      if call.arrive <= depart {
-        fail call.origin.mistake("the train takes no time from its last stop, so give seconds too")
-      }
+    position = train.hops.size
+    match call.track {
+      :stop(to) => {
+        if call.arrive <= depart {
+          fail call.origin.mistake(
+            "the train takes no time from its last stop, so give seconds too"
+          )
+        }
 
-      position = train.hops.size
-      train.hops.push(Hop { train: id, position, kind, from, depart, to, arrive: call.arrive })
-      train.stop_lines.push(call.origin.line)
-      from = to
-      depart = call.depart
-      kind = next_kind
-    } else {
-      train.passes.push(Pass { station: call.station, time: call.depart })
+        train.hops.push(Hop { train: id, position, kind, from, depart, to, arrive: call.arrive })
+        train.stop_lines.push(call.origin.line)
+        from = to
+        depart = call.depart
+        kind = next_kind
+      }
+      :pass(platform) => train.passes.push(Pass {
+        station: call.station,
+        platform,
+        time: call.depart,
+        hop: position,
+        line: call.origin.line,
+      })
     }
   }
 
@@ -153,9 +174,7 @@ pub fn read_timetable(
   take transfers: Transfers,
   take kinds: List<Kind>,
 ) -> Timetable {
-  claim if succeeds {
-    every id: TrainId, train in result.trains { is_one_run(train.hops, id) }
-  }
+  claim if succeeds { are_runs(result) }
 
   var timetable = Timetable { line, transfers, kinds, trains: [] }
   var calls_by_train = Map<Text, List<Call>>()

@@ -14,8 +14,23 @@ test "a train keeps its type until a row changes it, and its rows may be among a
 }
 
 test "a type that's given where a train passes applies from its next stop" {
-  timetable = from_rows("1,X,A,1,,8:00\n1,L,B,pass,,8:02\n1,,C,1,,8:04\n1,,D,1,8:06,")
+  pass = each("pass", "pass 2")
+  timetable = from_rows("1,X,A,1,,8:00\n1,L,B,{pass},,8:02\n1,,C,1,,8:04\n1,,D,1,8:06,")
   expect timetable.trains[0].hops.map(hop => timetable.kinds[hop.kind].code) == ["X", "L"]
+}
+
+test "a train may run through beside a platform that the station has" {
+  pass = each("pass 2", "pass  2", "pass\u{3000}2")
+  train = from_rows("1,X,A,1,,8:00\n1,,B,{pass},,8:02\n1,,C,pass,,8:03\n1,,D,1,8:06,").trains[0]
+  expect train.hops.size == 1
+  expect train.passes.map(each => each.platform?.position) == [1, none]
+
+  expect mistake_in("1,L,A,pass 3,,8:00") == "2: A has no platform '3' in stations.csv"
+  expect mistake_in("1,L,A,pass2,,8:00") == "2: A has no platform 'pass2' in stations.csv"
+  expect mistake_in("1,L,A,pass 1 2,,8:00") == "2: A has no platform 'pass 1 2' in stations.csv"
+  expect mistake_in("1,L,A,pass 1,8:00,8:01") == "2: a passing train has just one time"
+  expect mistake_in("1,L,A,pass 1,,8:00\n1,,B,1,,8:02") == "2: a train has to start at a platform"
+  expect mistake_in("1,L,A,1,,8:00\n1,,B,pass 1,,8:02") == "3: a train has to end at a platform"
 }
 
 test "a row has to make sense" {

@@ -1,32 +1,6 @@
 // Why comparing each stay with the next finds a clash just if there is one.
 part of clashes
 
-spec fn are_runs(timetable: Timetable) -> Bool {
-  every id: TrainId, train in timetable.trains { is_one_run(train.hops, id) }
-}
-
-spec fn is_stay(timetable: Timetable, stay: Stay) -> Bool {
-  timetable.trains.get(Int(stay.train)) is some(train)
-    and stay.stop <= train.hops.size
-    and platform_at(train, stay.stop) == stay.platform
-    and gets_to(train, stay.stop) == stay.arrive
-    and leaves(train, stay.stop) == stay.depart
-    and stay.arrive <= stay.depart
-}
-
-spec fn has_stop(stays: [Stay], train: Int, stop: Int) -> Bool {
-  any stay in stays { Int(stay.train) == train and stay.stop == stop }
-}
-
-// There's one stay for each stop of each train.
-spec fn lists_stays(timetable: Timetable, stays: [Stay]) -> Bool {
-  (every stay in stays { is_stay(timetable, stay) })
-    and stays.all_distinct(stay => (stay.train, stay.stop))
-    and every id, train in timetable.trains {
-      every stop in 0..=train.hops.size { has_stop(stays, id, stop) }
-    }
-}
-
 spec fn is_in_order(stays: [Stay]) -> Bool {
   every b in 0..stays.size {
     every a in 0..b {
@@ -55,12 +29,20 @@ proof fn stops_are_in_order(train: Train, id: TrainId, earlier: Int, later: Int)
 
 proof fn overlap_is_clash(timetable: Timetable, one: Stay, other: Stay) {
   require are_runs(timetable), is_stay(timetable, one), is_stay(timetable, other)
-  require one.train != other.train or one.stop != other.stop
+  require one.train != other.train or one.call != other.call
   require one.platform == other.platform, one.arrive < other.depart, other.arrive < one.depart
   claim has_clash(timetable)
 
   if one.train == other.train {
     train = timetable.trains[one.train]
-    stops_are_in_order(train, one.train, min(one.stop, other.stop), max(one.stop, other.stop))
+    (stop, later) = (min(one.call, other.call), max(one.call, other.call))
+    if pass_at(train, later) is some(pass) {
+      if stop < pass.hop { stops_are_in_order(train, one.train, stop, pass.hop) }
+      if pass.hop + 1 < stop <= train.hops.size {
+        stops_are_in_order(train, one.train, pass.hop + 1, stop)
+      }
+    } else {
+      stops_are_in_order(train, one.train, stop, later)
+    }
   }
 }
