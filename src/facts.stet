@@ -57,6 +57,9 @@ pub spec fn is_true(timetable: Timetable, start: Time, fact: Fact) -> Bool {
 
     // A departure states only its slots. Overtaking is left to the tests.
     :departure | :passed | :overtaken => true
+
+    // A warning has no place in a departure's announcement.
+    :approaching | :terminating | :passing => false
   }
 }
 
@@ -70,7 +73,7 @@ pub spec fn is_due(timetable: Timetable, start: Time, departure: Hop, topic: Top
     :skips => skips_one
     :first => any hop in hops { is_first(timetable, start, departure, hop) }
     :first_as_far_as => hops.size > 0 and is_first(timetable, start, departure, hops[0])
-    :passed | :overtaken | :connection | :wait_for => false
+    :passed | :overtaken | :connection | :wait_for | :approaching | :terminating | :passing => false
   }
 }
 
@@ -169,5 +172,6 @@ pub fn about(topic: Topic, timetable: Timetable, briefing: Briefing) -> List<Fac
     :passed | :overtaken => overtaken_at_stops(briefing, topic)
     :connection | :wait_for =>
       advice_in(briefing, proof_only(timetable)).filter(fact => fact.topic == topic)
+    :approaching | :terminating | :passing => []
   }
 }

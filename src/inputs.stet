@@ -6,7 +6,7 @@ import ./patterns { Pattern, read_patterns }
 import ./recordings { Recordings, read_recordings }
 import ./sheet { Mistake }
 import ./timetable { Timetable }
-import ./timetable_sheets { read_kinds, read_timetable }
+import ./timetable_sheets { check_passes, has_every_pass, read_kinds, read_timetable }
 import ./transfers { read_transfers }
 
 fn read_sheet(folder: Path, file: Str) -> Text {
@@ -27,8 +27,14 @@ pub fn load_timetable(folder: Path) -> Timetable {
   timetable
 }
 
-pub fn load_patterns(folder: Path) -> List<Pattern> {
-  read_patterns(read_sheet(folder, "patterns.csv"))
+pub fn load_patterns(folder: Path, timetable: Timetable) -> List<Pattern> {
+  claim if succeeds and result.any(pattern => pattern.topic is :passing) {
+    has_every_pass(timetable)
+  }
+
+  patterns = read_patterns(read_sheet(folder, "patterns.csv"))
+  if patterns.any(pattern => pattern.topic is :passing) { check_passes(timetable) }
+  patterns
 }
 
 pub fn load_recordings(folder: Path) -> Recordings {

@@ -99,14 +99,9 @@ fn write(sheets: Path, out: Path, lead: Lead) -> u8 {
     last add_sheets returned shortfall and result == if shortfall.needs_attention() { 1 } else { 0 }
   }
 
-  (timetable, patterns, recordings) = (
-    inputs.load_timetable(sheets),
-    inputs.load_patterns(sheets),
-    inputs.load_recordings(sheets),
-  ) catch e {
-    fail Failure.bad_input("{e}")
-  }
-
+  timetable = inputs.load_timetable(sheets) catch e { fail Failure.bad_input("{e}") }
+  patterns = inputs.load_patterns(sheets, timetable) catch e { fail Failure.bad_input("{e}") }
+  recordings = inputs.load_recordings(sheets) catch e { fail Failure.bad_input("{e}") }
   planner = Planner(timetable, lead)
 
   var shortfall = Shortfall()
@@ -131,8 +126,8 @@ fn write(sheets: Path, out: Path, lead: Lead) -> u8 {
 
 fn show(sheets: Path, filter: Filter, lead: Lead) {
   planner = Planner(inputs.load_timetable(sheets), lead) catch e { fail Failure.bad_input("{e}") }
-  patterns = inputs.load_patterns(sheets) catch e { fail Failure.bad_input("{e}") }
   timetable = planner.network.timetable
+  patterns = inputs.load_patterns(sheets, timetable) catch e { fail Failure.bad_input("{e}") }
   if filter.station is some(code) and timetable.line.find_station(code) is none {
     fail Failure.bad_input("there's no station '{code}' in stations.csv")
   }

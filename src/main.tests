@@ -304,20 +304,29 @@ test "a platform that's mistyped as another train's is refused" with scenarios {
   })
 }
 
-// Runs a command on a line of three stations, with these rows as its timetable.
-fn run_short_line(command: Str, rows: [Text]) -> CommandResult {
+// Writes a required departure pattern, and then these.
+fn write_patterns(others: [Str]) {
+  pattern = `departure,required,{platform}番線、{destination}行きです。,Platform {platform} for {destination}.`
+  write_file("in/patterns.csv", "topic,priority,ja,en\n{pattern}\n{others.join("\n")}")
+}
+
+// Writes the sheets for a line of three stations, with these rows as its timetable.
+fn write_short_line(rows: [Text]) {
   write_file(
     "in/stations.csv",
     "station,ja,en,platforms\naoba,青葉,Aoba,1 2\nbessho,別所,Bessho,1 2\nchuo,中央,Chuo,1 2",
   )
   write_file("in/types.csv", "type,ja,en\nlocal,各駅停車,Local\nexpress,急行,Express")
   write_file("in/transfers.csv", "station,from,to,seconds\n,,,30")
-  pattern = `departure,required,{platform}番線、{destination}行きです。,Platform {platform} for {destination}.`
-  write_file("in/patterns.csv", "topic,priority,ja,en\n{pattern}")
+  write_patterns([])
   ja = "1 2 番線 行きです 青葉 別所 中央".words().map(phrase => "ja,{phrase},1\n")
   en = "1 2 Platform for Aoba Bessho Chuo".words().map(phrase => "en,{phrase},1\n")
   write_file("in/phrases.csv", "language,phrase,seconds\n{(ja + en).join("")}")
   write_file("in/timetable.csv", "train,type,station,platform,arrive,depart\n{rows.join("\n")}")
+}
+
+fn run_short_line(command: Str, rows: [Text]) -> CommandResult {
+  write_short_line(rows)
   run_command(command)
 }
 
@@ -506,5 +515,51 @@ test "a timetable is refused just if two trains share a platform, and the messag
     } else {
       expect refusals.has(shown) and written == shown and read_file("out/left-out.csv") is none
     }
+  })
+}
+
+// Three stations, with a pattern for each warning. In each language, a departure takes 10 seconds,
+// its optional sentence 10 more, and a warning 5.
+fn with_warnings(timetable: [Str], scene: fn()) {
+  scenarios.run(main, autostart: false, () => {
+    write_short_line(timetable.map(row => copy row))
+    write_patterns([
+      `departure,1,黄色い線の内側でお待ちください。,Please wait behind the yellow line.`,
+      `approaching,required,{type}が参ります。,The {type} is arriving.`,
+      `terminating,required,当駅止まりです。,This train ends here.`,
+      `passing,required,電車が通過します。,A train is passing.`,
+    ])
+    ja = "1,1;2,1;番線,2;青葉,3;別所,3;中央,3;行きです,3.5;黄色い線の内側でお待ちください,9.5;"
+      + "各駅停車,2;急行,2;が参ります,2.5;当駅止まりです,4.5;電車が通過します,4.5"
+    en = "Platform,3.5;1,1;2,1;for,2;Aoba,3;Bessho,3;Chuo,3;Please wait behind the yellow line,9.5;"
+      + "The,0.5;Local,2;Express,2;is arriving,2;This train ends here,4.5;A train is passing,4.5"
+    rows = ja.split(';').map(row => "ja,{row}") + en.split(';').map(row => "en,{row}")
+    write_file("in/phrases.csv", "language,phrase,seconds\n{rows.join("\n")}")
+    scene()
+  })
+}
+
+const skipping_express: List<Str> = [
+  "101,local,aoba,1,,8:00", "101,,bessho,1,8:03,8:07", "101,,chuo,1,8:11,",
+  "201,express,aoba,2,,8:02", "201,,chuo,2,8:07,",
+]
+
+test "a passing pattern needs a row for each station that a train skips" with scenarios {
+  with_warnings(skipping_express, () => {
+    expect run_command(each("write in out", "show in --station aoba")) == refusal(
+      "timetable.csv: train 201 needs a pass row for bessho, since there's a passing pattern"
+    )
+    expect read_file("out/left-out.csv") is none
+
+    write_patterns([`approaching,required,あ,a`, `terminating,required,あ,a`])
+    expect run_command("show in").exit_code == 0
+  })
+}
+
+test "a passing pattern can't say a time" with scenarios {
+  with_warnings(skipping_express[..3], () => {
+    write_patterns([`passing,required,{time}に通過します。,A train passes at {time}.`])
+    expect run_command(each("write in out", "show in"))
+      == refusal("patterns.csv, line 3: the topic passing has no slot \{time}")
   })
 }

@@ -4,7 +4,8 @@ import unicode
 import ./language { Bilingual }
 import ./sheet { Mistake, Origin }
 
-// What a pattern is about. It's spoken once for each such fact about a departure.
+// What a pattern is about. It's spoken once for each such fact about a departure, apart from the
+// last three, which warn of a train that's coming in.
 // A train that passes has no platform or departure time at that station.
 pub table Topic   | has_stations: Bool | has_at: Bool | has_other_train: Bool | has_other_stop: Bool {
   departure       | false              | false        | false                 | false
@@ -16,7 +17,12 @@ pub table Topic   | has_stations: Bool | has_at: Bool | has_other_train: Bool | 
   overtaken       | false              | true         | true                  | true
   connection      | true               | true         | true                  | true
   wait_for        | true               | false        | true                  | true
+  approaching     | false              | false        | false                 | false
+  terminating     | false              | false        | false                 | false
+  passing         | false              | false        | false                 | false
 }
+
+pub fn Topic.is_warning(self) -> Bool { self is :approaching | :terminating | :passing }
 
 pub type Slot =
   | here
@@ -36,7 +42,8 @@ fn Slot.label(self) -> Text { @name.replace("kind", "type") }
 
 pub fn Topic.offers(self, slot: Slot) -> Bool {
   match slot {
-    :here | :platform | :time | :kind | :destination | :stops => true
+    :here | :platform | :kind | :destination => true
+    :time | :stops => self is not :terminating | :passing
     :stations => @has_stations
     :at => @has_at
     :other_kind | :other_destination => @has_other_train
@@ -130,6 +137,10 @@ PatternRow is csv.Csv
 fn read_pattern(origin: Origin, row: PatternRow) -> Pattern {
   priority = read_priority(row.priority)
     else fail origin.mistake("the priority has to be 'required' or a number from 1")
+  if row.topic.is_warning() and priority is :optional(_) {
+    fail origin.mistake("a warning is played whole, so its priority has to be 'required'")
+  }
+
   ja = read_parts(origin, row.topic, row.ja)
   en = read_parts(origin, row.topic, row.en)
   if Slot.all.first_where(slot => ja.has(:slot(slot)) != en.has(:slot(slot))) is some(slot) {

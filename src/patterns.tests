@@ -50,6 +50,20 @@ test "topics and priorities are checked" {
   expect mistake_in("departure,1,あ,a") == "patterns.csv: one departure pattern has to be required"
 }
 
+test "a warning's patterns have to be required" {
+  expect mistake_in("{each("approaching", "terminating", "passing")},1,あ,a")
+    == "2: a warning is played whole, so its priority has to be 'required'"
+}
+
+test "only an approaching train's warning has a time and stops" {
+  topic = each("approaching", "terminating", "passing")
+  label = each(Slot.all).label()
+  is_offered = ["here", "platform", "type", "destination"].has(label)
+    or (topic == "approaching" and ["time", "stops"].has(label))
+  expect mistake_in("{topic},required,\{{label}},\{{label}}\ndeparture,required,あ,a")
+    == if is_offered { "no mistake" } else { "2: the topic {topic} has no slot \{{label}}" }
+}
+
 test "damaged patterns are refused without a crash" (ja: Text, en: Text) {
   _ = mistake_in("connection,1,\{at}{ja},{en}")
 }

@@ -2,6 +2,7 @@
 import csv
 import unicode
 import ./clock { Time }
+import ./journeys { runs_through }
 import ./line { Line, Platform, StationId, read_name }
 import ./sheet { Mistake, Origin }
 import ./timetable {
@@ -192,4 +193,33 @@ pub fn read_timetable(
   }
 
   timetable
+}
+
+// Each station that a train skips has a row, which says when and where it runs through.
+pub spec fn has_every_pass(timetable: Timetable) -> Bool {
+  every train in timetable.trains {
+    every station: StationId {
+      if train.hops.first() is some(first) and runs_through(timetable, first, station) {
+        any pass in train.passes { pass.station == station }
+      }
+    }
+  }
+}
+
+// Without its row, a train could run past a platform with no warning, and nobody would be told.
+pub fn check_passes(timetable: Timetable) {
+  claim succeeds == has_every_pass(timetable)
+
+  for train in timetable.trains {
+    for station in timetable.skipped(train.hops[0]) {
+      if not train.passes.any(pass => pass.station == station) {
+        code = timetable.station(station).code
+        fail Mistake {
+          file: "timetable.csv",
+          line: none,
+          message: "train {train.code} needs a pass row for {code}, since there's a passing pattern",
+        }
+      }
+    }
+  }
 }

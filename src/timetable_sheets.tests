@@ -1,4 +1,4 @@
-import ./fixtures { from_rows }
+import ./fixtures { from_rows, from_trains }
 
 fn mistake_in(rows: Str) -> Text {
   _ = from_rows(rows) catch e { return "{e}".trim_prefix("timetable.csv, line ") }
@@ -56,6 +56,17 @@ test "a train has to be able to run" {
     == "3: the train takes no time from its last stop, so give seconds too"
   expect mistake_in("{start}1,,D,1,,8:02\n1,,{each("C", "D")},1,,8:04")
     == "4: a train's rows have to follow the line in one direction"
+}
+
+test "the stations that need a pass row are those between a train's ends, either way" {
+  check_passes(from_trains([
+    "X1: B1 8:00, C 8:01, D1 8:02",
+    "X2: E1 8:00, D 8:01, C 8:02, B1 8:03",
+  ]))
+  expect check_passes(from_trains(["X2: F1 8:00, E1 8:01, D 8:02, A1 8:05"])) fails Mistake {
+    message: "train X2 needs a pass row for C, since there's a passing pattern",
+    ..,
+  }
 }
 
 test "an empty timetable is refused" { expect mistake_in("") == "timetable.csv: it has no trains" }
