@@ -8,9 +8,11 @@ import ./patterns { Slot, Topic }
 import ./timetable { Hop, KindId, Timetable }
 
 // Something to say about a departure. Topic's table says which of the last three each one needs.
+// A warning is about the train's departure from here, or else its last one before here.
 pub data Fact {
   topic: Topic,
   departure: Hop,
+  warned_at: Platform? = none,  // where it's heard, if it's a warning
   stations: List<StationId> = [],
   at: StationId? = none,
   other: Hop? = none,
@@ -29,7 +31,7 @@ pub spec fn is_true(timetable: Timetable, start: Time, fact: Fact) -> Bool {
   since = open_from(start, departure)
   here = departure.from.station
   hops = ride(timetable, departure)
-  match fact.topic {
+  fact.warned_at is none and match fact.topic {
     :every_station => every station: StationId { not runs_through(timetable, departure, station) }
     :skips => every station: StationId {
       fact.stations.has(station) == runs_through(timetable, departure, station)
@@ -81,9 +83,10 @@ pub type Value = stations(List<StationId>) | platform(Platform) | time(Time) | k
 
 // Returns what fills a slot, or none if the fact has nothing for it.
 pub fn Fact.value(self, timetable: Timetable, slot: Slot) -> Value? {
+  here = @warned_at else @departure.from
   match slot {
-    :here => :stations([@departure.from.station])
-    :platform => :platform(@departure.from)
+    :here => :stations([here.station])
+    :platform => :platform(here)
     :time => :time(@departure.depart)
     :kind => :kind(@departure.kind)
     :destination => :stations([timetable.destination(@departure)])

@@ -4,6 +4,7 @@ import io
 import system
 import ./briefing { Briefing, Lead, Planner }
 import ./clashes { has_clash }
+import ./clock { Time }
 import ./inputs
 import ./line { StationId }
 import ./outputs { Shortfall }
@@ -11,23 +12,29 @@ import ./patterns { Pattern, has_required_departure }
 import ./playlist
 import ./recordings { Recordings }
 import ./report
+import ./timetable { TrainId }
+import ./warnings { Notice }
 
 // Writes platform announcements from the CSV sheets in a folder.
 data Options {
-  lead: Lead = 90,  // begin each announcement this long before its train leaves
+  lead: Lead = 90,    // begin each announcement this long before its train leaves
+  warn: Notice = 30,  // begin each warning this long before its train gets there
   command: Command,
 }
 
 type Command =
   | write(sheets: cli.File, out: cli.File)  // write the playlists to a new folder
-  | show(sheets: cli.File, Filter)          // print what is worked out for each departure
+  | show(sheets: cli.File, Filter)  // print what is worked out for each departure and warning
 
 data Filter {
-  station: Text?,  // only departures from this station
-  train: Text?,    // only this train's departures
+  station: Text?,  // only this station's departures and warnings
+  train: Text?,    // only this train's departures and warnings
 }
 
-Options is cli.Cli { lead as "--lead SECONDS", command as "COMMAND" }
+Options is cli.Cli {
+  lead as "--lead SECONDS", warn as "--warn SECONDS", command as "COMMAND"
+}
+
 Filter is cli.Cli { station as "--station CODE", train as "--train CODE" }
 
 // The ways that a run can fail. Each one holds the message for the user.
@@ -124,7 +131,33 @@ fn write(sheets: Path, out: Path, lead: Lead) -> u8 {
   if shortfall.needs_attention() { 1 } else { 0 }
 }
 
-fn show(sheets: Path, filter: Filter, lead: Lead) {
+// Returns what `show` prints of a station: by time, then by platform, and then with warnings first.
+fn describe_station(
+  planner: Planner,
+  patterns: [Pattern],
+  notice: Notice,
+  station: StationId,
+  train: TrainId?,
+) -> List<Text> {
+  timetable = planner.network.timetable
+  var entries = List<(Time, Text)>()
+  for platform in timetable.line.platforms_at(station) {
+    for warning in warnings.due_at(timetable, patterns, notice, platform) {
+      if train is some(id) and id != warning.stay.train { continue }
+      entries.push((warning.stay.arrive, report.describe_warning(timetable, warning)))
+    }
+
+    for briefing in planner.briefings(platform) {
+      if train is some(id) and id != briefing.departure.train { continue }
+      entries.push((briefing.departure.depart, report.describe(timetable, patterns, briefing)))
+    }
+  }
+
+  entries.sort_by(entry => entry.0)
+  entries.map(entry => entry.1)
+}
+
+fn show(sheets: Path, filter: Filter, lead: Lead, notice: Notice) {
   planner = Planner(inputs.load_timetable(sheets), lead) catch e { fail Failure.bad_input("{e}") }
   timetable = planner.network.timetable
   patterns = inputs.load_patterns(sheets, timetable) catch e { fail Failure.bad_input("{e}") }
@@ -132,21 +165,16 @@ fn show(sheets: Path, filter: Filter, lead: Lead) {
     fail Failure.bad_input("there's no station '{code}' in stations.csv")
   }
 
-  if filter.train is some(code) and not timetable.trains.any(train => train.code == code) {
-    fail Failure.bad_input("there's no train '{code}' in timetable.csv")
-  }
+  train = filter.train.map(code => {
+    at = timetable.trains.find_where(each => each.code == code)
+      else fail Failure.bad_input("there's no train '{code}' in timetable.csv")
+    TrainId.at(timetable.trains, at)
+  })
 
   io.with_stdout(print => {
     for id: StationId, station in timetable.line.stations {
       if filter.station is some(code) and code != station.code { continue }
-      briefings = timetable.line.platforms_at(id).flat_map(platform => planner.briefings(platform))
-      for briefing in briefings.sorted_by(each => each.departure.depart) {
-        if filter.train is some(code) and code != timetable.trains[briefing.departure.train].code {
-          continue
-        }
-
-        print(report.describe(timetable, patterns, briefing))
-      }
+      for text in describe_station(planner, patterns, notice, id, train) { print(text) }
     }
   }) catch e {
     fail Failure.write_failed("the output is incomplete: {e}")
@@ -162,7 +190,7 @@ fn run(options: Options) -> u8 {
   match options.command {
     :write(sheets, out) => write(sheets.path(), out.path(), options.lead)
     :show(sheets, filter) => {
-      show(sheets.path(), filter, options.lead)
+      show(sheets.path(), filter, options.lead, options.warn)
       0
     }
   }

@@ -563,3 +563,108 @@ test "a passing pattern can't say a time" with scenarios {
       == refusal("patterns.csv, line 3: the topic passing has no slot \{time}")
   })
 }
+
+const mixed_traffic: List<Str> = [
+  "101,local,aoba,1,,8:00",
+  "101,,bessho,1,8:03,8:07",
+  "101,,chuo,1,8:11,",
+  "201,express,aoba,2,,8:02",
+  "201,local,bessho,pass 2,,8:04:30",
+  "201,,chuo,2,8:07,",
+  "203,express,aoba,2,,8:03",
+  "203,,bessho,pass,,8:05:30",
+  "203,,chuo,2,8:08,",
+  "103,local,aoba,1,,8:04",
+  "103,express,bessho,1,8:07:20,",
+  "102,local,chuo,1,,8:09",
+  "102,express,bessho,2,8:12,8:12",
+  "102,,aoba,2,8:15,",
+]
+
+test "show gives each warning among the station's departures" with scenarios {
+  with_warnings(mixed_traffic, () => {
+    write_patterns([
+      `approaching,required,{time}発、{type}、{destination}行きが参ります。,The {time} {type} for {destination} is arriving.`,
+      `terminating,required,{platform}番線の{type}は、{here}止まりです。,The {type} at platform {platform} ends at {here}.`,
+      `passing,required,{platform}番線を{type}が通過します。,The {type} is passing platform {platform}.`,
+      `approaching,required,停車駅は、{stops}です。,It stops at {stops}.`,
+    ])
+    expect run_command("show in --station bessho") == CommandResult {
+      stdout: """
+        Bessho 08:03:00, platform 1: Local 101 approaching, warned from 08:02:30
+          ja: 8時7分発、各駅停車、中央行きが参ります。
+          ja: 停車駅は、中央です。
+          en: The 8:07 Local for Chuo is arriving.
+          en: It stops at Chuo.
+        Bessho 08:04:30, platform 2: Express 201 passing, warned from 08:04:00
+          ja: 2番線を急行が通過します。
+          en: The Express is passing platform 2.
+        Bessho 08:07:00, platform 1: Local 101 for Chuo
+          stops: Chuo
+          first to: Chuo
+          ja: 1番線、中央行きです。
+          en: Platform 1 for Chuo.
+        Bessho 08:07:20, platform 1: Local 103 terminating, warned from 08:07:00
+          ja: 1番線の各駅停車は、別所止まりです。
+          en: The Local at platform 1 ends at Bessho.
+        Bessho 08:12:00, platform 2: Express 102 approaching, warned from 08:11:30
+          ja: 8時12分発、急行、青葉行きが参ります。
+          ja: 停車駅は、青葉です。
+          en: The 8:12 Express for Aoba is arriving.
+          en: It stops at Aoba.
+        Bessho 08:12:00, platform 2: Express 102 for Aoba
+          stops: Aoba
+          first to: Aoba
+          ja: 2番線、青葉行きです。
+          en: Platform 2 for Aoba.
+
+        """,
+    }
+  })
+}
+
+// Returns the lines of what `show` prints that begin a departure or a warning.
+fn headings(command: Str) -> List<Text> {
+  run_command(command).stdout
+    .lines()
+    .filter(line => not line.starts_with(" "))
+    .map(line => copy line)
+}
+
+test "show's warnings follow --train and --warn" with scenarios {
+  with_warnings(mixed_traffic, () => {
+    expect headings("show in --train 201 --warn 45") == [
+      "Aoba 08:02:00, platform 2: Express 201 for Chuo",
+      "Bessho 08:04:30, platform 2: Express 201 passing, warned from 08:03:45",
+      "Chuo 08:07:00, platform 2: Express 201 terminating, warned from 08:06:15",
+    ]
+    expect headings("show in --train 201 --warn {Int.max_value()}")[1].ends_with("from 03:00:00")
+    expect run_command("show in --warn 0").exit_code == 2
+  })
+}
+
+test "trains that come at one time are shown by platform, and warned of in turn" with scenarios {
+  with_warnings(
+    [
+      "1,local,aoba,1,,8:00",
+      "2,express,aoba,2,,8:00",
+      "3,local,chuo,1,,8:00",
+      "3,,bessho,2,8:03,8:04",
+      "2,,bessho,pass 2,,8:03",
+      "1,,bessho,2,8:03,",
+      "2,,chuo,2,8:05,",
+      "3,,aoba,1,8:07,",
+      "4,local,bessho,1,,8:03",
+      "4,,chuo,1,8:06,",
+    ],
+    () => {
+      expect headings("show in --station bessho") == [
+        "Bessho 08:03:00, platform 1: Local 4 for Chuo",
+        "Bessho 08:03:00, platform 2: Express 2 passing, warned from 08:02:30",
+        "Bessho 08:03:00, platform 2: Local 1 terminating, warned from 08:03:00",
+        "Bessho 08:03:00, platform 2: Local 3 approaching, warned from 08:03:00",
+        "Bessho 08:04:00, platform 2: Local 3 for Aoba",
+      ]
+    },
+  )
+}

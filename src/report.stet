@@ -1,11 +1,13 @@
-// Describes a departure for the staff, so that they can check it against the timetable.
+// Describes a departure or a warning for the staff, so that they can check it against the
+// timetable.
 import ./briefing { Briefing }
 import ./clock
 import ./language { Language }
 import ./line { StationId }
 import ./patterns { Pattern }
-import ./sentences
+import ./sentences { Sentence }
 import ./timetable { Hop, Timetable }
+import ./warnings { Warning }
 
 fn names(timetable: Timetable, stations: [StationId]) -> Text {
   if stations.is_empty() { return "none" }
@@ -18,6 +20,12 @@ fn train_name(timetable: Timetable, hop: Hop) -> Text {
 
 fn time_and_platform(timetable: Timetable, departure: Hop) -> Text {
   "{clock.format(departure.depart)}, platform {timetable.line.label(departure.from)}"
+}
+
+fn add_script(edit text: Text, script: [Sentence]) {
+  for language in Language.all {
+    for sentence in script { text.add("  {language.name}: {sentence.text(language)}\n") }
+  }
 }
 
 pub fn describe(timetable: Timetable, patterns: [Pattern], briefing: Briefing) -> Text {
@@ -49,10 +57,17 @@ pub fn describe(timetable: Timetable, patterns: [Pattern], briefing: Briefing) -
     text.add(" ({time_and_platform(timetable, other)})\n")
   }
 
-  script = sentences.script(timetable, patterns, briefing)
-  for language in Language.all {
-    for sentence in script { text.add("  {language.name}: {sentence.text(language)}\n") }
-  }
+  add_script(edit text, sentences.script(timetable, patterns, briefing))
+  text
+}
 
+pub fn describe_warning(timetable: Timetable, warning: Warning) -> Text {
+  platform = warning.stay.platform
+  var text = "{names(timetable, [platform.station])} {clock.format(warning.stay.arrive)}, "
+  text.add(
+    "platform {timetable.line.label(platform)}: {train_name(timetable, warning.fact.departure)} "
+  )
+  text.add("{warning.fact.topic.name}, warned from {clock.format(warning.start)}\n")
+  add_script(edit text, warning.script)
   text
 }

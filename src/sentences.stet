@@ -158,3 +158,24 @@ pub fn script(timetable: Timetable, patterns: [Pattern], briefing: Briefing) -> 
       .map(fact => Sentence(timetable, pattern, fact))
   )
 }
+
+// The sentences are all the patterns of this fact's topic, in order, filled in from it.
+pub spec fn says_all(
+  timetable: Timetable,
+  sentences: [Sentence],
+  patterns: [Pattern],
+  fact: Fact,
+) -> Bool {
+  wanted = patterns.filter(pattern => pattern.topic == fact.topic)
+  sentences.size == wanted.size and every at, sentence in sentences {
+    sentence.fact == fact and is_made_from(timetable, sentence, wanted[at])
+  }
+}
+
+pub fn say_all(timetable: Timetable, patterns: [Pattern], fact: Fact) -> List<Sentence> {
+  claim says_all(timetable, result, patterns, fact)
+
+  patterns
+    .filter(pattern => pattern.topic == fact.topic)
+    .map(pattern => Sentence(timetable, pattern, fact))
+}

@@ -105,3 +105,27 @@ pub fn all_stays(timetable: Timetable) -> List<Stay> {
 
   stays
 }
+
+// Returns a platform's stays in order of when they begin, then of when they end, then of their
+// rows.
+pub fn stays_at(timetable: Timetable, platform: Platform) -> List<Stay> {
+  proved require are_runs(timetable)
+  claim every stay in result { is_stay(timetable, stay) and stay.platform == platform }
+  claim every id, train in timetable.trains {
+    every call in 0..call_count(train) {
+      platform_at(train, call) != platform or has_call(result, id, call)
+    }
+  }
+
+  claim result.all_distinct(stay => (stay.train, stay.call))
+  claim every b in 0..result.size {
+    every a in 0..b {
+      (result[a].arrive, result[a].depart, result[a].line)
+        <= (result[b].arrive, result[b].depart, result[b].line)
+    }
+  }
+
+  all_stays(timetable)
+    .filter(stay => stay.platform == platform)
+    .sorted_by(stay => (stay.arrive, stay.depart, stay.line))
+}

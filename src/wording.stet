@@ -81,9 +81,10 @@ pub spec fn says_slot(
   language: Language,
 ) -> Bool {
   departure = fact.departure
+  here = fact.warned_at else departure.from
   match slot {
-    :here => lists(timetable, words, [departure.from.station], language)
-    :platform => says_platform(timetable, words, departure.from)
+    :here => lists(timetable, words, [here.station], language)
+    :platform => says_platform(timetable, words, here)
     :time => words == time_words(departure.depart, language)
     :kind => says_kind(timetable, words, departure.kind, language)
     :destination => says_destination(timetable, words, departure, language)
