@@ -1,4 +1,5 @@
 // Chooses the sentences that there's time for.
+import ./holds { Holds, soonest }
 import ./language { Bilingual, Language }
 import ./patterns { Priority }
 import ./recordings { Clip, Recordings, are_clips_of, is_recorded, length_of }
@@ -20,18 +21,18 @@ pub spec fn is_recording_of(recordings: Recordings, spoken: Spoken, sentence: Se
     and are_clips_of(recordings, :en, spoken.clips.en, phrases_of(sentence, :en))
 }
 
-spec fn time_in(recordings: Recordings, sentence: Sentence, language: Language) -> Int {
+// How long a recorded sentence takes in one language, going by phrases.csv.
+pub spec fn time_in(recordings: Recordings, sentence: Sentence, language: Language) -> Int {
   phrases_of(sentence, language).sum(word => length_of(recordings, language, word) else 0) + pause
-}
-
-// How long a recorded sentence takes in both languages, going by phrases.csv.
-pub spec fn time_to_say(recordings: Recordings, sentence: Sentence) -> Int {
-  time_in(recordings, sentence, :ja) + time_in(recordings, sentence, :en)
 }
 
 pub fn Spoken.new(recordings: Recordings, sentence: Sentence, position: Size) -> Spoken? {
   claim (result is not none) == is_recorded(recordings, sentence)
-  claim if result is some(spoken) { time_for_both(spoken) == time_to_say(recordings, sentence) }
+  claim if result is some(spoken) {
+    time_for(spoken.clips.ja) == time_in(recordings, sentence, :ja)
+      and time_for(spoken.clips.en) == time_in(recordings, sentence, :en)
+  }
+
   claim if result is some(spoken) {
     spoken.position == position and is_recording_of(recordings, spoken, sentence)
   }
@@ -43,18 +44,62 @@ pub fn Spoken.new(recordings: Recordings, sentence: Sentence, position: Size) ->
 
 pub spec fn time_for(clips: [Clip]) -> Int { clips.sum(clip => clip.length) + pause }
 
-pub spec fn time_for_both(spoken: Spoken) -> Int {
-  time_for(spoken.clips.ja) + time_for(spoken.clips.en)
+pub fn length_with_pause(clips: [Clip]) -> Int {
+  claim result == time_for(clips) and result > 0
+
+  clips.sum(clip => clip.length) + pause
 }
 
-pub spec fn time_for_all(sentences: [Spoken]) -> Int {
-  sentences.sum(spoken => time_for_both(spoken))
+// When one language's half is over, if each sentence follows the last as soon as the holds allow.
+pub spec fn half_ends(holds: Holds, sentences: [Spoken], language: Language, start: Int) -> Int {
+  claim result >= start
+
+  last = sentences.last() else return start
+  ready = half_ends(holds, sentences[..sentences.size - 1], language, start)
+  soonest(holds.spans, ready, time_for(last.clips.get(language)))
+    + time_for(last.clips.get(language))
 }
 
-fn Spoken.length(self) -> Int {
-  claim result == time_for_both(self) and result > 0
+pub spec fn both_end(holds: Holds, sentences: [Spoken], start: Int) -> Int {
+  half_ends(holds, sentences, :en, half_ends(holds, sentences, :ja, start))
+}
 
-  @clips.ja.sum(clip => clip.length) + @clips.en.sum(clip => clip.length) + 2 * pause
+// The required sentences, and those at these positions.
+pub spec fn picked(sentences: [Spoken], positions: [Size]) -> [Spoken] {
+  sentences.filter(each => each.priority is :required or positions.has(each.position))
+}
+
+fn end_of_half(
+  holds: Holds,
+  sentences: [Spoken],
+  positions: [Size],
+  language: Language,
+  start: Int,
+) -> Int {
+  claim result == half_ends(holds, picked(sentences, positions), language, start)
+
+  var end = start
+  for each in sentences {
+    if each.priority is :required or positions.has(each.position) {
+      length = length_with_pause(each.clips.get(language))
+      end = holds.wait(end, length) + length
+    }
+  }
+
+  end
+}
+
+// Returns when the announcement would be over, with the optional sentences at these positions.
+fn end_with(holds: Holds, sentences: [Spoken], positions: [Size], start: Int) -> Int {
+  claim result == both_end(holds, picked(sentences, positions), start)
+
+  end_of_half(
+    holds,
+    sentences,
+    positions,
+    :en,
+    end_of_half(holds, sentences, positions, :ja, start),
+  )
 }
 
 fn Spoken.rank(self) -> Int {
@@ -70,18 +115,12 @@ pub spec fn is_in_script_order(sentences: [Spoken]) -> Bool {
   }
 }
 
-spec fn are_distinct(sentences: [Spoken]) -> Bool {
-  every a in 0..sentences.size {
-    every b in 0..sentences.size { a == b or sentences[a].position != sentences[b].position }
-  }
-}
-
-// Returns the sentences to play in `room` milliseconds, in the script's order, or none if the
-// required ones don't fit. Optional ones are tried by rank, and each is kept if it still fits.
-pub fn choose(sentences: [Spoken], room: Int) -> List<Spoken>? {
-  claim (result is none)
-    == (time_for_all(sentences.filter(each => each.priority is :required)) > room)
-  claim if result is some(kept) { time_for_all(kept) <= room }
+// Returns the sentences to play between `start` and `end`, in the script's order, or none if the
+// required ones don't fit. Optional ones are tried by rank, and each is kept if it still fits. One
+// sentence can make the others wait for a hold, so each try times the whole announcement.
+pub fn choose(sentences: [Spoken], holds: Holds, start: Int, end: Int) -> List<Spoken>? {
+  claim (result is none) == (both_end(holds, picked(sentences, []), start) > end)
+  claim if result is some(kept) { both_end(holds, kept, start) <= end }
   claim if result is some(kept) {
     every each in kept { sentences.has(each) }
   }
@@ -92,36 +131,23 @@ pub fn choose(sentences: [Spoken], room: Int) -> List<Spoken>? {
   claim if result is some(kept) {
     every each in sentences {
       kept.has(each)
-        or (each.priority is :optional(_) and time_for_all(kept) + time_for_both(each) > room)
+        or (each.priority is :optional(_)
+          and both_end(
+            holds,
+            picked(sentences, kept.map(one => one.position) + [each.position]),
+            start,
+          ) > end)
     }
   }
 
-  var kept = sentences.filter(each => each.priority is :required), used = 0
-  for at, each in kept {
-    invariant used == time_for_all(kept[..at])
-
-    used += each.length()
-  }
-
-  if used > room { return none }
+  var chosen = List<Size>()
+  if end_with(holds, sentences, chosen, start) > end { return none }
 
   optional = sentences.filter(each => each.priority is :optional(_)).sorted_by(each => each.rank())
-  prove if is_in_script_order(sentences) { are_distinct(optional) }
-  for at, each in optional {
-    invariant if is_in_script_order(sentences) { are_distinct(kept) }
-    invariant every one in kept { one.priority is :required or optional[..at].has(one) }
-    invariant used == time_for_all(kept) and used <= room
-    invariant every one in kept { sentences.has(one) }
-    invariant every one in sentences { one.priority is :optional(_) or kept.has(one) }
-    invariant every one in optional[..at] { kept.has(one) or used + time_for_both(one) > room }
-
-    if each.length() <= room - used {
-      used += each.length()
-      kept.push(each)
-    }
+  for each in optional {
+    chosen.push(each.position)
+    if end_with(holds, sentences, chosen, start) > end { _ = chosen.pop() }
   }
 
-  kept.sort_by(each => each.position)
-  prove if is_in_script_order(sentences) { are_distinct(kept) }
-  kept
+  sentences.filter(each => each.priority is :required or chosen.has(each.position))
 }

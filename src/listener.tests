@@ -1,6 +1,7 @@
 // Listens to whole playlists, and judges the words that are played by the timetable alone.
 import ./briefing { Planner }
 import ./fixtures { Drawn, Few, model_arrivals, model_can_change }
+import ./holds { Holds }
 import ./line { StationId }
 import ./patterns { Pattern, read_patterns }
 import ./playlist { Announcement, for_platform }
@@ -139,7 +140,7 @@ test "a listener is told all about the train, and can follow the advice" (drawn:
     for platform in timetable.line.platforms_at(id) {
       var previous = 0
       briefings = planner.briefings(platform)
-      for at, announcement in for_platform(planner, patterns, recordings, platform) {
+      for at, announcement in for_platform(planner, patterns, recordings, platform, Holds([])) {
         departure = announcement.departure
         start = max(previous, departure.depart - planner.lead)
         previous = departure.depart

@@ -5,6 +5,7 @@ import system
 import ./briefing { Briefing, Lead, Planner }
 import ./clashes { has_clash }
 import ./clock { Time }
+import ./holds { Holds }
 import ./inputs
 import ./line { StationId }
 import ./outputs { Shortfall }
@@ -42,7 +43,7 @@ type Failure = bad_input(Text) | write_failed(Text)
 
 // The shortfall has every silent train and unrecorded phrase of the playlists made so far.
 spec fn reports_all(shortfall: Shortfall, recordings: Recordings) -> Bool {
-  every playlist.for_platform(_, _, _, _) returned announcements {
+  every playlist.for_platform(_, _, _, _, _) returned announcements {
     every each in announcements { shortfall.reports(recordings, each) }
   }
 }
@@ -50,7 +51,7 @@ spec fn reports_all(shortfall: Shortfall, recordings: Recordings) -> Bool {
 // The first `count` platforms of a station have had their playlists made.
 spec fn has_playlists(station: Int, count: Int) -> Bool {
   every position in 0..count {
-    any playlist.for_platform(_, _, _, platform) returned _ {
+    any playlist.for_platform(_, _, _, platform, _) returned _ {
       Int(platform.station) == station and platform.position == position
     }
   }
@@ -75,7 +76,7 @@ fn add_sheets(
   claim if succeeds { reports_all(result, recordings) }
 
   // Sentences that are only dropped for time are listed too.
-  claim after playlist.for_platform(_, _, _, _) returned made {
+  claim after playlist.for_platform(_, _, _, _, _) returned made {
     Shortfall.add_all(announcements: made) called
   }
 
@@ -87,7 +88,7 @@ fn add_sheets(
     for done, platform in timetable.line.platforms_at(id) {
       invariant reports_all(shortfall, recordings) and has_playlists(Int(id), done)
 
-      announcements = playlist.for_platform(planner, patterns, recordings, platform)
+      announcements = playlist.for_platform(planner, patterns, recordings, platform, Holds([]))
       shortfall.add_all(timetable, recordings, announcements)
       name = "playlists/{station.code}/{timetable.line.label(platform)}.csv"
       tree.add_file(name, fill: add => add(outputs.playlist_sheet(timetable, announcements)))

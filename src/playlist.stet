@@ -5,9 +5,10 @@ import ./briefing { Briefing, Planner }
 import ./clock { Time, day_start }
 import ./facts { is_due, is_true }
 import ./fitting {
-  Spoken, is_in_script_order, is_recording_of, pause, time_for, time_for_all, time_for_both,
-  time_to_say,
+  Spoken, both_end, half_ends, is_in_script_order, is_recording_of, length_with_pause, pause,
+  picked, time_for, time_in,
 }
+import ./holds { Holds, is_clear, soonest }
 import ./language { Bilingual, Language }
 import ./line { Platform, StationId }
 import ./patterns { Pattern, has_required_departure }
@@ -35,6 +36,7 @@ data Half { cues: List<Cue>, end: Int }
 fn Half.add_sentence(edit self, clips: [Clip], from: ProofOnly<Int>) {
   proved require plays_within(@cues, from, @end) and from <= @end
   claim (old @cues).is_prefix_of(@cues) and plays(@cues[(old @cues).size..], clips)
+  claim every cue in @cues[(old @cues).size..] { cue.start >= old @end }
   claim plays_within(@cues, from, @end) and @end == old @end + time_for(clips) and @end >= old @end
 
   for clip in clips {
@@ -47,26 +49,30 @@ fn Half.add_sentence(edit self, clips: [Clip], from: ProofOnly<Int>) {
   @end += pause
 }
 
-fn Half.new(sentences: [Spoken], language: Language, start: Int) -> Half {
+fn Half.new(sentences: [Spoken], holds: Holds, language: Language, start: Int) -> Half {
   claim plays(result.cues, clips_in(sentences, language))
   claim plays_within(result.cues, start, result.end) and start <= result.end
-  claim result.end == start + sentences.sum(each => time_for(each.clips.get(language)))
+  claim result.end == half_ends(holds, sentences, language, start)
+  claim keeps_clear(holds, result.cues)
 
   var half = Half { cues: [], end: start }
   for sentence in sentences {
-    half.add_sentence(sentence.clips.get(language), proof_only(start))
+    clips = sentence.clips.get(language)
+    half.end = holds.wait(half.end, length_with_pause(clips))
+    half.add_sentence(clips, proof_only(start))
   }
 
   half
 }
 
 // The whole announcement is played in Japanese, and then in English.
-fn lay_out(sentences: [Spoken], start: Int) -> Bilingual<List<Cue>> {
+fn lay_out(sentences: [Spoken], holds: Holds, start: Int) -> Bilingual<List<Cue>> {
   claim plays(result.ja, clips_in(sentences, :ja)) and plays(result.en, clips_in(sentences, :en))
-  claim plays_within(result.ja + result.en, start, start + time_for_all(sentences))
+  claim plays_within(result.ja + result.en, start, both_end(holds, sentences, start))
+  claim keeps_clear(holds, result.ja + result.en)
 
-  ja = Half(sentences, :ja, start)
-  en = Half(sentences, :en, ja.end)
+  ja = Half(sentences, holds, :ja, start)
+  en = Half(sentences, holds, :en, ja.end)
   Bilingual { ja: ja.cues, en: en.cues }
 }
 
@@ -91,7 +97,13 @@ pub data Announcement {
 // A train isn't announced at all if one of its required sentences can't be.
 pub fn Announcement.is_silent(self) -> Bool { @played.is_empty() }
 
-fn omissions(script: [Sentence], recorded: [Spoken], kept: [Spoken], room: Int) -> List<Omission> {
+// `is_rushed` says that there's no time for the required sentences that are recorded.
+fn omissions(
+  script: [Sentence],
+  recorded: [Spoken],
+  kept: [Spoken],
+  is_rushed: Bool,
+) -> List<Omission> {
   claim result.map(each => each.position)
     == range_list(0, script.size).filter(at => not kept.any(each => each.position == at))
   claim every one in result {
@@ -100,7 +112,6 @@ fn omissions(script: [Sentence], recorded: [Spoken], kept: [Spoken], room: Int) 
   }
 
   is_silent = kept.is_empty()
-  is_rushed = fitting.choose(recorded, room) is none
   var found = List<Omission>()
   for position, sentence in script {
     if kept.any(each => each.position == position) { continue }
@@ -125,10 +136,6 @@ fn Recorded.new(script: [Sentence], recordings: Recordings) -> Recorded {
   claim is_in_script_order(result.sentences)
     and are_all_recorded(recordings, result.sentences, script)
   claim result.is_complete == has_required_recordings(recordings, script)
-  claim if result.is_complete {
-    time_for_all(result.sentences.filter(each => each.priority is :required))
-      == required_time(recordings, script)
-  }
 
   var found = List<Spoken>(), is_complete = true
   for position, sentence in script {
@@ -148,6 +155,7 @@ fn announce(
   briefing: Briefing,
   take script: List<Sentence>,
   recordings: Recordings,
+  holds: Holds,
 ) -> Announcement {
   claim result.departure == briefing.departure and result.start == briefing.start
   claim result.script == script
@@ -155,8 +163,8 @@ fn announce(
     is_heard(result, language) and is_playable(recordings, result, language)
   }
 
-  claim if can_be_announced(recordings, result) {
-    plays_all_it_can(recordings, result)
+  claim if can_be_announced(recordings, holds, result) {
+    plays_all_it_can(recordings, holds, result)
   } else {
     result.played.is_empty()
   }
@@ -164,20 +172,18 @@ fn announce(
   claim owns_up(recordings, result)
   claim has_same_stations(result)
   claim plays_within(all_cues(result), briefing.start * 1000, briefing.departure.depart * 1000)
+  claim keeps_clear(holds, all_cues(result))
 
   Recorded { sentences: recorded, is_complete } = Recorded(script, recordings)
-  room = (briefing.departure.depart - briefing.start) * 1000
-  kept: List<Spoken> = if is_complete and fitting.choose(recorded, room) is some(chosen) {
-    chosen
-  } else {
-    []
-  }
+  chosen = fitting.choose(recorded, holds, briefing.start * 1000, briefing.departure.depart * 1000)
+  is_rushed = chosen is none
+  kept: List<Spoken> = if is_complete and take chosen is some(fitted) { fitted } else { [] }
 
   announcement = Announcement {
     departure: briefing.departure,
     start: briefing.start,
-    cues: lay_out(kept, briefing.start * 1000),
-    omissions: omissions(script, recorded, kept, room),
+    cues: lay_out(kept, holds, briefing.start * 1000),
+    omissions: omissions(script, recorded, kept, is_rushed),
     played: kept.map(each => each.position),
     script,
   }
@@ -186,21 +192,17 @@ fn announce(
   proof cues_follow_script(recordings, announcement, kept, :en)
   proof halves_agree(announcement)
   proof omissions_own_up(recordings, announcement, recorded, kept)
-  prove if can_be_announced(recordings, announcement) {
-    plays_all_it_can(recordings, announcement)
-  } by {
-    fitting_keeps_all_it_can(recordings, announcement, recorded, kept)
-  }
-
   announcement
 }
 
-// Returns an announcement for each of the platform's departures, in order of time.
+// Returns an announcement for each of the platform's departures, in order of time. They give way to
+// its warnings' holds.
 pub fn for_platform(
   planner: Planner,
   patterns: [Pattern],
   recordings: Recordings,
   platform: Platform,
+  holds: Holds,
 ) -> List<Announcement> {
   proved require has_required_departure(patterns)
 
@@ -231,6 +233,7 @@ pub fn for_platform(
     }
   }
 
+  claim every each in result { keeps_clear(holds, all_cues(each)) }
   claim every each in result { has_same_stations(each) }
 
   // Both languages play the same sentences, and only from recordings that exist.
@@ -259,8 +262,14 @@ pub fn for_platform(
   }
 
   // A train is silent only if it can't be announced. Otherwise every required sentence is played.
-  claim every each in result { each.is_silent() == not can_be_announced(recordings, each) }
-  claim every each in result { each.is_silent() or plays_all_it_can(recordings, each) }
+  claim every each in result {
+    each.is_silent() == not can_be_announced(recordings, holds, each)
+  }
+
+  claim every each in result {
+    each.is_silent() or plays_all_it_can(recordings, holds, each)
+  }
+
   claim every each in result { owns_up(recordings, each) }
 
   planner.briefings(platform).map(
@@ -268,6 +277,7 @@ pub fn for_platform(
       briefing,
       sentences.script(planner.network.timetable, patterns, briefing),
       recordings,
+      holds,
     )
   )
 }

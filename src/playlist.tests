@@ -1,4 +1,5 @@
 import ./fixtures { Drawn, Few, from_trains }
+import ./holds { Hold }
 import ./patterns { read_patterns }
 import ./recordings { read_recordings }
 import ./clock
@@ -27,7 +28,7 @@ fn recorded_but(unrecorded: Str) -> Recordings {
 }
 
 // Returns the announcement of a train from A at 8:00, which has this many seconds for it.
-fn with_gap(seconds: Int, unrecorded: Str = "") -> Announcement {
+fn with_gap(seconds: Int, unrecorded: Str = "", held: [Hold] = []) -> Announcement {
   before = clock.format(8 * 3600 - seconds)
   timetable = from_trains(["L1: A1 8:00, B1 8:02, C1 8:04", "L3: A1 {before}, B1 8:01"])
   platform = Platform { station: StationId(0), position: 0 }
@@ -36,6 +37,7 @@ fn with_gap(seconds: Int, unrecorded: Str = "") -> Announcement {
     read_patterns(pattern_sheet),
     recorded_but(unrecorded),
     platform,
+    Holds(held),
   ).first_where(each => Int(each.departure.train) == 0) else panic("L1 leaves from here")
 }
 
@@ -53,6 +55,25 @@ test "phrases follow one another from the lead time, with a pause after each sen
   start = (8 * 3600 - 90) * 1000
   expect (announcement.cues.ja + announcement.cues.en).map(cue => cue.start - start)
     == [0, 1000, 2500, 4000, 5000, 6500, 7500, 9000, 10500, 11500, 12500]
+}
+
+test "a sentence that would overlap a hold waits whole, and the rest follow it" {
+  start = (8 * 3600 - 90) * 1000
+  held: List<Hold> = [
+    Hold { from: start + 4000, until: start + 10_000 },  // The second sentence's pause touches it.
+    Hold { from: start + 14_999, until: start + 20_000 },  // Only the fourth's pause runs into it.
+  ]
+  announcement = with_gap(600, held: held)
+  expect heard(announcement) == heard(with_gap(600))
+  expect (announcement.cues.ja + announcement.cues.en).map(cue => cue.start - start)
+    == [0, 1000, 2500, 10000, 11000, 20000, 21000, 22500, 24000, 25000, 26000]
+}
+
+test "a train is silent if a hold leaves no time for its required sentences" {
+  leaves = 8 * 3600 * 1000
+  expect heard(with_gap(600, held: [Hold { from: 0, until: leaves - 5000 }])) == "千歳 行き For C"
+  expect reasons(with_gap(600, held: [Hold { from: 0, until: leaves - 4999 }]))
+    == [:no_time, :train_silent, :train_silent]
 }
 
 test "a short gap after the previous train drops sentences from both languages" {
@@ -78,7 +99,8 @@ test "a phrase that's missing in one language takes its sentence out of both" {
 test "no announcement begins before the day's service" {
   planner = Planner(from_trains(["L1: A1 3:00:30, B1 3:02"]), 90)
   platform = Platform { station: StationId(0), position: 0 }
-  playlist = for_platform(planner, read_patterns(pattern_sheet), recorded_but(""), platform)
+  playlist =
+    for_platform(planner, read_patterns(pattern_sheet), recorded_but(""), platform, Holds([]))
   expect playlist[0].cues.ja[0].start == 3 * 3600 * 1000
 }
 
@@ -99,6 +121,7 @@ test "a listener hears one phrase at a time, and the same stations twice" (
         read_patterns(pattern_sheet),
         recordings,
         platform,
+        Holds([]),
       ) {
         announced += 1
         for cue in announcement.cues.ja + announcement.cues.en {

@@ -48,16 +48,48 @@ pub spec fn is_playable(
   }
 }
 
-spec fn room_for(announcement: Announcement) -> Int {
-  (announcement.departure.depart - announcement.start) * 1000
+// Nothing is heard during a hold.
+pub spec fn keeps_clear(holds: Holds, cues: [Cue]) -> Bool {
+  every cue in cues { is_clear(holds.spans, cue.start, cue.end) }
 }
 
-spec fn time_at(recordings: Recordings, script: [Sentence], position: Int) -> Int {
-  if script.get(position) is some(sentence) { time_to_say(recordings, sentence) } else { 0 }
+// When one language's half is over, if it has the required sentences and those at these positions,
+// and each waits for any hold that it would overlap.
+spec fn script_ends(
+  recordings: Recordings,
+  holds: Holds,
+  script: [Sentence],
+  positions: [Size],
+  language: Language,
+  start: Int,
+) -> Int {
+  last = script.last() else return start
+  ready = script_ends(recordings, holds, script[..script.size - 1], positions, language, start)
+  if last.priority is :optional(_) and not positions.any(at => at == script.size - 1) {
+    return ready
+  }
+
+  length = time_in(recordings, last, language)
+  soonest(holds.spans, ready, length) + length
 }
 
-spec fn required_time(recordings: Recordings, script: [Sentence]) -> Int {
-  script.filter(each => each.priority is :required).sum(each => time_to_say(recordings, each))
+// Both languages would be over by the time that the train leaves.
+spec fn has_time_for(
+  recordings: Recordings,
+  holds: Holds,
+  announcement: Announcement,
+  positions: [Size],
+) -> Bool {
+  ja = script_ends(
+    recordings,
+    holds,
+    announcement.script,
+    positions,
+    :ja,
+    announcement.start * 1000,
+  )
+  script_ends(recordings, holds, announcement.script, positions, :en, ja)
+    <= announcement.departure.depart * 1000
 }
 
 spec fn has_required_recordings(recordings: Recordings, script: [Sentence]) -> Bool {
@@ -67,19 +99,26 @@ spec fn has_required_recordings(recordings: Recordings, script: [Sentence]) -> B
 }
 
 // The required sentences are all recorded, and there's time for them before the train leaves.
-pub spec fn can_be_announced(recordings: Recordings, announcement: Announcement) -> Bool {
+pub spec fn can_be_announced(
+  recordings: Recordings,
+  holds: Holds,
+  announcement: Announcement,
+) -> Bool {
   has_required_recordings(recordings, announcement.script)
-    and required_time(recordings, announcement.script) <= room_for(announcement)
+    and has_time_for(recordings, holds, announcement, [])
 }
 
 // A sentence that isn't played is optional, and is either unrecorded or too long for what's left.
-pub spec fn plays_all_it_can(recordings: Recordings, announcement: Announcement) -> Bool {
-  spare = room_for(announcement)
-    - announcement.played.sum(at => time_at(recordings, announcement.script, at))
+pub spec fn plays_all_it_can(
+  recordings: Recordings,
+  holds: Holds,
+  announcement: Announcement,
+) -> Bool {
   every at, sentence in announcement.script {
     announcement.played.has(at)
       or (sentence.priority is :optional(_)
-        and (not is_recorded(recordings, sentence) or time_to_say(recordings, sentence) > spare))
+        and (not is_recorded(recordings, sentence)
+          or not has_time_for(recordings, holds, announcement, announcement.played + [at])))
   }
 }
 

@@ -11,7 +11,8 @@ spec fn are_from(recordings: Recordings, sentences: [Spoken], script: [Sentence]
 spec fn are_all_recorded(recordings: Recordings, sentences: [Spoken], script: [Sentence]) -> Bool {
   are_from(recordings, sentences, script)
     and (every each in sentences {
-      time_for_both(each) == time_at(recordings, script, each.position)
+      time_for(each.clips.ja) == time_in(recordings, script[each.position], :ja)
+        and time_for(each.clips.en) == time_in(recordings, script[each.position], :en)
     })
     and every at, sentence in script {
       is_recorded(recordings, sentence) == sentences.any(each => each.position == at)
@@ -73,28 +74,6 @@ proof fn halves_agree(announcement: Announcement) {
         == names(phrases_at(announcement.script, at, :en), station)
     }
   }
-}
-
-proof fn fitting_keeps_all_it_can(
-  recordings: Recordings,
-  announcement: Announcement,
-  recorded: [Spoken],
-  kept: [Spoken],
-) {
-  require are_all_recorded(recordings, recorded, announcement.script)
-  require has_required_recordings(recordings, announcement.script)
-  require announcement.played == kept.map(each => each.position)
-  require every each in kept { recorded.has(each) }
-  require every each in recorded {
-    kept.has(each)
-      or (each.priority is :optional(_)
-        and time_for_all(kept) + time_for_both(each) > room_for(announcement))
-  }
-
-  claim plays_all_it_can(recordings, announcement)
-
-  prove announcement.played.sum(at => time_at(recordings, announcement.script, at))
-    == time_for_all(kept)
 }
 
 proof fn omissions_own_up(
