@@ -5,7 +5,6 @@ import system
 import ./briefing { Briefing, Lead, Planner }
 import ./clashes { has_clash }
 import ./clock { Time }
-import ./holds { Holds }
 import ./inputs
 import ./line { StationId }
 import ./outputs { Shortfall }
@@ -13,7 +12,7 @@ import ./patterns { Pattern, has_required_departure }
 import ./playlist
 import ./recordings { Recordings }
 import ./report
-import ./timetable { TrainId }
+import ./timetable { TrainId, are_runs }
 import ./warnings { Notice }
 
 // Writes platform announcements from the CSV sheets in a folder.
@@ -41,11 +40,15 @@ Filter is cli.Cli { station as "--station CODE", train as "--train CODE" }
 // The ways that a run can fail. Each one holds the message for the user.
 type Failure = bad_input(Text) | write_failed(Text)
 
-// The shortfall has every silent train and unrecorded phrase of the playlists made so far.
+// The shortfall has every silent train, missing warning and unrecorded phrase of the playlists made
+// so far.
 spec fn reports_all(shortfall: Shortfall, recordings: Recordings) -> Bool {
-  every playlist.for_platform(_, _, _, _, _) returned announcements {
+  (every playlist.for_platform(_, _, _, _, _) returned announcements {
     every each in announcements { shortfall.reports(recordings, each) }
-  }
+  })
+    and every playlist.time_warnings(_, _) returned made {
+      every each in made.0 { shortfall.reports_warning(recordings, each) }
+    }
 }
 
 // The first `count` platforms of a station have had their playlists made.
@@ -63,7 +66,9 @@ fn add_sheets(
   planner: Planner,
   patterns: [Pattern],
   recordings: Recordings,
+  notice: Notice,
 ) -> Shortfall {
+  proved require are_runs(planner.network.timetable)
   proved require has_required_departure(patterns)
   proved require not has_clash(planner.network.timetable)
 
@@ -88,10 +93,13 @@ fn add_sheets(
     for done, platform in timetable.line.platforms_at(id) {
       invariant reports_all(shortfall, recordings) and has_playlists(Int(id), done)
 
-      announcements = playlist.for_platform(planner, patterns, recordings, platform, Holds([]))
+      due = warnings.due_at(timetable, patterns, notice, platform)
+      (timed, holds) = playlist.time_warnings(due, recordings)
+      announcements = playlist.for_platform(planner, patterns, recordings, platform, holds)
       shortfall.add_all(timetable, recordings, announcements)
+      shortfall.add_warnings(timetable, recordings, timed)
       name = "playlists/{station.code}/{timetable.line.label(platform)}.csv"
-      tree.add_file(name, fill: add => add(outputs.playlist_sheet(timetable, announcements)))
+      tree.add_file(name, fill: add => add(outputs.playlist_sheet(timetable, timed, announcements)))
     }
   }
 
@@ -102,7 +110,7 @@ fn add_sheets(
 
 // The folder has to be new, and appears whole or not at all, so that it never mixes the playlists
 // of two timetables.
-fn write(sheets: Path, out: Path, lead: Lead) -> u8 {
+fn write(sheets: Path, out: Path, lead: Lead, notice: Notice) -> u8 {
   claim if succeeds {
     last add_sheets returned shortfall and result == if shortfall.needs_attention() { 1 } else { 0 }
   }
@@ -120,12 +128,13 @@ fn write(sheets: Path, out: Path, lead: Lead) -> u8 {
   }
 
   file_trees.save_tree_with(out, options, (edit tree) => {
-    shortfall = add_sheets(edit tree, planner, patterns, recordings)
+    shortfall = add_sheets(edit tree, planner, patterns, recordings, notice)
   }) catch e {
     fail Failure.write_failed("couldn't make the new folder {out}: {e}")
   }
 
-  io.with_stdout(print => print("{shortfall.summary()}\n")) catch e {
+  summary = shortfall.summary(warnings.has_patterns(patterns))
+  io.with_stdout(print => print("{summary}\n")) catch e {
     fail Failure.write_failed("the folder was written, but not its summary: {e}")
   }
 
@@ -140,6 +149,8 @@ fn describe_station(
   station: StationId,
   train: TrainId?,
 ) -> List<Text> {
+  proved require are_runs(planner.network.timetable)
+
   timetable = planner.network.timetable
   var entries = List<(Time, Text)>()
   for platform in timetable.line.platforms_at(station) {
@@ -189,7 +200,7 @@ fn report_error(exit_code: u8, message: Str) -> u8 {
 
 fn run(options: Options) -> u8 {
   match options.command {
-    :write(sheets, out) => write(sheets.path(), out.path(), options.lead)
+    :write(sheets, out) => write(sheets.path(), out.path(), options.lead, options.warn)
     :show(sheets, filter) => {
       show(sheets.path(), filter, options.lead, options.warn)
       0

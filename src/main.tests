@@ -668,3 +668,96 @@ test "trains that come at one time are shown by platform, and warned of in turn"
     },
   )
 }
+
+fn warned_summary(announced: Str, dropped: Int, unrecorded: Int, warned: Str) -> Text {
+  "Departures announced: {announced}\nOptional sentences dropped for time: {dropped}\n"
+    + "Phrases still to be recorded: {unrecorded}\nWarnings given: {warned}\n"
+}
+
+test "a warning that just fits is given, and one that doesn't is listed" with scenarios {
+  rows: List<Str> = [
+    "101,local,aoba,1,,8:00",
+    "101,,bessho,1,8:03,8:05",
+    "101,,chuo,1,8:09,",
+    "201,express,aoba,2,,8:02",
+    "201,,bessho,pass 1,,8:05:09",
+    "201,,chuo,2,8:10,",
+    "103,local,aoba,1,,8:03",
+    "103,,bessho,1,8:05:19,",
+  ]
+  with_warnings(rows, () => {
+    expect run_command("write in out --warn 10")
+      == CommandResult { exit_code: 1, stdout: warned_summary("4 of 4", 0, 0, "4 of 5") }
+    expect rows_of("out/left-out.csv")[1..]
+      == ["bessho,1,08:05:09,201,no,warning: no time,電車が通過します。,A train is passing."]
+    expect rows_of("out/playlists/bessho/1.csv").last_items(3) == [
+      "08:04:00.000,08:04:09.500,101,en,Please wait behind the yellow line",
+      "08:05:09.000,08:05:13.500,103,ja,当駅止まりです",
+      "08:05:14.000,08:05:18.500,103,en,This train ends here",
+    ]
+  })
+}
+
+const brief_stops: List<Str> = [
+  "101,local,aoba,1,,8:00", "101,,bessho,1,8:03,8:03:05", "101,,chuo,1,8:06,",
+  "103,local,aoba,1,,8:10", "103,,bessho,1,8:13,8:13", "103,,chuo,1,8:16,",
+]
+
+test "an announcement gives way to its own train's warning" with scenarios {
+  with_warnings(brief_stops, () => {
+    expect run_command("write in out --lead 50")
+      == CommandResult { stdout: warned_summary("4 of 4", 1, 0, "4 of 4") }
+    expect rows_of("out/playlists/bessho/1.csv")[1..14] == [
+      "08:02:15.000,08:02:16.000,101,ja,1",
+      "08:02:16.000,08:02:18.000,101,ja,番線",
+      "08:02:18.000,08:02:21.000,101,ja,中央",
+      "08:02:21.000,08:02:24.500,101,ja,行きです",
+      "08:02:30.000,08:02:32.000,101,ja,各駅停車",
+      "08:02:32.000,08:02:34.500,101,ja,が参ります",
+      "08:02:35.000,08:02:35.500,101,en,The",
+      "08:02:35.500,08:02:37.500,101,en,Local",
+      "08:02:37.500,08:02:39.500,101,en,is arriving",
+      "08:02:40.000,08:02:43.500,101,en,Platform",
+      "08:02:43.500,08:02:44.500,101,en,1",
+      "08:02:44.500,08:02:46.500,101,en,for",
+      "08:02:46.500,08:02:49.500,101,en,Chuo",
+    ]
+  })
+}
+
+test "a warning with an unrecorded phrase isn't played, and holds nothing" with scenarios {
+  with_warnings(brief_stops, () => {
+    write_file(
+      "in/phrases.csv",
+      rows_of("in/phrases.csv").filter(row => row != "en,is arriving,2").join("\n"),
+    )
+    expect run_command("write in out --lead 50")
+      == CommandResult { exit_code: 1, stdout: warned_summary("4 of 4", 0, 1, "2 of 4") }
+    expect rows_of("out/to-record.csv")[1..] == ["en,is arriving,"]
+    expect rows_of("out/left-out.csv")[1]
+      == "bessho,1,08:03:00,101,no,warning: a phrase isn't recorded,各駅停車が参ります。,The Local is arriving."
+    expect not rows_of("out/playlists/bessho/1.csv").any(row => row.contains("が参ります"))
+  })
+}
+
+test "a passing train holds the platform until it has passed" with scenarios {
+  rows: List<Str> = [
+    "201,express,aoba,2,,8:00",
+    "201,,bessho,pass 1,,8:02:50",
+    "201,,chuo,2,8:05,",
+    "101,local,bessho,1,,8:03:05",
+    "101,,chuo,1,8:07,",
+  ]
+  with_warnings(rows, () => {
+    expect run_command("write in out --lead 50")
+      == CommandResult { exit_code: 1, stdout: warned_summary("1 of 2", 0, 0, "3 of 3") }
+  })
+}
+
+test "warnings are counted if there's any pattern, even when none is due" with scenarios {
+  with_warnings(brief_stops, () => {
+    write_patterns([`passing,required,あ,a`])
+    expect run_command("write in out")
+      == CommandResult { stdout: warned_summary("4 of 4", 0, 0, "0 of 0") }
+  })
+}

@@ -2,10 +2,10 @@
 import csv
 import ./clashes { has_clash }
 import ./clock
-import ./language { Language }
-import ./playlist { Announcement, owns_up }
+import ./language { Bilingual, Language }
+import ./playlist { Announcement, Cue, TimedWarning, is_rightly_timed, owns_up, respects_holds }
 import ./recordings { Phrase, Recordings, lacks }
-import ./timetable { Timetable }
+import ./timetable { Timetable, TrainId }
 import ./sentences { Sentence }
 
 // Excel needs this to show Japanese in a UTF-8 file.
@@ -15,25 +15,44 @@ fn cue_time(milliseconds: Int) -> Text {
   "{clock.format(milliseconds / 1000)}.{(milliseconds % 1000).zero_pad(3)}"
 }
 
+// A row of a playlist.
+data Entry { train: TrainId, language: Language, cue: read Cue }
+
+fn add_entries(edit entries: List<Entry>, train: TrainId, cues: Bilingual<List<Cue>>) {
+  from cues
+
+  for language in Language.all {
+    for cue in cues.get(language) { entries.push(Entry { train, language, cue }) }
+  }
+}
+
 // This one is for the machine that plays it, so its cells are exactly the phrases.
-pub fn playlist_sheet(timetable: Timetable, announcements: [Announcement]) -> Text {
+pub fn playlist_sheet(
+  timetable: Timetable,
+  warnings: [TimedWarning],
+  announcements: [Announcement],
+) -> Text {
   proved require not has_clash(timetable)
+  proved require respects_holds(warnings, announcements)
+
+  var entries = List<Entry>()
+  for each in announcements { add_entries(edit entries, each.departure.train, each.cues) }
+  for each in warnings {
+    if each.outcome is :given(cues, _) { add_entries(edit entries, each.warning.stay.train, cues) }
+  }
+
+  entries.sort_by(entry => entry.cue.start)
 
   var sheet = csv.Writer.for_programs(',', line_ending: :lf)
   sheet.write_row(["start", "end", "train", "language", "phrase"])
-  for announcement in announcements {
-    train = timetable.trains[announcement.departure.train].code
-    for language in Language.all {
-      for cue in announcement.cues.get(language) {
-        sheet.write_row([
-          cue_time(cue.start),
-          cue_time(cue.end),
-          train,
-          language.name,
-          cue.word.text,
-        ])
-      }
-    }
+  for Entry { train, language, cue } in entries {
+    sheet.write_row([
+      cue_time(cue.start),
+      cue_time(cue.end),
+      timetable.trains[train].code,
+      language.name,
+      cue.word.text,
+    ])
   }
 
   sheet.take_text()
@@ -46,10 +65,13 @@ pub type Shortfall {
   departures: Int = 0,
   silent_departures: Size = 0,
   dropped_for_time: Int = 0,
+  warnings: Int = 0,
+  warnings_left_out: Size = 0,
 }
 
 pub spec fn Shortfall.lists(self, phrase: Phrase) -> Bool { @uses.has(phrase) }
 pub spec fn Shortfall.has_silent_train(self) -> Bool { @silent_departures > 0 }
+pub spec fn Shortfall.lacks_warning(self) -> Bool { @warnings_left_out > 0 }
 
 pub spec fn needs(recordings: Recordings, announcement: Announcement, phrase: Phrase) -> Bool {
   any sentence in announcement.script { lacks(recordings, sentence, phrase) }
@@ -61,7 +83,18 @@ pub spec fn Shortfall.reports(self, recordings: Recordings, announcement: Announ
   }
 }
 
+pub spec fn warning_needs(recordings: Recordings, timed: TimedWarning, phrase: Phrase) -> Bool {
+  any sentence in timed.warning.script { lacks(recordings, sentence, phrase) }
+}
+
+pub spec fn Shortfall.reports_warning(self, recordings: Recordings, timed: TimedWarning) -> Bool {
+  (@lacks_warning() or timed.outcome is :given(_, _)) and every phrase: Phrase {
+    @lists(phrase) or not warning_needs(recordings, timed, phrase)
+  }
+}
+
 pub fn Shortfall.new() -> Shortfall {
+  claim not result.lacks_warning()
   claim not result.has_silent_train() and every phrase: Phrase { not result.lists(phrase) }
 
   var left_out = csv.Writer.for_people(',')
@@ -84,6 +117,7 @@ fn Shortfall.add(
   announcement: Announcement,
 ) {
   proved require owns_up(recordings, announcement)
+  claim @lacks_warning() == (old self).lacks_warning()
   claim @has_silent_train() == ((old self).has_silent_train() or announcement.is_silent())
   claim every phrase: Phrase {
     @lists(phrase) == ((old self).lists(phrase) or needs(recordings, announcement, phrase))
@@ -137,6 +171,7 @@ pub fn Shortfall.add_all(
   announcements: [Announcement],
 ) {
   proved require every each in announcements { owns_up(recordings, each) }
+  claim @lacks_warning() == (old self).lacks_warning()
   claim csv.Writer.write_row.calls.size == announcements.sum(each => each.omissions.size)
   claim @has_silent_train()
     == ((old self).has_silent_train() or announcements.any(each => each.is_silent()))
@@ -148,10 +183,77 @@ pub fn Shortfall.add_all(
   for announcement in announcements { @add(timetable, recordings, announcement) }
 }
 
-pub fn Shortfall.needs_attention(self) -> Bool {
-  claim result == (@has_silent_train() or any phrase: Phrase { @lists(phrase) })
+fn Shortfall.add_warning(
+  edit self,
+  timetable: Timetable,
+  recordings: Recordings,
+  timed: TimedWarning,
+) {
+  proved require is_rightly_timed(recordings, timed)
+  claim @has_silent_train() == (old self).has_silent_train()
+  claim @lacks_warning() == ((old self).lacks_warning() or timed.outcome is :left_out(_))
+  claim every phrase: Phrase {
+    @lists(phrase) == ((old self).lists(phrase) or warning_needs(recordings, timed, phrase))
+  }
 
-  @silent_departures > 0 or not @uses.is_empty()
+  // If it's left out, each of its sentences gets a row.
+  claim csv.Writer.write_row.calls.size
+    == if timed.outcome is :left_out(_) { timed.warning.script.size } else { 0 }
+  claim before csv.Writer.write_row(_, cells) {
+    sentence = timed.warning.script[csv.Writer.write_row.calls.size]
+    cells is [_, _, _, train, announced, reason, ja, en]
+      and train == timetable.trains[timed.warning.stay.train].code
+      and announced == "no"
+      and timed.outcome is :left_out(obstacle)
+      and reason == obstacle.text
+      and ja == sentence.text(:ja)
+      and en == sentence.text(:en)
+  }
+
+  @warnings += 1
+  :left_out(obstacle) = timed.outcome else return
+  @warnings_left_out += 1
+  stay = timed.warning.stay
+  for sentence in timed.warning.script {
+    count_missing(edit @uses, recordings, sentence)
+    @left_out.write_row([
+      timetable.station(stay.platform.station).code,
+      timetable.line.label(stay.platform),
+      clock.format(stay.arrive),
+      timetable.trains[stay.train].code,
+      "no",
+      obstacle.text,
+      sentence.text(:ja),
+      sentence.text(:en),
+    ])
+  }
+}
+
+pub fn Shortfall.add_warnings(
+  edit self,
+  timetable: Timetable,
+  recordings: Recordings,
+  warnings: [TimedWarning],
+) {
+  proved require every each in warnings { is_rightly_timed(recordings, each) }
+  claim csv.Writer.write_row.calls.size
+    == warnings.sum(each => if each.outcome is :left_out(_) { each.warning.script.size } else { 0 })
+  claim @has_silent_train() == (old self).has_silent_train()
+  claim @lacks_warning()
+    == ((old self).lacks_warning() or warnings.any(each => each.outcome is :left_out(_)))
+  claim every phrase: Phrase {
+    @lists(phrase)
+      == ((old self).lists(phrase)
+        or any each in warnings { warning_needs(recordings, each, phrase) })
+  }
+
+  for timed in warnings { @add_warning(timetable, recordings, timed) }
+}
+
+pub fn Shortfall.needs_attention(self) -> Bool {
+  claim result == (@has_silent_train() or @lacks_warning() or any phrase: Phrase { @lists(phrase) })
+
+  @silent_departures > 0 or @warnings_left_out > 0 or not @uses.is_empty()
 }
 
 pub fn Shortfall.take_left_out_sheet(edit self) -> Text {
@@ -175,10 +277,12 @@ pub fn Shortfall.to_record_sheet(self) -> Text {
   "{byte_order_mark}{sheet.take_text()}"
 }
 
-pub fn Shortfall.summary(self) -> Text {
-  """
+pub fn Shortfall.summary(self, has_warning_patterns: Bool) -> Text {
+  lines = """
     Departures announced: {@departures - @silent_departures} of {@departures}
     Optional sentences dropped for time: {@dropped_for_time}
     Phrases still to be recorded: {@uses.size}
     """
+  if not has_warning_patterns { return lines }
+  "{lines}\nWarnings given: {@warnings - @warnings_left_out} of {@warnings}"
 }

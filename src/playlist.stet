@@ -1,5 +1,5 @@
 // Lays each platform's announcements out in time, in milliseconds since midnight.
-part playlist_terms, proofs/playlist
+part playlist_terms, playlist_warnings, proofs/playlist
 
 import ./briefing { Briefing, Planner }
 import ./clock { Time, day_start }
@@ -8,13 +8,14 @@ import ./fitting {
   Spoken, both_end, half_ends, is_in_script_order, is_recording_of, length_with_pause, pause,
   picked, time_for, time_in,
 }
-import ./holds { Holds, is_clear, soonest }
+import ./holds { Hold, Holds, is_clear, soonest }
 import ./language { Bilingual, Language }
 import ./line { Platform, StationId }
 import ./patterns { Pattern, has_required_departure }
 import ./recordings { Clip, Recordings, is_recorded, length_of }
 import ./sentences { Sentence, Word, names, phrases_of }
 import ./timetable { Hop, leaving }
+import ./warnings { Warning, come_in_turn }
 import ./wording { is_made_from }
 
 pub data Cue { start: Int, end: Int, word: Word }

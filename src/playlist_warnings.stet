@@ -1,0 +1,103 @@
+// Lays a platform's warnings out in time. Each is played whole, or not at all.
+part of playlist
+
+pub table Obstacle | text: Str {
+  unrecorded       | "warning: a phrase isn't recorded"
+  no_time          | "warning: no time"
+}
+
+pub type Outcome = given(cues: Bilingual<List<Cue>>, hold: Hold) | left_out(Obstacle)
+pub data TimedWarning { warning: Warning, outcome: Outcome }
+
+// When a warning would be over in both languages, going by phrases.csv.
+spec fn warning_ends(recordings: Recordings, warning: Warning) -> Int {
+  warning.start * 1000
+    + warning.script.sum(each => time_in(recordings, each, :ja))
+    + warning.script.sum(each => time_in(recordings, each, :en))
+}
+
+// The cues are all of the script's phrases, in order, and each lasts as long as its recording.
+spec fn says_whole(
+  recordings: Recordings,
+  script: [Sentence],
+  cues: [Cue],
+  language: Language,
+) -> Bool {
+  cues.map(cue => cue.word) == script.flat_map(each => phrases_of(each, language))
+    and every cue in cues {
+      length_of(recordings, language, cue.word) is some(length) and cue.end - cue.start == length
+    }
+}
+
+// A warning is heard whole, within its hold and before its train gets there, unless it can't be.
+pub spec fn is_rightly_timed(recordings: Recordings, timed: TimedWarning) -> Bool {
+  warning = timed.warning
+  (end, arrive) = (warning_ends(recordings, warning), warning.stay.arrive * 1000)
+  is_complete = every each in warning.script { is_recorded(recordings, each) }
+  match timed.outcome {
+    :left_out(:unrecorded) => not is_complete
+    :left_out(:no_time) => is_complete and end > arrive
+    :given(cues, hold) => is_complete
+      and says_whole(recordings, warning.script, cues.ja, :ja)
+      and says_whole(recordings, warning.script, cues.en, :en)
+      and plays_within(cues.ja + cues.en, hold.from, end)
+      and hold.from == warning.start * 1000
+      and hold.from <= end <= arrive
+      and hold.until == if warning.fact.topic is :approaching { end } else { arrive }
+  }
+}
+
+fn outcome_of(warning: Warning, recordings: Recordings) -> Outcome {
+  claim is_rightly_timed(recordings, TimedWarning { warning, outcome: result })
+
+  (start, arrive) = (warning.start * 1000, warning.stay.arrive * 1000)
+  var spoken = List<Spoken>(), end = start
+  for position, sentence in warning.script {
+    each = Spoken(recordings, sentence, position) else return :left_out(:unrecorded)
+    end += length_with_pause(each.clips.ja) + length_with_pause(each.clips.en)
+    spoken.push(each)
+  }
+
+  if end > arrive { return :left_out(:no_time) }
+  until = if warning.fact.topic is :approaching { end } else { arrive }
+  :given(lay_out(spoken, Holds([]), start), Hold { from: start, until })
+}
+
+spec fn spans_of(warnings: [TimedWarning]) -> [Hold] {
+  warnings.flat_map(each => if each.outcome is :given(_, hold) { [hold] } else { [] })
+}
+
+// Returns what becomes of each warning, and the holds of just those that are given.
+pub fn time_warnings(warnings: [Warning], recordings: Recordings) -> (List<TimedWarning>, Holds) {
+  proved require come_in_turn(warnings)
+  claim result.0.map(each => each.warning) == warnings
+  claim every each in result.0 { is_rightly_timed(recordings, each) }
+  claim result.1.spans == spans_of(result.0)
+
+  var timed = List<TimedWarning>(), spans = List<Hold>()
+  for warning in warnings {
+    outcome = outcome_of(warning, recordings)
+    if outcome is :given(_, hold) { spans.push(hold) }
+    timed.push(TimedWarning { warning, outcome })
+  }
+
+  (timed, Holds(spans))
+}
+
+// No other warning's phrase, and no announcement's, is heard while a warning holds the platform.
+pub spec fn respects_holds(warnings: [TimedWarning], announcements: [Announcement]) -> Bool {
+  every at, holder in warnings {
+    if holder.outcome is :given(_, hold) {
+      (every each in announcements { stays_out_of(hold, all_cues(each)) })
+        and every other_at, other in warnings {
+          if other_at != at and other.outcome is :given(cues, _) {
+            stays_out_of(hold, cues.ja + cues.en)
+          }
+        }
+    }
+  }
+}
+
+spec fn stays_out_of(hold: Hold, cues: [Cue]) -> Bool {
+  every cue in cues { cue.end <= hold.from or hold.until <= cue.start }
+}
