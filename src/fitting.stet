@@ -1,4 +1,6 @@
 // Chooses the sentences that there's time for.
+part proofs/fitting
+
 import ./holds { Holds, soonest }
 import ./language { Bilingual, Language }
 import ./patterns { Priority }
@@ -53,6 +55,9 @@ pub fn length_with_pause(clips: [Clip]) -> Int {
 // When one language's half is over, if each sentence follows the last as soon as the holds allow.
 pub spec fn half_ends(holds: Holds, sentences: [Spoken], language: Language, start: Int) -> Int {
   claim result >= start
+  claim if holds.spans.size == 0 {
+    result == start + sentences.sum(each => time_for(each.clips.get(language)))
+  }
 
   last = sentences.last() else return start
   ready = half_ends(holds, sentences[..sentences.size - 1], language, start)
@@ -144,10 +149,31 @@ pub fn choose(sentences: [Spoken], holds: Holds, start: Int, end: Int) -> List<S
   if end_with(holds, sentences, chosen, start) > end { return none }
 
   optional = sentences.filter(each => each.priority is :optional(_)).sorted_by(each => each.rank())
-  for each in optional {
+  for at, each in optional {
+    invariant both_end(holds, picked(sentences, chosen), start) <= end
+    invariant every one in optional[..at] {
+      chosen.has(one.position)
+        or both_end(holds, picked(sentences, chosen + [one.position]), start) > end
+    }
+
+    spec before = chosen
     chosen.push(each.position)
     if end_with(holds, sentences, chosen, start) > end { _ = chosen.pop() }
+    prove every one in optional[..at] {
+      chosen.has(one.position)
+        or both_end(holds, picked(sentences, chosen + [one.position]), start) > end
+    } by {
+      more_ends_later(holds, sentences, before + [one.position], chosen + [one.position], start)
+    }
   }
 
-  sentences.filter(each => each.priority is :required or chosen.has(each.position))
+  kept = sentences.filter(each => each.priority is :required or chosen.has(each.position))
+  spec played = kept.map(each => each.position)
+  prove every each in sentences {
+    kept.has(each) or both_end(holds, picked(sentences, played + [each.position]), start) > end
+  } by {
+    more_ends_later(holds, sentences, chosen + [each.position], played + [each.position], start)
+  }
+
+  kept
 }

@@ -38,6 +38,10 @@ pub fn Holds.wait(self, ready: Int, length: Int) -> Int {
 
   var start = ready
   for at in @spans.partition_point(hold => hold.until <= ready)..@spans.size {
+    invariant start >= ready and every hold in @spans[..at] { hold.until <= start }
+    invariant every hold in @spans[at..] { start <= hold.until }
+    invariant start <= soonest(@spans, ready, length)
+
     if start + length <= @spans[at].from { break }
     start = @spans[at].until
   }

@@ -85,6 +85,19 @@ fn add_sheets(
     Shortfall.add_all(announcements: made) called
   }
 
+  // A platform's announcements give way to just the warnings that are due there.
+  claim before playlist.for_platform(_, _, _, platform, holds) {
+    last warnings.due_at(_, _, _, warned_at) returned due
+      and last playlist.time_warnings(given, _) returned made
+      and warned_at == platform
+      and given == due
+      and holds == made.1
+  }
+
+  claim after playlist.time_warnings(_, _) returned made {
+    Shortfall.add_warnings(warnings: made.0) called
+  }
+
   timetable = planner.network.timetable
   var shortfall = Shortfall()
   for id: StationId, station in timetable.line.stations {
@@ -96,6 +109,7 @@ fn add_sheets(
       due = warnings.due_at(timetable, patterns, notice, platform)
       (timed, holds) = playlist.time_warnings(due, recordings)
       announcements = playlist.for_platform(planner, patterns, recordings, platform, holds)
+      proof playlist.holds_are_respected(recordings, timed, holds, announcements)
       shortfall.add_all(timetable, recordings, announcements)
       shortfall.add_warnings(timetable, recordings, timed)
       name = "playlists/{station.code}/{timetable.line.label(platform)}.csv"

@@ -8,11 +8,11 @@ import ./fitting {
   Spoken, both_end, half_ends, is_in_script_order, is_recording_of, length_with_pause, pause,
   picked, time_for, time_in,
 }
-import ./holds { Hold, Holds, is_clear, soonest }
+import ./holds { Hold, Holds, are_in_order, is_clear, soonest }
 import ./language { Bilingual, Language }
 import ./line { Platform, StationId }
 import ./patterns { Pattern, has_required_departure }
-import ./recordings { Clip, Recordings, is_recorded, length_of }
+import ./recordings { Clip, Recordings, are_clips_of, is_recorded, length_of }
 import ./sentences { Sentence, Word, names, phrases_of }
 import ./timetable { Hop, leaving }
 import ./warnings { Warning, come_in_turn }
@@ -193,6 +193,18 @@ fn announce(
   proof cues_follow_script(recordings, announcement, kept, :en)
   proof halves_agree(announcement)
   proof omissions_own_up(recordings, announcement, recorded, kept)
+  prove can_be_announced(recordings, holds, announcement) == (is_complete and not is_rushed) by {
+    if is_complete {
+      timing_follows_script(recordings, holds, announcement, recorded, [])
+    }
+  }
+
+  prove if can_be_announced(recordings, holds, announcement) {
+    plays_all_it_can(recordings, holds, announcement)
+  } by {
+    fitting_keeps_all_it_can(recordings, holds, announcement, recorded, kept)
+  }
+
   announcement
 }
 

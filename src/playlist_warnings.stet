@@ -47,12 +47,35 @@ pub spec fn is_rightly_timed(recordings: Recordings, timed: TimedWarning) -> Boo
   }
 }
 
+spec fn are_spoken_whole(
+  recordings: Recordings,
+  spoken: [Spoken],
+  script: [Sentence],
+  language: Language,
+) -> Bool {
+  are_clips_of(
+    recordings,
+    language,
+    clips_in(spoken, language),
+    script.flat_map(each => phrases_of(each, language)),
+  )
+    and spoken.sum(each => time_for(each.clips.get(language)))
+      == script.sum(each => time_in(recordings, each, language))
+}
+
 fn outcome_of(warning: Warning, recordings: Recordings) -> Outcome {
   claim is_rightly_timed(recordings, TimedWarning { warning, outcome: result })
 
   (start, arrive) = (warning.start * 1000, warning.stay.arrive * 1000)
   var spoken = List<Spoken>(), end = start
   for position, sentence in warning.script {
+    invariant are_spoken_whole(recordings, spoken, warning.script[..position], :ja)
+    invariant are_spoken_whole(recordings, spoken, warning.script[..position], :en)
+    invariant end
+      == start
+        + spoken.sum(each => time_for(each.clips.ja))
+        + spoken.sum(each => time_for(each.clips.en))
+
     each = Spoken(recordings, sentence, position) else return :left_out(:unrecorded)
     end += length_with_pause(each.clips.ja) + length_with_pause(each.clips.en)
     spoken.push(each)
@@ -75,7 +98,12 @@ pub fn time_warnings(warnings: [Warning], recordings: Recordings) -> (List<Timed
   claim result.1.spans == spans_of(result.0)
 
   var timed = List<TimedWarning>(), spans = List<Hold>()
-  for warning in warnings {
+  for at, warning in warnings {
+    invariant are_in_order(spans)
+    invariant every hold in spans {
+      every later in warnings[at..] { hold.until <= later.start * 1000 }
+    }
+
     outcome = outcome_of(warning, recordings)
     if outcome is :given(_, hold) { spans.push(hold) }
     timed.push(TimedWarning { warning, outcome })
@@ -86,6 +114,7 @@ pub fn time_warnings(warnings: [Warning], recordings: Recordings) -> (List<Timed
 
 // No other warning's phrase, and no announcement's, is heard while a warning holds the platform.
 pub spec fn respects_holds(warnings: [TimedWarning], announcements: [Announcement]) -> Bool {
+  opaque
   every at, holder in warnings {
     if holder.outcome is :given(_, hold) {
       (every each in announcements { stays_out_of(hold, all_cues(each)) })
@@ -100,4 +129,24 @@ pub spec fn respects_holds(warnings: [TimedWarning], announcements: [Announcemen
 
 spec fn stays_out_of(hold: Hold, cues: [Cue]) -> Bool {
   every cue in cues { cue.end <= hold.from or hold.until <= cue.start }
+}
+
+pub proof fn holds_are_respected(
+  recordings: Recordings,
+  warnings: [TimedWarning],
+  holds: Holds,
+  announcements: [Announcement],
+) {
+  require come_in_turn(warnings.map(each => each.warning)), holds.spans == spans_of(warnings)
+  require every each in warnings { is_rightly_timed(recordings, each) }
+  require every each in announcements { keeps_clear(holds, all_cues(each)) }
+  claim respects_holds(warnings, announcements)
+
+  prove every each in warnings {
+    if each.outcome is :given(_, hold) { holds.spans.has(hold) }
+  }
+
+  prove every b in 0..warnings.size {
+    every a in 0..b { warnings[a].warning.stay.arrive <= warnings[b].warning.start }
+  }
 }

@@ -92,6 +92,10 @@ fn read_call(origin: Origin, row: CallRow, timetable: Timetable) -> Call {
 
 // Checks that a train keeps to one direction, and that its times never go backward.
 fn check_order(calls: [Call]) {
+  claim if succeeds {
+    every at in 1..calls.size { calls[at - 1].depart <= calls[at].arrive }
+  }
+
   for at in 1..calls.size {
     before = calls[at - 1]
     call = calls[at]
@@ -139,6 +143,18 @@ fn read_train(id: TrainId, code: Str, calls: [Call]) -> Train {
     invariant if train.hops.last() is some(hop) { hop.to == from and hop.arrive <= depart }
     invariant kind_after(calls[..done + 1]) == next_kind
       and has_departure(calls, from, depart, kind)
+    invariant depart <= calls[done].depart
+    invariant if calls[done].track is :stop(_) {
+      every pass in train.passes { pass.hop < train.hops.size }
+    }
+
+    invariant every pass in train.passes {
+      if train.hops.get(pass.hop) is some(hop) {
+        hop.depart <= pass.time <= hop.arrive
+      } else {
+        pass.hop == train.hops.size and depart <= pass.time <= calls[done].depart
+      }
+    }
 
     next_kind = call.kind else next_kind
     position = train.hops.size

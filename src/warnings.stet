@@ -18,6 +18,10 @@ spec fn topic_at(train: Train, call: Int) -> Topic? {
   if call == 0 { none } else if train.hops.get(call) is none { :terminating } else { :approaching }
 }
 
+spec fn is_due(train: Train, call: Int, patterns: [Pattern]) -> Bool {
+  any pattern in patterns { topic_at(train, call) == pattern.topic }
+}
+
 // The fact has the right topic and platform, and is about the train's departure from there, or else
 // its last one before.
 spec fn is_about(timetable: Timetable, fact: Fact, stay: Stay) -> Bool {
@@ -78,8 +82,7 @@ pub fn due_at(
   // No train that stops, ends or runs through here is missed, if its topic has a pattern.
   claim every id, train in timetable.trains {
     every call in 0..call_count(train) {
-      if platform_at(train, call) == platform
-          and any pattern in patterns { topic_at(train, call) == pattern.topic } {
+      if platform_at(train, call) == platform and is_due(train, call, patterns) {
         any each in result { Int(each.stay.train) == id and each.stay.call == call }
       }
     }
@@ -101,6 +104,13 @@ pub fn due_at(
   stays = stays_at(timetable, platform)
   var warnings = List<Warning>()
   for at, stay in stays {
+    invariant come_in_turn(warnings)
+    invariant every each in warnings { at > 0 and each.stay.arrive <= stays[at - 1].arrive }
+    invariant every done in stays[..at] {
+      not is_due(timetable.trains[done.train], done.call, patterns)
+        or any each in warnings { each.stay == done }
+    }
+
     fact = fact_for(timetable, stay) else continue
     script = say_all(timetable, patterns, fact)
     if script.is_empty() { continue }

@@ -76,6 +76,115 @@ proof fn halves_agree(announcement: Announcement) {
   }
 }
 
+// Leaving out the unrecorded sentences changes no timing, if none of them was to be played.
+proof fn half_follows_script(
+  recordings: Recordings,
+  holds: Holds,
+  script: [Sentence],
+  recorded: [Spoken],
+  positions: [Size],
+  language: Language,
+  start: Int,
+) {
+  require are_timed_from(recordings, recorded, script, language), is_in_script_order(recorded)
+  require every at, sentence in script {
+    if sentence.priority is :required or positions.has(at) {
+      recorded.any(each => each.position == at)
+    }
+  }
+
+  claim script_ends(recordings, holds, script, positions, language, start)
+    == half_ends(holds, picked(recorded, positions), language, start)
+  decreases script.size
+
+  if script.size > 0 {
+    earlier = script[..script.size - 1]
+    if recorded.last()?.position == earlier.size {
+      half_follows_script(
+        recordings,
+        holds,
+        earlier,
+        recorded[..recorded.size - 1],
+        positions,
+        language,
+        start,
+      )
+    } else {
+      half_follows_script(recordings, holds, earlier, recorded, positions, language, start)
+    }
+  }
+}
+
+spec fn are_timed_from(
+  recordings: Recordings,
+  sentences: [Spoken],
+  script: [Sentence],
+  language: Language,
+) -> Bool {
+  every each in sentences {
+    each.position < script.size
+      and each.priority == script[each.position].priority
+      and time_for(each.clips.get(language)) == time_in(recordings, script[each.position], language)
+  }
+}
+
+proof fn timing_follows_script(
+  recordings: Recordings,
+  holds: Holds,
+  announcement: Announcement,
+  recorded: [Spoken],
+  positions: [Size],
+) {
+  require are_all_recorded(recordings, recorded, announcement.script), is_in_script_order(recorded)
+  require has_required_recordings(recordings, announcement.script)
+  require every at in positions { recorded.any(each => each.position == at) }
+  claim has_time_for(recordings, holds, announcement, positions)
+    == (both_end(holds, picked(recorded, positions), announcement.start * 1000)
+      <= announcement.departure.depart * 1000)
+
+  start = announcement.start * 1000
+  half_follows_script(recordings, holds, announcement.script, recorded, positions, :ja, start)
+  ja_end = half_ends(holds, picked(recorded, positions), :ja, start)
+  half_follows_script(recordings, holds, announcement.script, recorded, positions, :en, ja_end)
+}
+
+proof fn fitting_keeps_all_it_can(
+  recordings: Recordings,
+  holds: Holds,
+  announcement: Announcement,
+  recorded: [Spoken],
+  kept: [Spoken],
+) {
+  require are_all_recorded(recordings, recorded, announcement.script), is_in_script_order(recorded)
+  require has_required_recordings(recordings, announcement.script)
+  require announcement.played == kept.map(each => each.position)
+  require every each in kept { recorded.has(each) }
+  require every each in recorded {
+    kept.has(each)
+      or (each.priority is :optional(_)
+        and both_end(
+          holds,
+          picked(recorded, announcement.played + [each.position]),
+          announcement.start * 1000,
+        ) > announcement.departure.depart * 1000)
+  }
+
+  claim plays_all_it_can(recordings, holds, announcement)
+
+  prove every each in recorded {
+    kept.has(each)
+      or not has_time_for(recordings, holds, announcement, announcement.played + [each.position])
+  } by {
+    timing_follows_script(
+      recordings,
+      holds,
+      announcement,
+      recorded,
+      announcement.played + [each.position],
+    )
+  }
+}
+
 proof fn omissions_own_up(
   recordings: Recordings,
   announcement: Announcement,
