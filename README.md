@@ -2,7 +2,8 @@
 
 Writes the platform announcements for a commuter line, in Japanese and English. From a timetable it
 works out each departure's stops, where it's overtaken, its connections and where it arrives first.
-Then it writes a timed playlist for each platform, and lists the phrases still to be recorded.
+Then it writes a timed playlist for each platform, with warnings of the trains that are coming in,
+and lists the phrases still to be recorded.
 
 Build it with `stet build`, and try it on the line in sample/:
 
@@ -23,8 +24,9 @@ An announcement begins 90 seconds before its train leaves (`--lead`), but not be
 previous train has left. It's played in Japanese and then in English, with half a second after each
 sentence. If it wouldn't end by the departure, optional sentences are dropped from both languages.
 
-The exit code is 0 if all is well, 1 if a train isn't announced or a phrase isn't recorded (the
-folder is still written), 2 for a mistake in the input, and 3 if the output couldn't be written.
+The exit code is 0 if all is well, 1 if a train isn't announced, a warning isn't given or a phrase
+isn't recorded (the folder is still written), 2 for a mistake in the input, and 3 if the output
+couldn't be written.
 
 ## The sheets
 They're CSV files in UTF-8, in one folder. Columns of your own are ignored.
@@ -33,7 +35,7 @@ They're CSV files in UTF-8, in one folder. Columns of your own are ignored.
 |-|-|-|
 | stations.csv | station, ja, en, platforms | In order along the line, with spaces between the platforms. |
 | types.csv | type, ja, en | Local, Express and so on. |
-| timetable.csv | train, type, station, platform, arrive, depart | A row for each stop, in the train's order. One time stands for both, and a blank type is the one before. For the time at which a train runs through a station, write `pass` as its platform. The day runs from 3:00 to 26:59:59, and 0:10 means 24:10. |
+| timetable.csv | train, type, station, platform, arrive, depart | A row for each stop, in the train's order. One time stands for both, and a blank type is the one before. For the time at which a train runs through a station, write `pass` as its platform, or `pass 2` if it runs beside platform 2. The day runs from 3:00 to 26:59:59, and 0:10 means 24:10. |
 | transfers.csv | station, from, to, seconds | Leave the platforms blank to cover a station, and the station too to cover the line. The narrowest row applies, both ways unless the way back has its own. Every pair of platforms needs a time. |
 | patterns.csv | topic, priority, ja, en | In the order that they're spoken. The priority is `required`, or a number, where 1 is the most important. One `departure` pattern has to be required. |
 | phrases.csv | language, phrase, seconds | A phrase is a name, a platform, an hour, a minute, "and", or a pattern's text between slots. The English minute `:05` is said "oh five". |
@@ -44,13 +46,13 @@ row could be the mistyped one.
 - A train is at a platform from `arrive` to `depart`. Where it starts, only its departure counts,
   and where it ends, only its arrival, so it can turn back under a new number.
 - Two trains clash if each gets there strictly before the other leaves. So times that only touch are
-  allowed, but a train can't start or end in the middle of another's stop. A `pass` row clashes with
-  nothing.
+  allowed, but a train can't start or end in the middle of another's stop. A train with `pass 2` is
+  at platform 2 for that instant, and a plain `pass` clashes with nothing.
 - If a platform's two ends are used at once, list them as two platforms, such as 1a and 1b.
 
-Any pattern can use `{here}`, `{platform}`, `{time}`, `{type}`, `{destination}` and `{stops}`. Its two
-languages have to use the same slots. A `first` or `wait_for` pattern has to use `{stations}`, and a
-`first_as_far_as` one `{at}`.
+A pattern's two languages have to use the same slots. Any topic in this table can use `{here}`,
+`{platform}`, `{time}`, `{type}`, `{destination}` and `{stops}`. A `first` or `wait_for` pattern has
+to use `{stations}`, and a `first_as_far_as` one `{at}`.
 
 | Topic | It's spoken | Its own slots |
 |-|-|-|
@@ -64,10 +66,62 @@ languages have to use the same slots. A `first` or `wait_for` pattern has to use
 | connection | for each change that's the quickest way somewhere | `{stations}`, `{at}` and the four `{other_…}` |
 | wait_for | for each later train that's the quickest way somewhere | `{stations}` and the four `{other_…}` |
 
+## Warnings
+Three more topics warn a platform of a train that's coming in. A train gets no warning where it
+starts, on a plain `pass`, or if its topic has no pattern.
+
+| Topic | It's for a train that | Its slots |
+|-|-|-|
+| approaching | stops here and goes on | `{here}`, `{platform}`, `{type}`, `{destination}`, and its departure's `{time}` and `{stops}` |
+| terminating | ends here | `{here}`, `{platform}`, `{type}`, `{destination}` |
+| passing | runs through beside this platform | the same four |
+
+- A warning is all of its topic's patterns, in order, and each has to be `required`. The type is
+  that of the train's departure from here, or else of its last one before here.
+- If there's a `passing` pattern, each station that a train skips needs a row in timetable.csv:
+  `pass 2` beside platform 2, which the station has to have, or `pass` on a track with no platform.
+- A warning begins 30 seconds before the train gets there (`--warn`), but not before 03:00, nor
+  before the platform's previous train has left, ended or passed. Trains come in order of when they
+  get there, then of when they leave, then of their rows.
+- It's played in Japanese and then in English, with half a second after each sentence. All that has
+  to be over when the train gets there, and exactly then is in time.
+- If it doesn't fit or a phrase is unrecorded, none of it is played, it holds nothing, and `write`
+  returns 1. Each sentence gets a row in left-out.csv, with when the train gets there as `depart`,
+  `no` as `announced`, and a reason that begins "warning:". Unrecorded phrases go in to-record.csv.
+- An `approaching` warning holds the platform until it's over, and the other two until the train
+  gets there.
+- A departure's announcement keeps its script and its starting time, but gives way. A sentence that,
+  with its half second, would overlap a hold waits until the hold ends, and the rest follow it. No
+  sentence is split. The waits count when optional sentences are dropped, and the train is silent if
+  its required ones no longer fit.
+
+A playlist has the warnings' phrases among the others, in order of time. If there's any warning
+pattern, `write` prints a fourth line, such as `Warnings given: 7 of 8`. `show` prints each warning,
+played or not, among the station's departures: by when the train gets there, then by platform, and
+with warnings first on a tie. `--station` and `--train` apply to them too.
+
+For example, with this row in patterns.csv and these in timetable.csv,
+
+    passing,required,{platform}番線を{type}が通過します。,The {type} is passing platform {platform}.
+
+    201,express,aoba,2,,8:02
+    201,,bessho,pass 2,,8:04:30
+    201,,chuo,2,8:07,
+
+`show` prints:
+
+    Bessho 08:04:30, platform 2: Express 201 passing, warned from 08:04:00
+      ja: 2番線を急行が通過します。
+      en: The Express is passing platform 2.
+
+The warning holds platform 2 from 08:04:00 to 08:04:30. If a departure's announcement there had a
+10-second sentence ready at 08:03:55, that sentence would wait until 08:04:30.
+
 ## What's proved
 These hold for any timetable, patterns and recordings, from the sheets as they were read to the
 timed phrases that a playlist is written from. The claims are on `for_platform` in
-src/playlist.stet, and for the last three, in src/outputs.stet, src/main.stet and src/clashes.stet.
+src/playlist.stet, and for the last six, in src/warnings.stet, src/playlist_warnings.stet,
+src/inputs.stet, src/outputs.stet, src/main.stet and src/clashes.stet.
 - **What's played.** Both languages play the same sentences, whole and in the same order. Each is
   one of the patterns, and each slot says the right stations, platform, type or time for that train.
 - **The same stops.** A slot names the same stations in the same order in Japanese and English, so
@@ -87,11 +141,20 @@ src/playlist.stet, and for the last three, in src/outputs.stet, src/main.stet an
   `every_station`, `first` and `first_as_far_as` patterns that apply, and all the time that the lead
   and the previous train allow. It's silent only if a required sentence is unrecorded or the
   required ones don't fit. Otherwise they're all played, and an optional one is left out only if
-  it's unrecorded or won't fit beside the rest.
-- **What's left out.** Each sentence of a script that isn't played is given a row for left-out.csv,
-  which says whether the train is announced. Each unrecorded phrase is given one for to-record.csv.
+  it's unrecorded or won't fit beside the rest. What fits counts the waits for holds.
+- **Warnings.** Every train that stops, ends or runs through at a platform has a warning there, if
+  its topic has a pattern. It's all of those patterns, filled in for that train, and its time begins
+  as early as `--warn` and the previous train allow. It's played whole, in both languages and before
+  the train gets there, unless it's unrecorded or doesn't fit, and then none of it is.
+- **Holds.** A warning that's given holds its platform for as long as the rules say, and no phrase
+  of an announcement or of another warning is played in that time. Nothing else holds a platform.
+- **No pass is overlooked.** If there's a `passing` pattern, the sheets are accepted only if each
+  station that a train skips has its row.
+- **What's left out.** Each sentence of a script or a warning that isn't played is given a row for
+  left-out.csv, which says whether the train is announced, or `no` for a warning. Each unrecorded
+  phrase is given one for to-record.csv.
 - **The exit code.** Every platform is gone through, and if all its output is written, `write`
-  returns 1 whenever a train is silent or a phrase is unrecorded.
+  returns 1 whenever a train is silent, a warning isn't given or a phrase is unrecorded.
 - **One train at a platform.** No playlist is made from a timetable that has two trains at one
   platform at once, and the check for that refuses no other timetable.
 
@@ -112,6 +175,10 @@ first under another topic, it's played as it's written.
   slot that says where.
 - That a clash is judged by the rows' own arrival times, and that its message names the right trains
   and lines. A test compares both commands with the rule on generated timetables.
+- That a warning goes by its row's own platform and time, and a tie by the order of the rows. Also
+  the exact moment at which each phrase begins, that no sentence is split, and that a playlist's
+  rows are in order of time. A script compares the playlists, both lists and `show`'s warning
+  headings with a slow model, on 300 small days and on one with 1,140 trains.
 - All that `show` prints, and putting the phrases and rows into the right files. One test checks
   that the sample's files account for every train, sentence and phrase, with short leads and missing
   recordings. Another checks the playlists against the timetable for 60 stations and 1,140 trains,
