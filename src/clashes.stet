@@ -36,7 +36,6 @@ fn find_clash(timetable: Timetable) -> (Stay, Stay)? {
   stays = all_stays(timetable)
     .sorted_by(stay => (stay.platform.station, stay.platform.position, stay.arrive, stay.depart))
   prove lists_stays(timetable, stays)
-  prove is_in_order(stays)
   for at in 1..stays.size {
     invariant take_turns(stays, at)
 

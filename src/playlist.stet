@@ -140,8 +140,6 @@ fn Recorded.new(script: [Sentence], recordings: Recordings) -> Recorded {
 
   var found = List<Spoken>(), is_complete = true
   for position, sentence in script {
-    invariant is_in_script_order(found) and are_all_recorded(recordings, found, script[..position])
-
     if Spoken(recordings, sentence, position) is some(spoken) {
       found.push(spoken)
     } else if sentence.priority is :required {

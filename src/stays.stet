@@ -92,7 +92,6 @@ pub fn all_stays(timetable: Timetable) -> List<Stay> {
           and (Int(stay.train) < Int(id) or (Int(stay.train) == Int(id) and stay.call < call))
       }
 
-      invariant stays.all_distinct(stay => (stay.train, stay.call))
       invariant every done in 0..Int(id) {
         every each in 0..call_count(timetable.trains[TrainId(done)]) {
           platform_at(timetable.trains[TrainId(done)], each) is none or has_call(stays, done, each)

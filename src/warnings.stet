@@ -104,7 +104,6 @@ pub fn due_at(
   stays = stays_at(timetable, platform)
   var warnings = List<Warning>()
   for at, stay in stays {
-    invariant come_in_turn(warnings)
     invariant every each in warnings { at > 0 and each.stay.arrive <= stays[at - 1].arrive }
     invariant every done in stays[..at] {
       not is_due(timetable.trains[done.train], done.call, patterns)

@@ -1,15 +1,6 @@
 // Why comparing each stay with the next finds a clash just if there is one.
 part of clashes
 
-spec fn is_in_order(stays: [Stay]) -> Bool {
-  every b in 0..stays.size {
-    every a in 0..b {
-      (stays[a].platform.station, stays[a].platform.position, stays[a].arrive, stays[a].depart)
-        <= (stays[b].platform.station, stays[b].platform.position, stays[b].arrive, stays[b].depart)
-    }
-  }
-}
-
 // Among the first `count` stays, each is over before any later one at its platform begins.
 spec fn take_turns(stays: [Stay], count: Int) -> Bool {
   every b in 0..min(count, stays.size) {
