@@ -1,7 +1,10 @@
 # Notes
 
 ## Open questions
-None.
+- Is it right that a train gets no melody if that would overlap a warning's hold? The melody's
+  ticket doesn't mention warnings. A melody can't be moved or cut short, and rule 9 keeps the hold
+  clear, so for now the warning is played and the melody isn't. It takes a stop that's shorter than
+  the melody, or a train that starts just after another has ended or passed there.
 
 ## Rules that must always hold
 1. If I'm told that a train is first to my station, nothing that leaves later gets me there sooner.
@@ -16,7 +19,10 @@ None.
    is at it for that instant.
 8. Each warning that's due is heard whole, in both languages, before its train gets there, or the
    staff are told.
-9. I hear nothing else on a platform while a warning holds it.
+9. I hear nothing else on a platform while a warning holds it, not even a melody.
+10. A melody that's played is whole, and ends just as its train leaves.
+11. A train that's announced without `--melody` is still announced with it, and its announcement is
+    over when its melody begins.
 
 ## Rules that the owner has decided
 - More counts against "first" than SPEC.md asks: a journey with changes, even one that doubles back
@@ -73,3 +79,7 @@ None.
   are in the order of stations.csv.
 - In left-out.csv, each platform's warnings come after its departures. All of a warning's rows have
   one reason, and a missing recording comes before a lack of time.
+- A melody may begin just as a hold ends. If a hold costs a train its melody, its announcement is
+  just as it would be without `--melody`.
+- A melody doesn't wait for its train, so at a stop that's shorter than the melody, it begins before
+  the train gets there.
