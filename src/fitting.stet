@@ -95,7 +95,7 @@ fn end_of_half(
 }
 
 // Returns when the announcement would be over, with the optional sentences at these positions.
-fn end_with(holds: Holds, sentences: [Spoken], positions: [Size], start: Int) -> Int {
+pub fn end_with(holds: Holds, sentences: [Spoken], positions: [Size], start: Int) -> Int {
   claim result == both_end(holds, picked(sentences, positions), start)
 
   end_of_half(

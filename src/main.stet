@@ -43,7 +43,7 @@ type Failure = bad_input(Text) | write_failed(Text)
 // The shortfall has every silent train, missing warning and unrecorded phrase of the playlists made
 // so far.
 spec fn reports_all(shortfall: Shortfall, recordings: Recordings) -> Bool {
-  (every playlist.for_platform(_, _, _, _, _) returned announcements {
+  (every playlist.for_platform(_, _, _, _, _, _) returned announcements {
     every each in announcements { shortfall.reports(recordings, each) }
   })
     and every playlist.time_warnings(_, _) returned made {
@@ -54,7 +54,7 @@ spec fn reports_all(shortfall: Shortfall, recordings: Recordings) -> Bool {
 // The first `count` platforms of a station have had their playlists made.
 spec fn has_playlists(station: Int, count: Int) -> Bool {
   every position in 0..count {
-    any playlist.for_platform(_, _, _, platform, _) returned _ {
+    any playlist.for_platform(_, _, _, platform, _, _) returned _ {
       Int(platform.station) == station and platform.position == position
     }
   }
@@ -81,12 +81,12 @@ fn add_sheets(
   claim if succeeds { reports_all(result, recordings) }
 
   // Sentences that are only dropped for time are listed too.
-  claim after playlist.for_platform(_, _, _, _, _) returned made {
+  claim after playlist.for_platform(_, _, _, _, _, _) returned made {
     Shortfall.add_all(announcements: made) called
   }
 
   // A platform's announcements give way to just the warnings that are due there.
-  claim before playlist.for_platform(_, _, _, platform, holds) {
+  claim before playlist.for_platform(_, _, _, platform, holds, _) {
     last warnings.due_at(_, _, _, warned_at) returned due
       and last playlist.time_warnings(given, _) returned made
       and warned_at == platform

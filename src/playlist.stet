@@ -86,6 +86,11 @@ pub table Reason | text: Str {
 // A sentence that isn't played, by its position in the script.
 pub data Omission { position: Size, reason: Reason }
 
+// How many seconds the melody before each departure lasts.
+pub type MelodyLength = Int where it >= 1
+
+pub data Melody { start: Int, end: Int }
+
 pub data Announcement {
   departure: Hop,
   start: Time,
@@ -93,6 +98,7 @@ pub data Announcement {
   played: List<Size>,      // the positions in the script of what's said
   cues: Bilingual<List<Cue>>,
   omissions: List<Omission>,
+  melody: Melody?,
 }
 
 // A train isn't announced at all if one of its required sentences can't be.
@@ -150,11 +156,27 @@ fn Recorded.new(script: [Sentence], recordings: Recordings) -> Recorded {
   Recorded { sentences: found, is_complete }
 }
 
+// Returns none if the melody would overlap a hold, or begin before the required sentences are over.
+fn place_melody(
+  briefing: Briefing,
+  recorded: [Spoken],
+  holds: Holds,
+  length: MelodyLength,
+) -> Melody? {
+  depart = briefing.departure.depart
+  if length > depart - briefing.start { return none }
+  (start, end) = ((depart - length) * 1000, depart * 1000)
+  if fitting.end_with(holds, recorded, [], briefing.start * 1000) > start { return none }
+  if holds.wait(start, end - start) > start { return none }
+  Melody { start, end }
+}
+
 fn announce(
   briefing: Briefing,
   take script: List<Sentence>,
   recordings: Recordings,
   holds: Holds,
+  melody_length: MelodyLength?,
 ) -> Announcement {
   claim result.departure == briefing.departure and result.start == briefing.start
   claim result.script == script
@@ -172,9 +194,18 @@ fn announce(
   claim has_same_stations(result)
   claim plays_within(all_cues(result), briefing.start * 1000, briefing.departure.depart * 1000)
   claim keeps_clear(holds, all_cues(result))
+  claim has_right_melody(recordings, holds, result, melody_length)
+  claim melody_is_heard_alone(holds, result)
 
   Recorded { sentences: recorded, is_complete } = Recorded(script, recordings)
-  chosen = fitting.choose(recorded, holds, briefing.start * 1000, briefing.departure.depart * 1000)
+  melody: Melody? = if is_complete and melody_length is some(length) {
+    place_melody(briefing, recorded, holds, length)
+  } else {
+    none
+  }
+
+  end = melody?.start else (briefing.departure.depart * 1000)
+  chosen = fitting.choose(recorded, holds, briefing.start * 1000, end)
   is_rushed = chosen is none
   kept: List<Spoken> = if is_complete and take chosen is some(fitted) { fitted } else { [] }
 
@@ -185,6 +216,7 @@ fn announce(
     omissions: omissions(script, recorded, kept, is_rushed),
     played: kept.map(each => each.position),
     script,
+    melody,
   }
 
   proof cues_follow_script(recordings, announcement, kept, :ja)
@@ -207,13 +239,14 @@ fn announce(
 }
 
 // Returns an announcement for each of the platform's departures, in order of time. They give way to
-// its warnings' holds.
+// its warnings' holds. If there's a `melody_length`, each is followed by a melody where that fits.
 pub fn for_platform(
   planner: Planner,
   patterns: [Pattern],
   recordings: Recordings,
   platform: Platform,
   holds: Holds,
+  melody_length: MelodyLength? = none,
 ) -> List<Announcement> {
   proved require has_required_departure(patterns)
 
@@ -283,12 +316,26 @@ pub fn for_platform(
 
   claim every each in result { owns_up(recordings, each) }
 
+  // A train has its whole melody, ending as it leaves, unless that can't be played.
+  claim every each in result { has_right_melody(recordings, holds, each, melody_length) }
+
+  // Nothing is heard over a melody: not its own announcement, a warning or any other train's.
+  claim every each in result { melody_is_heard_alone(holds, each) }
+  claim every at, each in result {
+    if each.melody is some(melody) {
+      every other_at, other in result {
+        other_at == at or is_quiet_between(other, melody.start, melody.end)
+      }
+    }
+  }
+
   planner.briefings(platform).map(
     briefing => announce(
       briefing,
       sentences.script(planner.network.timetable, patterns, briefing),
       recordings,
       holds,
+      melody_length,
     )
   )
 }

@@ -28,7 +28,12 @@ fn recorded_but(unrecorded: Str) -> Recordings {
 }
 
 // Returns the announcement of a train from A at 8:00, which has this many seconds for it.
-fn with_gap(seconds: Int, unrecorded: Str = "", held: [Hold] = []) -> Announcement {
+fn with_gap(
+  seconds: Int,
+  unrecorded: Str = "",
+  held: [Hold] = [],
+  melody: MelodyLength? = none,
+) -> Announcement {
   before = clock.format(8 * 3600 - seconds)
   timetable = from_trains(["L1: A1 8:00, B1 8:02, C1 8:04", "L3: A1 {before}, B1 8:01"])
   platform = Platform { station: StationId(0), position: 0 }
@@ -38,6 +43,7 @@ fn with_gap(seconds: Int, unrecorded: Str = "", held: [Hold] = []) -> Announceme
     recorded_but(unrecorded),
     platform,
     Holds(held),
+    melody,
   ).first_where(each => Int(each.departure.train) == 0) else panic("L1 leaves from here")
 }
 
@@ -94,6 +100,45 @@ test "a phrase that's missing in one language takes its sentence out of both" {
   expect reasons(with_gap(600, unrecorded: "B")) == [:unrecorded]
   expect heard(with_gap(600, unrecorded: "行き")) == ""
   expect reasons(with_gap(600, unrecorded: "行き")) == [:unrecorded, :train_silent, :train_silent]
+}
+
+const eight = 8 * 3600 * 1000
+
+test "a melody ends as the train leaves, and optional sentences make room for it" {
+  expect with_gap(24, melody: 10)
+    == Announcement { ..with_gap(24), melody: Melody { start: eight - 10_000, end: eight } }
+  expect heard(with_gap(24, melody: 11)) == "千歳 行き 別所 千歳 For C B and C"
+  expect reasons(with_gap(24, melody: 11)) == [:no_time]
+  expect heard(with_gap(24, melody: 19)) == "千歳 行き For C"
+  expect with_gap(24, melody: 19).melody == Melody { start: eight - 19_000, end: eight }
+}
+
+test "a melody never costs a required sentence" {
+  expect with_gap(24, melody: each(20, 24, 25, Int.max_value())) == with_gap(24)
+}
+
+test "a train that isn't announced gets no melody" {
+  expect with_gap(4, melody: 1) == with_gap(4)
+  expect with_gap(600, unrecorded: "行き", melody: 1) == with_gap(600, unrecorded: "行き")
+}
+
+test "a melody may touch a hold, but isn't played if it would overlap one" {
+  touching: List<Hold> = [
+    Hold { from: eight - 12_000, until: eight - 10_000 },
+    Hold { from: eight, until: eight + 5000 },
+  ]
+  expect with_gap(20, held: touching, melody: 10).melody is not none
+
+  (from, until) = each((12_000, 9999), (6000, 4000), (1, 0), (11_000, 0))
+  held: List<Hold> = [Hold { from: eight - from, until: eight - until }]
+  expect with_gap(20, held: held, melody: 10) == with_gap(20, held: held)
+}
+
+test "the waits for holds count against a melody" {
+  expect with_gap(600, held: [Hold { from: 0, until: eight - 15_000 }], melody: 10).melody
+    is not none
+  held: List<Hold> = [Hold { from: 0, until: eight - 14_999 }]
+  expect with_gap(600, held: held, melody: 10) == with_gap(600, held: held)
 }
 
 test "no announcement begins before the day's service" {

@@ -73,12 +73,13 @@ spec fn script_ends(
   soonest(holds.spans, ready, length) + length
 }
 
-// Both languages would be over by the time that the train leaves.
+// Both languages would be over by `end`, with their last pause.
 spec fn has_time_for(
   recordings: Recordings,
   holds: Holds,
   announcement: Announcement,
   positions: [Size],
+  end: Int,
 ) -> Bool {
   ja = script_ends(
     recordings,
@@ -88,8 +89,12 @@ spec fn has_time_for(
     :ja,
     announcement.start * 1000,
   )
-  script_ends(recordings, holds, announcement.script, positions, :en, ja)
-    <= announcement.departure.depart * 1000
+  script_ends(recordings, holds, announcement.script, positions, :en, ja) <= end
+}
+
+// An announcement has to be over when its melody begins, or else when its train leaves.
+spec fn deadline(announcement: Announcement) -> Int {
+  announcement.melody?.start else (announcement.departure.depart * 1000)
 }
 
 spec fn has_required_recordings(recordings: Recordings, script: [Sentence]) -> Bool {
@@ -98,14 +103,15 @@ spec fn has_required_recordings(recordings: Recordings, script: [Sentence]) -> B
   }
 }
 
-// The required sentences are all recorded, and there's time for them before the train leaves.
+// The required sentences are all recorded, and there's time for them before the train leaves. A
+// melody makes no difference to this.
 pub spec fn can_be_announced(
   recordings: Recordings,
   holds: Holds,
   announcement: Announcement,
 ) -> Bool {
   has_required_recordings(recordings, announcement.script)
-    and has_time_for(recordings, holds, announcement, [])
+    and has_time_for(recordings, holds, announcement, [], announcement.departure.depart * 1000)
 }
 
 // A sentence that isn't played is optional, and is either unrecorded or too long for what's left.
@@ -118,8 +124,47 @@ pub spec fn plays_all_it_can(
     announcement.played.has(at)
       or (sentence.priority is :optional(_)
         and (not is_recorded(recordings, sentence)
-          or not has_time_for(recordings, holds, announcement, announcement.played + [at])))
+          or not has_time_for(
+            recordings,
+            holds,
+            announcement,
+            announcement.played + [at],
+            deadline(announcement),
+          )))
   }
+}
+
+// There's a melody just if one is asked for, the required sentences can be over when it begins and
+// it overlaps no hold. It has its whole length, and ends as the train leaves.
+pub spec fn has_right_melody(
+  recordings: Recordings,
+  holds: Holds,
+  announcement: Announcement,
+  length: MelodyLength?,
+) -> Bool {
+  seconds = length else return announcement.melody is none
+  end = announcement.departure.depart * 1000
+  start = end - seconds * 1000
+  can_play = has_required_recordings(recordings, announcement.script)
+    and has_time_for(recordings, holds, announcement, [], start)
+    and is_clear(holds.spans, start, end)
+  melody = announcement.melody else return not can_play
+  can_play and melody.start == start and melody.end == end
+}
+
+// A melody follows an announcement that's over, with its last pause, and no hold overlaps it.
+pub spec fn melody_is_heard_alone(holds: Holds, announcement: Announcement) -> Bool {
+  melody = announcement.melody else return true
+  not announcement.played.is_empty()
+    and announcement.start * 1000 <= melody.start
+    and (every cue in all_cues(announcement) { cue.end + pause <= melody.start })
+    and is_clear(holds.spans, melody.start, melody.end)
+}
+
+// Neither the announcement nor its melody is heard between these times.
+pub spec fn is_quiet_between(announcement: Announcement, from: Int, until: Int) -> Bool {
+  (every cue in all_cues(announcement) { cue.end <= from or until <= cue.start })
+    and if announcement.melody is some(melody) { melody.end <= from or until <= melody.start }
 }
 
 // The omissions are just the sentences that aren't played, and say which of them lack a recording.

@@ -111,12 +111,12 @@ pub fn time_warnings(warnings: [Warning], recordings: Recordings) -> (List<Timed
   (timed, Holds(spans))
 }
 
-// No other warning's phrase, and no announcement's, is heard while a warning holds the platform.
+// No other warning, announcement or melody is heard while a warning holds the platform.
 pub spec fn respects_holds(warnings: [TimedWarning], announcements: [Announcement]) -> Bool {
   opaque
   every at, holder in warnings {
     if holder.outcome is :given(_, hold) {
-      (every each in announcements { stays_out_of(hold, all_cues(each)) })
+      (every each in announcements { is_quiet_between(each, hold.from, hold.until) })
         and every other_at, other in warnings {
           if other_at != at and other.outcome is :given(cues, _) {
             stays_out_of(hold, cues.ja + cues.en)
@@ -139,6 +139,7 @@ pub proof fn holds_are_respected(
   require come_in_turn(warnings.map(each => each.warning)), holds.spans == spans_of(warnings)
   require every each in warnings { is_rightly_timed(recordings, each) }
   require every each in announcements { keeps_clear(holds, all_cues(each)) }
+  require every each in announcements { melody_is_heard_alone(holds, each) }
   claim respects_holds(warnings, announcements)
 
   prove every each in warnings {

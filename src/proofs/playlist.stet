@@ -138,9 +138,10 @@ proof fn timing_follows_script(
   require are_all_recorded(recordings, recorded, announcement.script), is_in_script_order(recorded)
   require has_required_recordings(recordings, announcement.script)
   require every at in positions { recorded.any(each => each.position == at) }
-  claim has_time_for(recordings, holds, announcement, positions)
-    == (both_end(holds, picked(recorded, positions), announcement.start * 1000)
-      <= announcement.departure.depart * 1000)
+  claim every end: Int {
+    has_time_for(recordings, holds, announcement, positions, end)
+      == (both_end(holds, picked(recorded, positions), announcement.start * 1000) <= end)
+  }
 
   start = announcement.start * 1000
   half_follows_script(recordings, holds, announcement.script, recorded, positions, :ja, start)
@@ -166,14 +167,20 @@ proof fn fitting_keeps_all_it_can(
           holds,
           picked(recorded, announcement.played + [each.position]),
           announcement.start * 1000,
-        ) > announcement.departure.depart * 1000)
+        ) > deadline(announcement))
   }
 
   claim plays_all_it_can(recordings, holds, announcement)
 
   prove every each in recorded {
     kept.has(each)
-      or not has_time_for(recordings, holds, announcement, announcement.played + [each.position])
+      or not has_time_for(
+        recordings,
+        holds,
+        announcement,
+        announcement.played + [each.position],
+        deadline(announcement),
+      )
   } by {
     timing_follows_script(
       recordings,
