@@ -9,7 +9,7 @@ import ./inputs
 import ./line { StationId }
 import ./outputs { Shortfall }
 import ./patterns { Pattern, has_required_departure }
-import ./playlist
+import ./playlist { MelodyLength }
 import ./recordings { Recordings }
 import ./report
 import ./timetable { TrainId, are_runs }
@@ -17,8 +17,9 @@ import ./warnings { Notice }
 
 // Writes platform announcements from the CSV sheets in a folder.
 data Options {
-  lead: Lead = 90,    // begin each announcement this long before its train leaves
-  warn: Notice = 30,  // begin each warning this long before its train gets there
+  lead: Lead = 90,        // begin each announcement this long before its train leaves
+  warn: Notice = 30,      // begin each warning this long before its train gets there
+  melody: MelodyLength?,  // play a melody of this length before each train leaves
   command: Command,
 }
 
@@ -32,7 +33,10 @@ data Filter {
 }
 
 Options is cli.Cli {
-  lead as "--lead SECONDS", warn as "--warn SECONDS", command as "COMMAND"
+  lead as "--lead SECONDS",
+  warn as "--warn SECONDS",
+  melody as "--melody SECONDS",
+  command as "COMMAND"
 }
 
 Filter is cli.Cli { station as "--station CODE", train as "--train CODE" }
@@ -67,6 +71,7 @@ fn add_sheets(
   patterns: [Pattern],
   recordings: Recordings,
   notice: Notice,
+  melody: MelodyLength?,
 ) -> Shortfall {
   proved require are_runs(planner.network.timetable)
   proved require has_required_departure(patterns)
@@ -108,7 +113,7 @@ fn add_sheets(
 
       due = warnings.due_at(timetable, patterns, notice, platform)
       (timed, holds) = playlist.time_warnings(due, recordings)
-      announcements = playlist.for_platform(planner, patterns, recordings, platform, holds)
+      announcements = playlist.for_platform(planner, patterns, recordings, platform, holds, melody)
       proof playlist.holds_are_respected(recordings, timed, holds, announcements)
       shortfall.add_all(timetable, recordings, announcements)
       shortfall.add_warnings(timetable, recordings, timed)
@@ -124,7 +129,7 @@ fn add_sheets(
 
 // The folder has to be new, and appears whole or not at all, so that it never mixes the playlists
 // of two timetables.
-fn write(sheets: Path, out: Path, lead: Lead, notice: Notice) -> u8 {
+fn write(sheets: Path, out: Path, lead: Lead, notice: Notice, melody: MelodyLength?) -> u8 {
   claim if succeeds {
     last add_sheets returned shortfall and result == if shortfall.needs_attention() { 1 } else { 0 }
   }
@@ -142,12 +147,12 @@ fn write(sheets: Path, out: Path, lead: Lead, notice: Notice) -> u8 {
   }
 
   file_trees.save_tree_with(out, options, (edit tree) => {
-    shortfall = add_sheets(edit tree, planner, patterns, recordings, notice)
+    shortfall = add_sheets(edit tree, planner, patterns, recordings, notice, melody)
   }) catch e {
     fail Failure.write_failed("couldn't make the new folder {out}: {e}")
   }
 
-  summary = shortfall.summary(warnings.has_patterns(patterns))
+  summary = shortfall.summary(warnings.has_patterns(patterns), melody is not none)
   io.with_stdout(print => print("{summary}\n")) catch e {
     fail Failure.write_failed("the folder was written, but not its summary: {e}")
   }
@@ -214,7 +219,8 @@ fn report_error(exit_code: u8, message: Str) -> u8 {
 
 fn run(options: Options) -> u8 {
   match options.command {
-    :write(sheets, out) => write(sheets.path(), out.path(), options.lead, options.warn)
+    :write(sheets, out) =>
+      write(sheets.path(), out.path(), options.lead, options.warn, options.melody)
     :show(sheets, filter) => {
       show(sheets.path(), filter, options.lead, options.warn)
       0

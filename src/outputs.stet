@@ -3,7 +3,9 @@ import csv
 import ./clashes { has_clash }
 import ./clock
 import ./language { Bilingual, Language }
-import ./playlist { Announcement, Cue, TimedWarning, is_rightly_timed, owns_up, respects_holds }
+import ./playlist {
+  Announcement, Cue, Melody, TimedWarning, is_rightly_timed, owns_up, respects_holds,
+}
 import ./recordings { Phrase, Recordings, lacks }
 import ./timetable { Timetable, TrainId }
 import ./sentences { Sentence }
@@ -16,13 +18,15 @@ fn cue_time(milliseconds: Int) -> Text {
 }
 
 // A row of a playlist.
-data Entry { train: TrainId, language: Language, cue: read Cue }
+data Entry { start: Int, end: Int, train: TrainId, language: Language?, phrase: Str }
 
 fn add_entries(edit entries: List<Entry>, train: TrainId, cues: Bilingual<List<Cue>>) {
   from cues
 
   for language in Language.all {
-    for cue in cues.get(language) { entries.push(Entry { train, language, cue }) }
+    for cue in cues.get(language) {
+      entries.push(Entry { start: cue.start, end: cue.end, train, language, phrase: cue.word.text })
+    }
   }
 }
 
@@ -36,22 +40,29 @@ pub fn playlist_sheet(
   proved require respects_holds(warnings, announcements)
 
   var entries = List<Entry>()
-  for each in announcements { add_entries(edit entries, each.departure.train, each.cues) }
+  for each in announcements {
+    train = each.departure.train
+    add_entries(edit entries, train, each.cues)
+    if each.melody is some(Melody { start, end }) {
+      entries.push(Entry { start, end, train, language: none, phrase: "melody" })
+    }
+  }
+
   for each in warnings {
     if each.outcome is :given(cues, _) { add_entries(edit entries, each.warning.stay.train, cues) }
   }
 
-  entries.sort_by(entry => entry.cue.start)
+  entries.sort_by(entry => entry.start)
 
   var sheet = csv.Writer.for_programs(',', line_ending: :lf)
   sheet.write_row(["start", "end", "train", "language", "phrase"])
-  for Entry { train, language, cue } in entries {
+  for Entry { start, end, train, language, phrase } in entries {
     sheet.write_row([
-      cue_time(cue.start),
-      cue_time(cue.end),
+      cue_time(start),
+      cue_time(end),
       timetable.trains[train].code,
-      language.name,
-      cue.word.text,
+      language?.name else "",
+      phrase,
     ])
   }
 
@@ -65,6 +76,7 @@ pub type Shortfall {
   departures: Int = 0,
   silent_departures: Size = 0,
   dropped_for_time: Int = 0,
+  melodies: Int = 0,
   warnings: Int = 0,
   warnings_left_out: Size = 0,
 }
@@ -139,6 +151,7 @@ fn Shortfall.add(
   departure = announcement.departure
   @departures += 1
   if announcement.is_silent() { @silent_departures += 1 }
+  if announcement.melody is not none { @melodies += 1 }
   for at, omission in announcement.omissions {
     invariant csv.Writer.write_row.calls.size == at
     invariant every phrase: Phrase {
@@ -277,12 +290,16 @@ pub fn Shortfall.to_record_sheet(self) -> Text {
   "{byte_order_mark}{sheet.take_text()}"
 }
 
-pub fn Shortfall.summary(self, has_warning_patterns: Bool) -> Text {
-  lines = """
+pub fn Shortfall.summary(self, has_warning_patterns: Bool, has_melody: Bool) -> Text {
+  var lines = """
     Departures announced: {@departures - @silent_departures} of {@departures}
     Optional sentences dropped for time: {@dropped_for_time}
     Phrases still to be recorded: {@uses.size}
     """
-  if not has_warning_patterns { return lines }
-  "{lines}\nWarnings given: {@warnings - @warnings_left_out} of {@warnings}"
+  if has_warning_patterns {
+    lines.add("\nWarnings given: {@warnings - @warnings_left_out} of {@warnings}")
+  }
+
+  if has_melody { lines.add("\nMelodies played: {@melodies} of {@departures}") }
+  lines
 }
