@@ -2,6 +2,7 @@
 """Compares the built program's warnings with a slow model of the rules in README.md.
 
 It tries many small timetables whose times often touch, and then a whole day of a long, busy line.
+melody_model.py runs the same days with a melody.
 Times are in seconds in a timetable, and in milliseconds in a playlist.
 """
 import collections, csv, itertools, os, random, shutil, subprocess
@@ -13,7 +14,8 @@ TOPICS = "approaching", "terminating", "passing"
 # A row of the timetable. Its `topic` is None where the train starts, and its `platform` is None for
 # a plain pass. `ahead` is the stops still to come.
 Row = collections.namedtuple("Row", "train kind station platform arrive depart topic ahead")
-Sheets = collections.namedtuple("Sheets", "stations platforms rows patterns lengths lead warn")
+Sheets = collections.namedtuple("Sheets", "stations platforms rows patterns lengths lead warn melody",
+                                defaults=[None])
 
 # A pattern is a topic, a priority and words, which serve for both languages.
 DEPARTURES = [("departure", 2, "care"), ("departure", "required", "next {destination}"),
@@ -117,6 +119,18 @@ class Model:
             recorded = [each for each in script if not self.lacks(each, row)]
             kept = [each for each in script if each[1] == "required"]
             if all(each in recorded for each in kept) and timed(kept)[1] <= end:
+                if self.sheets.melody:
+                    begins = end - self.sheets.melody * 1000
+                    if timed(kept)[1] > begins:
+                        self.counts["no time for a melody"] += 1
+                    elif any(since < end and begins < until for since, until in all_holds):
+                        self.counts["melody over a hold"] += 1
+                    else:
+                        cues.append((begins, end, row.train, "", "melody"))
+                        self.counts["melodies"] += 1
+                        self.counts["melody touches a hold"] += any(until == begins for _, until in holds)
+                        self.counts["melody just in time"] += timed(kept)[1] == begins
+                        end = begins
                 for each in sorted((each for each in recorded if each not in kept), key=lambda p: p[1]):
                     if timed(kept + [each])[1] <= end:
                         kept.append(each)
@@ -137,6 +151,8 @@ class Model:
                  f"Phrases still to be recorded: {len(self.unrecorded)}"]
         if any(pattern[0] in TOPICS for pattern in self.sheets.patterns):
             lines.append(f"Warnings given: {counts['given']} of {counts['due']}")
+        if self.sheets.melody:
+            lines.append(f"Melodies played: {counts['melodies']} of {counts['departures']}")
         is_well = (counts["announced"], counts["given"]) == (counts["departures"], counts["due"])
         return 0 if is_well and not self.unrecorded else 1, lines
 
@@ -168,6 +184,8 @@ def write_inputs(sheets):
 
 def run(sheets, *args):
     options = ["--lead", str(sheets.lead), "--warn", str(sheets.warn)]
+    if sheets.melody:
+        options += ["--melody", str(sheets.melody)]
     done = subprocess.run([os.environ["PROGRAM"], *args, *options], stdout=subprocess.PIPE, text=True)
     return done.returncode, done.stdout.splitlines()
 
@@ -251,12 +269,13 @@ def busy_day():
                   recordings(60, lambda: rng.randrange(800, 2000)), 55, 30)
 
 
-seen = collections.Counter()
-for seed in range(300):
-    try:
-        seen += compare(small_day(random.Random(seed)))
-    except AssertionError as error:
-        raise AssertionError(f"small day {seed} differs") from error
-assert min(seen["just in time"], seen["waited"], seen["dropped"], seen["due"] - seen["given"]) > 20, seen
-print(f"small days: {dict(seen)}")
-print(f"busy day: {dict(compare(busy_day()))}")
+if __name__ == "__main__":
+    seen = collections.Counter()
+    for seed in range(300):
+        try:
+            seen += compare(small_day(random.Random(seed)))
+        except AssertionError as error:
+            raise AssertionError(f"small day {seed} differs") from error
+    assert min(seen["just in time"], seen["waited"], seen["dropped"], seen["due"] - seen["given"]) > 20, seen
+    print(f"small days: {dict(seen)}")
+    print(f"busy day: {dict(compare(busy_day()))}")
