@@ -37,7 +37,7 @@ data Half { cues: List<Cue>, end: Int }
 fn Half.add_sentence(edit self, clips: [Clip], from: ProofOnly<Int>) {
   proved require plays_within(@cues, from, @end) and from <= @end
   claim (old @cues).is_prefix_of(@cues) and plays(@cues[(old @cues).size..], clips)
-  claim every cue in @cues[(old @cues).size..] { cue.start >= old @end }
+  claim every cue in @cues[(old @cues).size..] { cue.start >= old @end and cue.end + pause <= @end }
   claim plays_within(@cues, from, @end) and @end == old @end + time_for(clips) and @end >= old @end
 
   for clip in clips {
@@ -55,6 +55,7 @@ fn Half.new(sentences: [Spoken], holds: Holds, language: Language, start: Int) -
   claim plays_within(result.cues, start, result.end) and start <= result.end
   claim result.end == half_ends(holds, sentences, language, start)
   claim keeps_clear(holds, result.cues)
+  claim every cue in result.cues { cue.end + pause <= result.end }
 
   var half = Half { cues: [], end: start }
   for sentence in sentences {
@@ -71,6 +72,7 @@ fn lay_out(sentences: [Spoken], holds: Holds, start: Int) -> Bilingual<List<Cue>
   claim plays(result.ja, clips_in(sentences, :ja)) and plays(result.en, clips_in(sentences, :en))
   claim plays_within(result.ja + result.en, start, both_end(holds, sentences, start))
   claim keeps_clear(holds, result.ja + result.en)
+  claim every cue in result.ja + result.en { cue.end + pause <= both_end(holds, sentences, start) }
 
   ja = Half(sentences, holds, :ja, start)
   en = Half(sentences, holds, :en, ja.end)
@@ -238,6 +240,23 @@ fn announce(
   announcement
 }
 
+// Asking for a melody silences no train, and changes nothing for one that doesn't get it.
+pub proof fn melody_costs_no_announcement(
+  briefing: Briefing,
+  script: List<Sentence>,
+  recordings: Recordings,
+  holds: Holds,
+  length: MelodyLength,
+) {
+  require script.any(each => each.priority is :required)
+  claim announce(briefing, script, recordings, holds, length).is_silent()
+    == announce(briefing, script, recordings, holds, none).is_silent()
+  claim if announce(briefing, script, recordings, holds, length).melody is none {
+    announce(briefing, script, recordings, holds, length)
+      == announce(briefing, script, recordings, holds, none)
+  }
+}
+
 // Returns an announcement for each of the platform's departures, in order of time. They give way to
 // its warnings' holds. If there's a `melody_length`, each is followed by a melody where that fits.
 pub fn for_platform(
@@ -318,6 +337,7 @@ pub fn for_platform(
 
   // A train has its whole melody, ending as it leaves, unless that can't be played.
   claim every each in result { has_right_melody(recordings, holds, each, melody_length) }
+  claim every each in result { each.melody is none or not each.is_silent() }
 
   // Nothing is heard over a melody: not its own announcement, a warning or any other train's.
   claim every each in result { melody_is_heard_alone(holds, each) }

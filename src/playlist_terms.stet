@@ -155,8 +155,7 @@ pub spec fn has_right_melody(
 // A melody follows an announcement that's over, with its last pause, and no hold overlaps it.
 pub spec fn melody_is_heard_alone(holds: Holds, announcement: Announcement) -> Bool {
   melody = announcement.melody else return true
-  not announcement.played.is_empty()
-    and announcement.start * 1000 <= melody.start
+  announcement.start * 1000 <= melody.start
     and (every cue in all_cues(announcement) { cue.end + pause <= melody.start })
     and is_clear(holds.spans, melody.start, melody.end)
 }
