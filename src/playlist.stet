@@ -41,8 +41,6 @@ fn Half.add_sentence(edit self, clips: [Clip], from: ProofOnly<Int>) {
   claim plays_within(@cues, from, @end) and @end == old @end + time_for(clips) and @end >= old @end
 
   for clip in clips {
-    invariant plays_within(@cues, from, @end) and @end >= old @end
-
     @cues.push(Cue { start: @end, end: @end + clip.length, word: clip.word })
     @end += clip.length
   }
