@@ -14,6 +14,7 @@
 5. When time is short, only optional sentences are dropped. If a train can't be announced at all,
    the staff are told.
 6. A playlist never calls for a phrase that hasn't been recorded, and every such phrase is listed.
+   The melody isn't a phrase, and needs no row in phrases.csv.
 7. No playlist is ever written from a timetable that has two trains at one platform at once, and a
    timetable with no such clash isn't refused for one. A train that runs through beside a platform
    is at it for that instant.

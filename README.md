@@ -10,6 +10,7 @@ Build it with `stet build`, and try it on the line in sample/:
     tmp/main show sample --station unabara --train 101
     tmp/main write sample tmp/today
     tmp/main write sample tmp/rushed --lead 45
+    tmp/main write sample tmp/musical --melody 10
 
 `show` prints what was worked out for each departure, and its whole script before anything is
 dropped. `write` makes a folder, which has to be new or empty:
@@ -117,6 +118,27 @@ For example, with this row in patterns.csv and these in timetable.csv,
 The warning holds platform 2 from 08:04:00 to 08:04:30. If a departure's announcement there had a
 10-second sentence ready at 08:03:55, that sentence would wait until 08:04:30.
 
+## Melodies
+`--melody SECONDS` puts a melody before each departure. Its length is a whole number of at least 1.
+It begins that long before the train leaves and ends just as it leaves, and is never moved or cut
+short. A train gets none where it ends or runs through.
+
+It's one row of the platform's playlist, in order of time, and needs no row in phrases.csv. With
+`--melody 10`, train 101 leaving at 8:05 gets:
+
+    08:04:50.000,08:05:00.000,101,,melody
+
+- The announcement keeps its script and its starting time. It has to be over, with its last half
+  second, when the melody begins, and exactly then is in time. Optional sentences are dropped to
+  make room, and are counted and listed as usual.
+- A train gets no melody if it isn't announced, if its required sentences wouldn't be over in time,
+  or if the melody would overlap a warning's hold. Its announcement is then just as it would be
+  without the option.
+- `write` prints one more line at the end, such as `Melodies played: 7 of 8`, out of all the
+  departures. A melody that isn't played gets no row in left-out.csv, and doesn't change the exit
+  code.
+- `show` accepts the option, and prints the same as without it.
+
 ## What's proved
 These hold for any timetable, patterns and recordings, from the sheets as they were read to the
 timed phrases that a playlist is written from. The claims are on `for_platform` in
@@ -141,13 +163,19 @@ src/inputs.stet, src/outputs.stet, src/main.stet and src/clashes.stet.
   `every_station`, `first` and `first_as_far_as` patterns that apply, and all the time that the lead
   and the previous train allow. It's silent only if a required sentence is unrecorded or the
   required ones don't fit. Otherwise they're all played, and an optional one is left out only if
-  it's unrecorded or won't fit beside the rest. What fits counts the waits for holds.
+  it's unrecorded or won't fit beside the rest, before the melody if there is one. What fits counts
+  the waits for holds.
+- **Melodies.** A departure has a melody just if one is asked for, its required sentences are
+  recorded and can be over in time, and it overlaps no hold. It's whole, and ends just as the train
+  leaves. The announcement is over by its start, with its last half second, and no other train's
+  announcement or melody overlaps it. Asking for a melody silences no train, and changes nothing
+  in the announcement of one that doesn't get it.
 - **Warnings.** Every train that stops, ends or runs through at a platform has a warning there, if
   its topic has a pattern. It's all of those patterns, filled in for that train, and its time begins
   as early as `--warn` and the previous train allow. It's played whole, in both languages and before
   the train gets there, unless it's unrecorded or doesn't fit, and then none of it is.
-- **Holds.** A warning that's given holds its platform for as long as the rules say, and no phrase
-  of an announcement or of another warning is played in that time. Nothing else holds a platform.
+- **Holds.** A warning that's given holds its platform for as long as the rules say, and no
+  announcement, melody or other warning is played in that time. Nothing else holds a platform.
 - **No pass is overlooked.** If there's a `passing` pattern, the sheets are accepted only if each
   station that a train skips has its row.
 - **What's left out.** Each sentence of a script or a warning that isn't played is given a row for
@@ -179,6 +207,8 @@ first under another topic, it's played as it's written.
   the exact moment at which each phrase begins, that no sentence is split, and that a playlist's
   rows are in order of time. A script compares the playlists, both lists and `show`'s warning
   headings with a slow model, on 300 small days and on one with 1,140 trains.
+- Reading `--melody`, writing each melody's row and counting them. A script compares these with the
+  same model, on the same days.
 - All that `show` prints, and putting the phrases and rows into the right files. One test checks
   that the sample's files account for every train, sentence and phrase, with short leads and missing
   recordings. Another checks the playlists against the timetable for 60 stations and 1,140 trains,
