@@ -140,75 +140,85 @@ It's one row of the platform's playlist, in order of time, and needs no row in p
 - `show` accepts the option, and prints the same as without it.
 
 ## What's proved
-These hold for any timetable, patterns and recordings, from the sheets as they were read to the
-timed phrases that a playlist is written from. The claims are on `for_platform` in
-src/playlist.stet, and for the last six, in src/warnings.stet, src/playlist_warnings.stet,
-src/inputs.stet, src/outputs.stet, src/main.stet and src/clashes.stet.
+These hold for any timetable, patterns and recordings. They start from the sheets and options as
+they were read, and end at the timed phrases that a playlist is written from. Reading the input and
+writing the files are only tested.
+
+Nothing checks a pattern's own text. If it has a station's name typed into it, or calls the train
+first under another topic, it's played as it's written.
+
 - **What's played.** Both languages play the same sentences, whole and in the same order. Each is
   one of the patterns, and each slot says the right stations, platform, type or time for that train.
-- **The same stops.** A slot names the same stations in the same order in Japanese and English, so
-  they never disagree on which stations are stops and which is the place to change.
-- **First trains.** Where a `first`, `first_as_far_as` or `wait_for` sentence calls a train first,
-  it stops there, and no journey that leaves after the announcement begins gets there sooner,
-  however many changes it takes. `first` names every such stop of the train. `first_as_far_as` names
-  the furthest stop up to which they all are.
+  Finding the place and the other train for a `passed` or `overtaken` sentence is only tested.
+- **The same stops.** A slot names the same stations in the same order in Japanese and English.
+- **First trains.** If a `first`, `first_as_far_as` or `wait_for` sentence calls a train first to a
+  station, the train stops there, and no journey that leaves after the announcement begins gets
+  there sooner, however many changes it takes. `first` names every stop that the train is first to.
+  `first_as_far_as` goes as far as it's first to every stop, and says nothing about the stations
+  that it skips on the way.
 - **Connections.** A `connection` is at one of this train's stops, to a train in the timetable, and
   allows the transfer time. That train stops at the stations that are named, and no journey that
   leaves with this train or later gets there sooner. A `wait_for` allows the transfer time too.
-- **Skipped stations.** `skips` names just the stations that the train runs through, and
+- **Skipped stations.** `skips` names exactly the stations that the train runs through, and
   `every_station` is said only if there are none.
 - **Timing.** A platform's phrases never overlap, and each announcement is over when its train
   leaves. Every phrase that's played has a recording, and gets its whole length.
 - **No train is missed.** Every departure has a script, with all the `departure`, `skips`,
-  `every_station`, `first` and `first_as_far_as` patterns that apply, and all the time that the lead
-  and the previous train allow. It's silent only if a required sentence is unrecorded or the
-  required ones don't fit. Otherwise they're all played, and an optional one is left out only if
-  it's unrecorded or won't fit beside the rest, before the melody if there is one. What fits counts
-  the waits for holds.
-- **Melodies.** A departure has a melody just if one is asked for, its required sentences are
-  recorded and can be over in time, and it overlaps no hold. It's whole, and ends just as the train
-  leaves. The announcement is over by its start, with its last half second, and no other train's
-  announcement or melody overlaps it. Asking for a melody silences no train, and changes nothing
-  in the announcement of one that doesn't get it.
-- **Warnings.** Every train that stops, ends or runs through at a platform has a warning there, if
-  its topic has a pattern. It's all of those patterns, filled in for that train, and its time begins
-  as early as `--warn` and the previous train allow. It's played whole, in both languages and before
-  the train gets there, unless it's unrecorded or doesn't fit, and then none of it is.
-- **Holds.** A warning that's given holds its platform for as long as the rules say, and no
-  announcement, melody or other warning is played in that time. Nothing else holds a platform.
-- **No pass is overlooked.** If there's a `passing` pattern, the sheets are accepted only if each
-  station that a train skips has its row.
-- **What's left out.** Each sentence of a script or a warning that isn't played is given a row for
-  left-out.csv, which says whether the train is announced, or `no` for a warning. Each unrecorded
-  phrase is given one for to-record.csv.
-- **The exit code.** Every platform is gone through, and if all its output is written, `write`
-  returns 1 whenever a train is silent, a warning isn't given or a phrase is unrecorded.
-- **One train at a platform.** No playlist is made from a timetable that has two trains at one
-  platform at once, and the check for that refuses no other timetable.
+  `every_station`, `first` and `first_as_far_as` patterns that apply. It gets all the time that the
+  lead and the platform's previous departure allow. It's silent only if a required sentence is
+  unrecorded, or the required ones don't fit around the warnings.
+- **Dropped sentences.** If a train is announced, all its required sentences are played. An optional
+  one is dropped only if it's unrecorded, or if adding it would run the announcement past the
+  departure or into the melody.
+- **Melodies.** If melodies are asked for, a departure gets one exactly when its required sentences
+  are recorded and can be over in time, and the melody would overlap no warning's hold. It's whole,
+  and ends just as the train leaves. The announcement and its last pause are over when it begins,
+  and nothing else is played on that platform during it. Asking for melodies silences no train, and
+  changes nothing in the announcement of a train that doesn't get one.
+- **Warnings.** Every train that stops, ends or runs through beside a platform is due a warning
+  there, if its topic has a pattern. The warning is all of those patterns, filled in for that train,
+  and its time begins as early as `--warn` and the previous train allow. It's played whole, in both
+  languages, before the train gets there. If it's unrecorded or doesn't fit, none of it is played.
+- **Holds.** A warning that's given holds its platform for as long as "Warnings" above says, and no
+  announcement, melody or other warning is played there in that time. Nothing else holds a platform.
+- **Pass rows.** If there's a `passing` pattern, the sheets are accepted only if each station that a
+  train skips has its row.
+- **What's left out.** Each sentence of a script or a warning that isn't played gets a row for
+  left-out.csv, with its words, its train and whether that train is announced (`no` for a warning).
+  Each unrecorded phrase that those sentences need gets a row for to-record.csv.
+- **The exit code.** `write` goes through every platform. If it can write all its output, it returns
+  1 whenever a train is silent, a warning isn't given or a phrase is unrecorded.
+- **One train at a platform.** No playlist is made from a timetable in which two trains clash, and
+  the check for that refuses no other timetable. A train counts only for an instant where it starts
+  or ends, so the time that it stands there to turn back isn't checked.
 
-Nothing checks a pattern's own text. If it has a station's name typed into it, or calls the train
-first under another topic, it's played as it's written.
+The claims from "What's played" to "Melodies" are in src/playlist.stet. The rest are in
+src/warnings.stet, src/playlist_warnings.stet, src/inputs.stet, src/outputs.stet, src/main.stet and
+src/clashes.stet.
 
 ## What's only tested
 - That no connection or train to wait for is missed, by comparison with a slow model of a passenger.
   The proofs would allow a script with none of them.
 - Finding overtakings, and so whether a `passed` or `overtaken` sentence is true. The tests check
-  that each one which the times show is found, and that no time contradicts its place. Without
-  passing times, that place is only the likely one.
+  that each one which the times show is found, and that its place fits both trains' times. They let
+  two equal times come in either order, even at different stations, so a tie can give a wrong place
+  (see REVIEWS.md). Without passing times, the place is only the likely one.
 - The words for an hour and a minute, that `{stations}` is in the order of travel, that the script
   is in the order of the patterns, and the order in which sentences are dropped.
-- Reading the sheets, including which row of transfers.csv applies. Only these things about it are
+- Reading `--lead`, `--warn` and `--melody`, and handing each to the code that's proved.
+- Reading the sheets, including which row of transfers.csv applies. A few things about it are
   proved: each train's stops join up, each departure has the platform, time and type of one of its
   train's rows, one `departure` pattern is required, and a pattern that's about being first has the
   slot that says where.
 - That a clash is judged by the rows' own arrival times, and that its message names the right trains
   and lines. A test compares both commands with the rule on generated timetables.
-- That a warning goes by its row's own platform and time, and a tie by the order of the rows. Also
-  the exact moment at which each phrase begins, that no sentence is split, and that a playlist's
-  rows are in order of time. A script compares the playlists, both lists and `show`'s warning
-  headings with a slow model, on 300 small days and on one with 1,140 trains.
-- Reading `--melody`, writing each melody's row and counting them. A script compares these with the
-  same model, on the same days.
+- That a warning goes by its row's own platform and time, and a tie by the order of the rows.
+- The exact moment at which each phrase begins, that a pause is half a second, that no sentence is
+  split, that each melody gets its row, and that a playlist's rows are in order of time. Scripts
+  compare the playlists, both lists and `show`'s warning headings with a slow model, on 300 small
+  days and on one with 1,140 trains.
+- The station, platform and time in a row of left-out.csv, the counts that `write` prints, and that
+  it returns 0 when all is well.
 - All that `show` prints, and putting the phrases and rows into the right files. One test checks
   that the sample's files account for every train, sentence and phrase, with short leads and missing
   recordings. Another checks the playlists against the timetable for 60 stations and 1,140 trains,
