@@ -65,3 +65,82 @@ Each of these was seen, and `write` returns 0 for all but the last.
   run that was killed. No half-written folder appeared under the name that was asked for.
 - 60 stations and 1,140 trains, with warnings and melodies: 4 seconds and 191 MB. It takes 17 seconds
   if every change of direction is ruled out by a transfer time of 99999.
+
+## 2027-01-07, second review, at 226b06a
+The code is the same as above, so that bug and those questions still stand. This review looked
+elsewhere, and found one bug, in speed. It found no new wrong answer.
+
+### Bug: a few rarely served stations make a busy line take minutes
+The line is busy in town, where most trains turn back five stations early. A shuttle serves the
+country stations beyond. Run this script in a copy of sample/, and then run `write` on that copy.
+Its arguments are the numbers of town and country stations, and the shuttle's hours.
+
+    import sys
+    town, country, hours = int(sys.argv[1]), int(sys.argv[2]), map(int, sys.argv[3:])
+    rows, clock = [], lambda t: f"{t // 3600}:{t // 60 % 60:02}:{t % 60:02}"
+    def train(stops, platform, start):
+        name = len(rows)
+        for at, stop in enumerate(stops):
+            time = start + 120 * at
+            rows.append(f"{name},local,s{stop},{platform},{clock(time)},{clock(time + 30)}\n")
+    for n, start in enumerate(range(5 * 3600, 23 * 3600, 120)):
+        end = town - 5 if n % 4 else town
+        train(range(end), 1, start)
+        train(range(end)[::-1], 2, start + 120 * (town - end))
+    for hour in hours:
+        train(range(town - 1, town + country), 3, hour * 3600)
+        train(range(town - 1, town + country)[::-1], 3, hour * 3600 + 120 * country + 300)
+    open("timetable.csv", "w").writelines(["train,type,station,platform,arrive,depart\n"] + rows)
+    open("transfers.csv", "w").write("station,from,to,seconds\n,,,60\n")
+    open("stations.csv", "w").writelines(["station,ja,en,platforms\n"]
+        + [f"s{n},駅{n},S{n},1 2 3\n" for n in range(town + country)])
+
+| Arguments | Stations | Trains | `write` took |
+|-|-|-|-|
+| `40 20 $(seq 5 23)` | 60 | 1,118 | 4 s |
+| `40 20 7 19` | 60 | 1,084 | 47 s |
+| `40 20 19` | 60 | 1,082 | 65 s |
+| `70 30 $(seq 5 23)` | 100 | 1,118 | 44 s |
+| `70 30 7 19` | 100 | 1,084 | over 8 minutes |
+
+- **The right answer:** taking shuttles away shouldn't make the job slower. README.md gives about
+  3 seconds for 60 stations and 1,140 trains, and these days have fewer trains.
+- **What it did:** with a morning and an evening shuttle in place of an hourly one, it took 11 times
+  as long, and printed nothing meanwhile. Recording all the phrases made no difference (48 s), and
+  `show` for the whole line was slow too on a similar day. It does finish.
+- **Who would notice:** only a large line. A similar day with 50 stations, 546 trains and three
+  shuttles each way took under 2 seconds.
+
+### For the owner to decide
+Each of these was seen, starting from sample/.
+1. **Should a `connection` pattern have to give the other train's time?** The sample's doesn't. Let
+   101 end at Nakagawa 1 at 8:07, with expresses for Takamori starting from platform 2 at 8:07:20
+   and 8:20. The change takes 30 seconds, so the program rightly picks the 8:20. But its words are
+   "change at Nakagawa to the Express on platform 2", and passengers will see the 8:07:20 there.
+2. **Should a train that takes 12 hours between two stops be questioned?** One that's typed as
+   leaving at 12:58 and reaching its next stop at 1:00 is accepted. Its later announcements are put
+   at 25:00, and there are none at 13:00.
+3. **Does a train that starts at a station overtake one that's waiting there?** Start Express 201 at
+   Nakagawa, still at 8:09:30, while 101 stands there until 8:10:30. The change is announced, but
+   there's no `overtaken` sentence. README.md's "each train that stops, and leaves ahead of it"
+   could be read either way.
+4. **Should an empty output folder keep its permissions?** One that was made for a group to share,
+   with mode 2775, has 755 after `write`.
+
+### What was tried
+- Overtakings on 2,200 random days with no equal times, against trains whose true time at every
+  station was known, though the sheet gave only some. None was invented or put where the sheet's
+  times rule it out, and with every passing time given, all were found exactly. Without those, 57
+  were put at a likely stop that wasn't the true one, of 1,768 that were put at a stop. The owner
+  has accepted that.
+- 1,200 random days with many ties, the trains' rows mixed together, and changes of type. All 7,471
+  warnings matched a new model in topic, type, start, and timed phrases or row in left-out.csv. So
+  did the counts, the exit code, `show`'s order and filters, and the lines named for 99 clashes.
+  Without `--melody`, `write` gave exactly what it did before that ticket, at d0a07e7.
+- Which row of transfers.csv applies, for each mix of the four kinds of row, with exactly enough
+  time and a second too little.
+- Japanese, reserved and very long codes for stations and platforms, odd ways to write a length, a
+  transfer time or a priority, and columns of one's own with names like the program's. Each was
+  read rightly or refused with a message.
+- Folders with Japanese names, `..` in their paths or a link to the sheets, and a write that fails
+  partway at a limit on file size, which left nothing behind.
