@@ -907,3 +907,82 @@ test "show prints the same with a melody" with scenarios {
     }
   })
 }
+
+// Runs a command on a line of four stations, with a pattern for a train that's passed.
+fn run_four_stations(command: Str, rows: [Text]) -> CommandResult {
+  write_short_line(rows)
+  write_file(
+    "in/stations.csv",
+    """
+      station,ja,en,platforms
+      aoba,青葉,Aoba,1 2
+      bessho,別所,Bessho,1 2
+      chuo,中央,Chuo,1 2
+      daimon,大門,Daimon,1 2
+      """,
+  )
+  write_file(
+    "in/patterns.csv",
+    [
+      `topic,priority,ja,en`,
+      `departure,required,{destination}行きです。,This train is for {destination}.`,
+      `passed,1,{at}で{other_type}の通過待ちをいたします。,At {at} this train waits for the {other_type} to pass.`,
+    ].join("\n"),
+  )
+  run_command(command)
+}
+
+fn long_gap(train: Int, line: Int, earlier: Str, later: Str) -> CommandResult {
+  refusal(
+    "timetable.csv, line {line}: train {train} has more than two hours between one time and the "
+      + "next, {earlier} and {later}"
+  )
+}
+
+test "two runs under one number are refused" with scenarios {
+  scenarios.run(main, autostart: false, () => {
+    expect run_four_stations("write in out", [
+      "103,local,aoba,1,,8:10", "103,,bessho,1,8:12,", "103,local,chuo,1,,17:00",
+      "103,,daimon,1,17:03,",
+    ]) == long_gap(103, line: 4, "08:12:00", "17:00:00")
+    expect read_file("out/left-out.csv") is none
+  })
+}
+
+test "1:00 that's typed for 13:00 is refused, at its own line" with scenarios {
+  scenarios.run(main, autostart: false, () => {
+    expect run_four_stations("show in", [
+      "101,local,aoba,1,,12:58",
+      "101,,bessho,1,1:00,1:00:30",
+      "101,,chuo,1,{each("1:03", "13:03")},",
+    ]) == long_gap(101, line: 3, "12:58:00", "25:00:00")
+  })
+}
+
+test "a train that stands for over two hours is refused, whichever train is shown" with scenarios {
+  scenarios.run(main, autostart: false, () => {
+    expect run_four_stations(each("show in --train 101", "show in --station daimon"), [
+      "101,local,aoba,1,,8:00", "101,,bessho,1,8:03,",
+      "205,express,aoba,2,,9:00", "205,,bessho,2,9:02,11:02:01", "205,,chuo,2,11:05,",
+    ]) == long_gap(205, line: 5, "09:02:00", "11:02:01")
+  })
+}
+
+test "exactly two hours is allowed, and any time before the start or after the end" with scenarios {
+  scenarios.run(main, autostart: false, () => {
+    expect run_four_stations("show in --station aoba --train 101", [
+      "101,local,aoba,1,4:00,8:00", "101,,bessho,1,10:00,12:00", "101,,chuo,pass,,14:00",
+      "101,,daimon,1,16:00,23:00",
+    ])
+      == CommandResult {
+        stdout: """
+          Aoba 08:00:00, platform 1: Local 101 for Daimon
+            stops: Bessho, Daimon
+            first to: Bessho, Daimon
+            ja: 大門行きです。
+            en: This train is for Daimon.
+
+          """,
+      }
+  })
+}
