@@ -5,7 +5,7 @@ import ./line { read_stations }
 import ./patterns { Pattern, read_patterns }
 import ./recordings { Recordings, read_recordings }
 import ./sheet { Mistake }
-import ./timetable { Timetable, are_runs }
+import ./timetable { Timetable, are_runs, has_no_long_gap }
 import ./timetable_sheets { check_passes, has_every_pass, read_kinds, read_timetable }
 import ./transfers { read_transfers }
 
@@ -18,6 +18,7 @@ fn read_sheet(folder: Path, file: Str) -> Text {
 
 pub fn load_timetable(folder: Path) -> Timetable {
   claim if succeeds { are_runs(result) and not has_clash(result) }
+  claim if succeeds { every train in result.trains { has_no_long_gap(train) } }
 
   line = read_stations(read_sheet(folder, "stations.csv"))
   transfers = read_transfers(read_sheet(folder, "transfers.csv"), line)

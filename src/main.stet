@@ -12,7 +12,7 @@ import ./patterns { Pattern, has_required_departure }
 import ./playlist { MelodyLength }
 import ./recordings { Recordings }
 import ./report
-import ./timetable { TrainId, are_runs }
+import ./timetable { TrainId, are_runs, has_no_long_gap }
 import ./warnings { Notice }
 
 // Writes platform announcements from the CSV sheets in a folder.
@@ -76,6 +76,7 @@ fn add_sheets(
   proved require are_runs(planner.network.timetable)
   proved require has_required_departure(patterns)
   proved require not has_clash(planner.network.timetable)
+  proved require every train in planner.network.timetable.trains { has_no_long_gap(train) }
 
   claim if succeeds {
     every at, station in planner.network.timetable.line.stations {

@@ -55,6 +55,22 @@ pub spec fn are_runs(timetable: Timetable) -> Bool {
   }
 }
 
+// The train arrives, leaves or passes somewhere within two hours after this time.
+pub spec fn is_due_soon(train: Train, time: Int) -> Bool {
+  (any hop in train.hops {
+    time < hop.depart <= time + 2 * 3600 or time < hop.arrive <= time + 2 * 3600
+  })
+    or any pass in train.passes { time < pass.time <= time + 2 * 3600 }
+}
+
+// From its first departure until its last arrival, the train's next time is never far off.
+pub spec fn has_no_long_gap(train: Train) -> Bool {
+  train.hops.size > 0
+    and every time in train.hops[0].depart..train.hops[train.hops.size - 1].arrive {
+      is_due_soon(train, time)
+    }
+}
+
 // Returns true if the train runs in the order of stations.csv.
 pub fn Hop.is_down(self) -> Bool { @from.station < @to.station }
 

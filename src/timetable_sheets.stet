@@ -6,7 +6,8 @@ import ./journeys { runs_through }
 import ./line { Line, Platform, StationId, read_name }
 import ./sheet { Mistake, Origin }
 import ./timetable {
-  Hop, Kind, KindId, Pass, Timetable, Train, TrainId, are_runs, is_one_run, passes_on_the_way,
+  Hop, Kind, KindId, Pass, Timetable, Train, TrainId, are_runs, has_no_long_gap, is_one_run,
+  passes_on_the_way,
 }
 import ./transfers { Transfers }
 
@@ -125,6 +126,7 @@ spec fn has_departure(calls: [Call], from: Platform, depart: Time, kind: KindId)
 
 fn read_train(id: TrainId, code: Str, calls: [Call]) -> Train {
   claim if succeeds { is_one_run(result.hops, id) and passes_on_the_way(result) }
+  claim if succeeds { has_no_long_gap(result) }
   claim if succeeds {
     every hop in result.hops { has_departure(calls, hop.from, hop.depart, hop.kind) }
   }
@@ -192,6 +194,9 @@ pub fn read_timetable(
   take kinds: List<Kind>,
 ) -> Timetable {
   claim if succeeds { are_runs(result) }
+  claim if succeeds {
+    every train in result.trains { has_no_long_gap(train) }
+  }
 
   var timetable = Timetable { line, transfers, kinds, trains: [] }
   var calls_by_train = Map<Text, List<Call>>()

@@ -58,6 +58,52 @@ test "a train has to be able to run" {
     == "4: a train's rows have to follow the line in one direction"
 }
 
+table Gap   | seconds: Int {
+  short     | 60
+  one_hour  | 3600
+  two_hours | 7200
+  just_over | 7201
+}
+
+data SlowRow { is_pass: Bool, run: Gap, wait: Gap }
+
+// The two trains run opposite ways, and their rows are mixed together. A late start can take them
+// past midnight.
+test "a train is refused just if it has a gap of over two hours, at the later time's line" (
+  trains: [[SlowRow; 4]; 2],
+  starts_late: Bool,
+) {
+  var rows = List<Text>(), times = [List<(Time, Int)>(), List<(Time, Int)>()]
+  var now = [if starts_late { 12 * 3600 + 3000 } else { 3 * 3600 }; 2]
+  for step in 0..4 {
+    for train, drawn in trains {
+      is_pass = drawn[step].is_pass and 0 < step < 3
+      arrive: Time = now[train]
+      depart: Time = if is_pass { arrive } else { arrive + drawn[step].wait.seconds }
+      now[train] = depart + drawn[step].run.seconds
+      place = "{Char(["ABCD", "FEDC"][train][step])},{if is_pass { "pass" } else { "1" }}"
+      rows.push("{train},L,{place},{clock.format(arrive)},{clock.format(depart)}")
+      if step > 0 { times[train].push((arrive, rows.size + 1)) }
+      if step < 3 { times[train].push((depart, rows.size + 1)) }
+    }
+  }
+
+  var mistakes = List<Text>()
+  for train, given in times {
+    for at in 1..given.size {
+      ((earlier, _), (later, line)) = (given[at - 1], given[at])
+      if later - earlier > 7200 {
+        mistakes.push(
+          "{line}: train {train} has more than two hours between one time and the next, "
+            + "{clock.format(earlier)} and {clock.format(later)}"
+        )
+      }
+    }
+  }
+
+  expect mistake_in(rows.join("\n")) == (mistakes.first() else "no mistake")
+}
+
 test "the stations that need a pass row are those between a train's ends, either way" {
   check_passes(from_trains([
     "X1: B1 8:00, C 8:01, D1 8:02",
