@@ -24,6 +24,8 @@
 10. A melody that's played is whole, and ends just as its train leaves.
 11. A train that's announced without `--melody` is still announced with it, and its announcement is
     over when its melody begins.
+12. No playlist is written from a train with over two hours between one of its times and the next,
+    and no other train is refused for that.
 
 ## Rules that the owner has decided
 - More counts against "first" than SPEC.md asks: a journey with changes, even one that doubles back
@@ -67,6 +69,8 @@
   rows make sense, and the one that's named is the earliest at the first platform in stations.csv
   that has one. Missing `pass` rows are looked for once patterns.csv has been read, and the one
   that's named is the first on the way of the first train that lacks one.
+- A gap of over two hours is named ahead of a later row that's out of order, since one mistyped time
+  can cause both. If the later time's own row goes the wrong way, that's named instead.
 - Two trains may start from one platform at the same second, since their times only touch. One of
   them then has no time to be announced, so `write` returns 1.
 - A train may run through beside a platform at the very second that another arrives, leaves or runs

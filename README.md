@@ -41,7 +41,17 @@ They're CSV files in UTF-8, in one folder. Columns of your own are ignored.
 | patterns.csv | topic, priority, ja, en | In the order that they're spoken. The priority is `required`, or a number, where 1 is the most important. One `departure` pattern has to be required. |
 | phrases.csv | language, phrase, seconds | A phrase is a name, a platform, an hour, a minute, "and", or a pattern's text between slots. The English minute `:05` is said "oh five". |
 
-A timetable is refused if it has two trains at one platform at once, whichever way they're going and
+A timetable is refused if a train has more than two hours between one of its times and the next,
+whether it's moving or standing, and whatever `--station` and `--train` say. The message names the
+train and the line of the later time.
+- Its times are its first departure, every time on the rows between, including `pass` rows, and its
+  last arrival. So it may stand for any time before it starts or after it ends. Exactly two hours is
+  allowed.
+- That catches 1:00 typed for 13:00 partway through a run, and a number that's used again later in
+  the day. But a number that's used again within two hours, further along the same way, can still
+  join two runs into one. Give each run its own number.
+
+It's also refused if it has two trains at one platform at once, whichever way they're going and
 whatever `--station` and `--train` say. The message names both trains and their lines, since either
 row could be the mistyped one.
 - A train is at a platform from `arrive` to `depart`. Where it starts, only its departure counts,
@@ -191,10 +201,13 @@ first under another topic, it's played as it's written.
 - **One train at a platform.** No playlist is made from a timetable in which two trains clash, and
   the check for that refuses no other timetable. A train counts only for an instant where it starts
   or ends, so the time that it stands there to turn back isn't checked.
+- **No long gaps.** No playlist is made from a train that has more than two hours between one of its
+  times and the next. The check of a train's times refuses no train that keeps to that limit, goes
+  one way and never goes back in time.
 
 The claims from "What's played" to "Melodies" are in src/playlist.stet. The rest are in
-src/warnings.stet, src/playlist_warnings.stet, src/inputs.stet, src/outputs.stet, src/main.stet and
-src/clashes.stet.
+src/warnings.stet, src/playlist_warnings.stet, src/inputs.stet, src/outputs.stet, src/main.stet,
+src/clashes.stet and src/timetable_sheets.stet.
 
 ## What's only tested
 - That no connection or train to wait for is missed, by comparison with a slow model of a passenger.
@@ -212,6 +225,7 @@ src/clashes.stet.
   slot that says where.
 - That a clash is judged by the rows' own arrival times, and that its message names the right trains
   and lines. A test compares both commands with the rule on generated timetables.
+- That the message about a long gap names the right train and line.
 - That a warning goes by its row's own platform and time, and a tie by the order of the rows.
 - The exact moment at which each phrase begins, that a pause is half a second, that no sentence is
   split, that each melody gets its row, and that a playlist's rows are in order of time. Scripts

@@ -18,7 +18,9 @@ fn read_sheet(folder: Path, file: Str) -> Text {
 
 pub fn load_timetable(folder: Path) -> Timetable {
   claim if succeeds { are_runs(result) and not has_clash(result) }
-  claim if succeeds { every train in result.trains { has_no_long_gap(train) } }
+  claim if succeeds {
+    every train in result.trains { has_no_long_gap(train) }
+  }
 
   line = read_stations(read_sheet(folder, "stations.csv"))
   transfers = read_transfers(read_sheet(folder, "transfers.csv"), line)

@@ -59,8 +59,7 @@ pub spec fn are_runs(timetable: Timetable) -> Bool {
 pub spec fn is_due_soon(train: Train, time: Int) -> Bool {
   (any hop in train.hops {
     time < hop.depart <= time + 2 * 3600 or time < hop.arrive <= time + 2 * 3600
-  })
-    or any pass in train.passes { time < pass.time <= time + 2 * 3600 }
+  }) or any pass in train.passes { time < pass.time <= time + 2 * 3600 }
 }
 
 // From its first departure until its last arrival, the train's next time is never far off.

@@ -6,8 +6,8 @@ import ./journeys { runs_through }
 import ./line { Line, Platform, StationId, read_name }
 import ./sheet { Mistake, Origin }
 import ./timetable {
-  Hop, Kind, KindId, Pass, Timetable, Train, TrainId, are_runs, has_no_long_gap, is_one_run,
-  passes_on_the_way,
+  Hop, Kind, KindId, Pass, Timetable, Train, TrainId, are_runs, has_no_long_gap, is_due_soon,
+  is_one_run, passes_on_the_way,
 }
 import ./transfers { Transfers }
 
@@ -49,7 +49,7 @@ data Call {
   track: Track,
   arrive: Time,
   depart: Time,
-} where arrive <= depart
+} where arrive <= depart and (track is :stop(_) or arrive == depart)
 
 fn read_time(origin: Origin, cell: Text?) -> Time {
   text = cell else fail origin.mistake("give a time under arrive or depart")
@@ -91,10 +91,25 @@ fn read_call(origin: Origin, row: CallRow, timetable: Timetable) -> Call {
   }
 }
 
-// Checks that a train keeps to one direction, and that its times never go backward.
-fn check_order(calls: [Call]) {
-  claim if succeeds {
-    every at in 1..calls.size { calls[at - 1].depart <= calls[at].arrive }
+// A longer gap is taken for two runs under one number, or for a slip such as 1:00 for 13:00.
+fn check_gap(code: Str, origin: Origin, earlier: Time, later: Time) {
+  if later - earlier > 2 * 3600 {
+    times = "{clock.format(earlier)} and {clock.format(later)}"
+    fail origin.mistake(
+      "train {code} has more than two hours between one time and the next, {times}"
+    )
+  }
+}
+
+// Checks that a train keeps to one direction, and that its times never go backward or leap ahead.
+// It may stand for any time before it starts or after it ends.
+fn check_order(code: Str, calls: [Call]) {
+  claim succeeds == every at in 1..calls.size {
+    (before, call) = (calls[at - 1], calls[at])
+    call.station != before.station
+      and (before.station < call.station) == (calls[0].station < calls[1].station)
+      and 0 <= call.arrive - before.depart <= 2 * 3600
+      and (at == calls.size - 1 or call.depart - call.arrive <= 2 * 3600)
   }
 
   for at in 1..calls.size {
@@ -108,6 +123,9 @@ fn check_order(calls: [Call]) {
     if call.arrive < before.depart {
       fail call.origin.mistake("the train gets here before it leaves the station before")
     }
+
+    check_gap(code, call.origin, before.depart, call.arrive)
+    if at < calls.size - 1 { check_gap(code, call.origin, call.arrive, call.depart) }
   }
 }
 
@@ -137,7 +155,7 @@ fn read_train(id: TrainId, code: Str, calls: [Call]) -> Train {
   if last.track is :pass(_) { fail last.origin.mistake("a train has to end at a platform") }
   :stop(start) = first.track else fail first.origin.mistake("a train has to start at a platform")
   var kind = first.kind else fail first.origin.mistake("a train's first row needs its type")
-  check_order(calls)
+  check_order(code, calls)
 
   var train = Train { code, hops: [], passes: [], stop_lines: [first.origin.line] }
   var from = start, depart = first.depart, next_kind = kind
@@ -158,6 +176,18 @@ fn read_train(id: TrainId, code: Str, calls: [Call]) -> Train {
       }
     }
 
+    // A stop's departure joins the train only with the next hop.
+    invariant first.depart == (train.hops.first()?.depart else depart)
+    invariant every time in first.depart..calls[done].arrive {
+      is_due_soon(train, time) or time < depart <= time + 2 * 3600
+    }
+
+    invariant calls[done].depart
+      == if calls[done].track is :stop(_) { depart } else { calls[done].arrive }
+
+    spec before = train
+    prove call.arrive <= calls[done].depart + 2 * 3600
+    prove done == 0 or calls[done].depart <= calls[done].arrive + 2 * 3600
     next_kind = call.kind else next_kind
     position = train.hops.size
     match call.track {
@@ -182,6 +212,12 @@ fn read_train(id: TrainId, code: Str, calls: [Call]) -> Train {
         line: call.origin.line,
       })
     }
+
+    prove every time: Int {
+      if is_due_soon(before, time) { is_due_soon(train, time) }
+    }
+
+    prove every time in calls[done].depart..call.arrive { is_due_soon(train, time) }
   }
 
   train
