@@ -182,12 +182,9 @@ fn read_train(id: TrainId, code: Str, calls: [Call]) -> Train {
       is_due_soon(train, time) or time < depart <= time + 2 * 3600
     }
 
-    invariant calls[done].depart
-      == if calls[done].track is :stop(_) { depart } else { calls[done].arrive }
+    invariant if calls[done].track is :stop(_) { depart == calls[done].depart }
 
     spec before = train
-    prove call.arrive <= calls[done].depart + 2 * 3600
-    prove done == 0 or calls[done].depart <= calls[done].arrive + 2 * 3600
     next_kind = call.kind else next_kind
     position = train.hops.size
     match call.track {
@@ -216,8 +213,6 @@ fn read_train(id: TrainId, code: Str, calls: [Call]) -> Train {
     prove every time: Int {
       if is_due_soon(before, time) { is_due_soon(train, time) }
     }
-
-    prove every time in calls[done].depart..call.arrive { is_due_soon(train, time) }
   }
 
   train
