@@ -986,3 +986,100 @@ test "exactly two hours is allowed, and any time before the start or after the e
       }
   })
 }
+
+// A local leaves Bessho just as an express leaves Aoba, the station before.
+fn show_tied_departures(local_goes_on: [Text], express_ends: Text) -> CommandResult {
+  local: List<Text> = ["101,local,aoba,1,,8:00", "101,,bessho,1,8:02,8:02:30"]
+  express: List<Text> = ["201,express,aoba,2,,8:02:30", express_ends]
+  run_four_stations("show in --station aoba --train 101", local + local_goes_on + express)
+}
+
+test "a train isn't passed at a stop that it leaves as the other leaves an earlier one"
+    with scenarios {
+  scenarios.run(main, autostart: false, () => {
+    expect show_tied_departures(["101,,chuo,1,,8:05", "101,,daimon,1,8:08,"], "201,,daimon,2,8:07,")
+      == CommandResult {
+        stdout: """
+          Aoba 08:00:00, platform 1: Local 101 for Daimon
+            stops: Bessho, Chuo, Daimon
+            first to: Bessho, Chuo
+            overtaken between Bessho and Daimon by Express 201
+            for Daimon: wait for Express 201 (08:02:30, platform 2)
+            ja: 大門行きです。
+            en: This train is for Daimon.
+
+          """,
+      }
+  })
+}
+
+test "a tie at one stop doesn't hide an overtaking at the next" with scenarios {
+  scenarios.run(main, autostart: false, () => {
+    expect show_tied_departures(
+      ["101,,chuo,1,8:04,8:07", "101,,daimon,1,8:09,"],
+      "201,,daimon,2,8:07:30,",
+    )
+      == CommandResult {
+        stdout: """
+          Aoba 08:00:00, platform 1: Local 101 for Daimon
+            stops: Bessho, Chuo, Daimon
+            first to: Bessho, Chuo
+            overtaken at Chuo by Express 201
+            for Daimon: wait for Express 201 (08:02:30, platform 2)
+            ja: 大門行きです。
+            ja: 中央で急行の通過待ちをいたします。
+            en: This train is for Daimon.
+            en: At Chuo this train waits for the Express to pass.
+
+          """,
+      }
+  })
+}
+
+test "an up train isn't passed at a stop that it reaches as the other reaches a later one"
+    with scenarios {
+  scenarios.run(main, autostart: false, () => {
+    expect run_four_stations("show in --station daimon --train 102", [
+      "102,local,daimon,1,,8:00", "102,,chuo,1,8:02,8:06", "102,,bessho,1,8:08,8:09",
+      "102,,aoba,1,8:11,", "202,express,daimon,2,,8:02", "202,,aoba,2,8:08,",
+    ])
+      == CommandResult {
+        stdout: """
+          Daimon 08:00:00, platform 1: Local 102 for Aoba
+            stops: Chuo, Bessho, Aoba
+            first to: Chuo, Bessho
+            overtaken at Chuo by Express 202
+            for Aoba: wait for Express 202 (08:02:00, platform 2)
+            ja: 青葉行きです。
+            ja: 中央で急行の通過待ちをいたします。
+            en: This train is for Aoba.
+            en: At Chuo this train waits for the Express to pass.
+
+          """,
+      }
+  })
+}
+
+test "a train may be passed at the moment that it leaves" with scenarios {
+  scenarios.run(main, autostart: false, () => {
+    expect run_four_stations("show in --station aoba --train 101", [
+      "101,local,aoba,1,,8:00", "101,,bessho,1,8:02,8:04", "101,,chuo,1,8:06,8:07",
+      "101,,daimon,1,8:09,", "201,express,aoba,2,,8:02", "201,,bessho,pass,,8:04",
+      "201,,chuo,pass,,8:05", "201,,daimon,2,8:06,",
+    ])
+      == CommandResult {
+        stdout: """
+          Aoba 08:00:00, platform 1: Local 101 for Daimon
+            stops: Bessho, Chuo, Daimon
+            first to: Bessho, Chuo
+            overtaken at Bessho by Express 201
+            for Daimon: wait for Express 201 (08:02:00, platform 2)
+            ja: 大門行きです。
+            ja: 別所で急行の通過待ちをいたします。
+            en: This train is for Daimon.
+            en: At Bessho this train waits for the Express to pass.
+
+          """,
+      }
+  })
+}
