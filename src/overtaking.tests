@@ -1,4 +1,5 @@
-import ./fixtures { Drawn, from_trains, letters }
+import ./clock
+import ./fixtures { Drawn, Few, from_trains, letters }
 import ./timetable { TrainId }
 
 // Spells each overtaking as "L1 by X1 at C" or "L1 by X1 in BD".
@@ -110,14 +111,20 @@ fn sightings(train: Train) -> List<Sighting> {
   })
 }
 
-// The other train is known to be no further along at a later time.
+// The other train is known to be no further along at a later time, or to have this same time only
+// at stations further back.
 fn Sighting.leads(self, other: [Sighting]) -> Bool {
+  ties = other.filter(each => each.time == @time)
   other.any(each => each.mile <= @mile and each.time > @time)
+    or (not ties.is_empty() and ties.all(each => each.station != @station and each.mile < @mile))
 }
 
-// The other train is known to have been at least as far along at an earlier time.
+// The other train is known to have been at least as far along at an earlier time, or to have this
+// same time only at stations further on.
 fn Sighting.trails(self, other: [Sighting]) -> Bool {
+  ties = other.filter(each => each.time == @time)
   other.any(each => each.mile >= @mile and each.time < @time)
+    or (not ties.is_empty() and ties.all(each => each.station != @station and each.mile > @mile))
 }
 
 test "a train that leads and then trails is overtaken in between" (drawn: Drawn) {
@@ -162,6 +169,101 @@ test "an overtaking agrees with all the times of both trains" (drawn: Drawn) {
           else panic("a train is overtaken only on its way")
         expect arrival.time < departure.time
         expect not arrival.trails(theirs) and not departure.leads(theirs)
+      }
+    }
+  }
+}
+
+// Trains that all run one way within a few minutes, so that most of their times tie. One may pass
+// several stations in the minute that it leaves or arrives.
+type Row = stop | pass | missing
+data CloseCall { row: Row, run: Few, wait: Few }
+data CloseTrain { start: Few, calls: [CloseCall; 6] }
+data Close { is_up: Bool, trains: [CloseTrain; 8] }
+
+fn CloseTrain.text(self, number: Int, stations: Str) -> Text {
+  var calls = List<Text>(), time: Time = 8 * 3600 + @start * 60, left = 0
+  for step, call in @calls {
+    station = Char(stations[step])
+    if call.row is :stop or step is 0 | 5 {
+      time = max(time, left + 60)
+      left = time + call.wait * 60
+      calls.push("{station}1 {clock.format(time)}-{clock.format(left)}")
+      time = left
+    } else if call.row is :pass {
+      calls.push("{station} {clock.format(time)}")
+    }
+
+    time += call.run / 2 * 60
+  }
+
+  "L{number}: {calls.join(", ")}"
+}
+
+fn Close.timetable(self) -> Timetable {
+  stations = if @is_up { "FEDCBA" } else { "ABCDEF" }
+  trains = List.filled_by(@trains.size, at => @trains[at].text(at, stations))
+  from_trains(trains.map(train => train[..]))
+}
+
+// It takes time to get from one station to the next, unless the train's own times say that it
+// doesn't.
+fn could_be_at(train: Train, station: StationId, time: Int) -> Bool {
+  seen = sightings(train).sorted_by(each => each.mile)
+  here = seen.filter(each => each.station == station)
+  if here is [arrival, departure] { return arrival.time <= time <= departure.time }
+
+  way = train.hops[0]
+  before = seen.last_where(each => way.meets_before(each.station, station)) else return false
+  after = seen.first_where(each => way.meets_before(station, each.station)) else return false
+  before.time < time < after.time or before.time == time == after.time
+}
+
+test "a train is overtaken at a stop only if the other could be there while it stands" (
+  drawn: Drawn,
+  close: Close,
+) {
+  for timetable in [drawn.timetable(is_uneven: true), close.timetable()] {
+    for at, found in overtakings(timetable) {
+      for Overtaking { place, by } in found {
+        :at(station) = place else continue
+        [arrival, departure] = sightings(timetable.trains[at])
+            .filter(each => each.station == station)
+          else panic("a train is overtaken only on its way")
+        stop = List.filled_by(departure.time - arrival.time + 1, second => arrival.time + second)
+        expect stop.any(time => could_be_at(timetable.trains[by.train], station, time))
+      }
+    }
+  }
+}
+
+// A slow model of where one train overtakes another that runs the same way.
+fn model_places(slow: Train, fast: Train) -> List<Place> {
+  (ours, theirs) = (sightings(slow).sorted_by(each => each.mile), sightings(fast))
+  known = ours.filter(each => each.leads(theirs) or each.trails(theirs))
+  var places = List<Place>()
+  for at in 1..known.size {
+    (lead, trail) = (known[at - 1], known[at])
+    if not (lead.leads(theirs) and trail.trails(theirs)) { continue }
+    span = ours.filter(each => lead.mile <= each.mile <= trail.mile)
+    stops =
+      span.filter(one => span.any(other => other.station == one.station and other.time > one.time))
+    places.push(
+      if stops is [only] { :at(only.station) } else { :between(lead.station, trail.station) }
+    )
+  }
+
+  places
+}
+
+test "an overtaking is put as narrowly as the times allow" (drawn: Drawn, close: Close) {
+  for timetable in [drawn.timetable(is_uneven: true), close.timetable()] {
+    for at, found in overtakings(timetable) {
+      slow = timetable.trains[at]
+      for id: TrainId, fast in timetable.trains {
+        is_same_way = fast.hops[0].is_down() == slow.hops[0].is_down()
+        expect found.filter(each => each.by.train == id).map(each => each.place)
+          == if is_same_way { model_places(slow, fast) } else { [] }
       }
     }
   }
