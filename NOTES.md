@@ -26,6 +26,7 @@
     over when its melody begins.
 12. No playlist is written from a train with over two hours between one of its times and the next,
     and no other train is refused for that.
+13. I'm never told that my train is overtaken at a stop that the two trains' times rule out.
 
 ## Rules that the owner has decided
 - More counts against "first" than SPEC.md asks: a journey with changes, even one that doubles back
@@ -35,6 +36,10 @@
 - A station's name that's typed into a pattern is played as it's written, even if the two languages
   then name different stops.
 - An overtaking is announced at its one likely stop, and needs no passing time.
+- Times are taken as they're written, with or without seconds. If two trains have the same time at
+  different stations, the one that's further along is ahead, whether it's arriving, leaving or
+  passing. A tie says nothing if the overtaking train has that time at this same station too, or on
+  both sides of it.
 - An announcement doesn't wait for a train that ends at its platform, but only for its warning.
 - An unrecorded phrase's length is never guessed. Its sentence is left out of both languages, and if
   it's required, the train isn't announced.

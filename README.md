@@ -213,9 +213,9 @@ src/clashes.stet and src/timetable_sheets.stet.
 - That no connection or train to wait for is missed, by comparison with a slow model of a passenger.
   The proofs would allow a script with none of them.
 - Finding overtakings, and so whether a `passed` or `overtaken` sentence is true. The tests check
-  that each one which the times show is found, and that its place fits both trains' times. They let
-  two equal times come in either order, even at different stations, so a tie can give a wrong place
-  (see REVIEWS.md). Without passing times, the place is only the likely one.
+  that each one which the times show is found, that its place is as narrow as they allow, and that
+  it's at a stop only if the other train could be there. They draw many equal times. Without passing
+  times, the place is only the likely one.
 - The words for an hour and a minute, that `{stations}` is in the order of travel, that the script
   is in the order of the patterns, and the order in which sentences are dropped.
 - Reading `--lead`, `--warn` and `--melody`, and handing each to the code that's proved.

@@ -77,7 +77,7 @@ fn locate(slow: Run, lead: Timing, trail: Timing) -> Place {
 }
 
 // The faster train may have no time where the slower one does, so it's judged by its nearest on
-// either side. Equal times say nothing of the order, since a timetable may be rounded to minutes.
+// either side.
 fn find_overtakings(slow: Run, fast: Run, edit found: List<Overtaking>) {
   var last_lead: Timing? = none
   for ours in slow.timings {
@@ -89,9 +89,13 @@ fn find_overtakings(slow: Run, fast: Run, edit found: List<Overtaking>) {
       fast.timings.get(at - 1) else continue
     }
 
-    if ours.time < before.time {
+    // On a tie, the train that's further along is ahead. But the tie says nothing if the faster
+    // train has that time at this station, or on both sides of it, and then its two are equal.
+    is_ahead = ours.time <= before.time and ours.time < after.time
+    is_behind = ours.time >= after.time and ours.time > before.time
+    if is_ahead {
       last_lead = ours
-    } else if ours.time > after.time and last_lead.take() is some(lead) {
+    } else if is_behind and last_lead.take() is some(lead) {
       place = locate(slow, lead, ours)
       by = fast.hops.first_where(hop => hop.meets_before(place.start(), hop.to.station))
         else panic("a train that gets ahead at a place goes on from there")

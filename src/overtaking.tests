@@ -40,6 +40,16 @@ test "a time that's rounded to the local's arrival or departure still counts" {
     == ["L1 by X1 at C"]
 }
 
+test "on a tie at different stations, the train that's further along is ahead" {
+  expect found_in([waits_twice, "X1: A2 8:03, B 8:08, F2 8:15"]) == ["L1 by X1 at D"]
+  expect found_in([waits_twice, "X1: A2 8:03, E 8:10, F2 8:15"]) == ["L1 by X1 at C"]
+}
+
+test "a tie says nothing if the faster train has that time on both sides" {
+  expect found_in([waits_twice, "X1: A2 8:03, B 8:08, D 8:08, F2 8:15"]) == ["L1 by X1 at C"]
+  expect found_in([waits_twice, "X1: A2 8:03, B 8:10, E 8:10, F2 8:15"]) == ["L1 by X1 at D"]
+}
+
 test "with no passing times, the place is known only if the local waits at just one" {
   expect found_in([waits_twice, "X1: A2 8:03, F2 8:09"]) == ["L1 by X1 at C"]
   expect found_in([waits_twice, "X1: A2 8:09, F2 8:15"]) == ["L1 by X1 at D"]
