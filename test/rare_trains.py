@@ -1,0 +1,73 @@
+#!/usr/bin/env python3
+"""Checks that a busy line takes no longer to work out when some of its stations are rarely served.
+
+Each day is timed against the same day with its rare trains running hourly.
+"""
+import os, resource, shutil, subprocess
+
+SAMPLE = os.path.join(os.path.dirname(__file__), "../sample")
+HOURLY = range(5, 24)
+
+
+def clock(seconds):
+    return f"{seconds // 3600}:{seconds // 60 % 60:02}:{seconds % 60:02}"
+
+
+def write_day(folder, trains):
+    """A train is its stops, its platform and its start. It takes two minutes for each station."""
+    shutil.rmtree(folder, ignore_errors=True)
+    shutil.copytree(SAMPLE, folder)
+    rows = ["train,type,station,platform,arrive,depart"]
+    for name, (stops, platform, start) in enumerate(trains):
+        for stop in stops:
+            time = start + 120 * abs(stop - stops[0])
+            rows.append(f"{name},local,s{stop},{platform},{clock(time)},{clock(time + 30)}")
+    stations = range(1 + max(max(stops) for stops, _, _ in trains))
+    for sheet, lines in {
+        "timetable": rows,
+        "transfers": ["station,from,to,seconds", ",,,60"],
+        "stations": ["station,ja,en,platforms"] + [f"s{n},駅{n},S{n},1 2 3 4" for n in stations],
+    }.items():
+        with open(f"{folder}/{sheet}.csv", "w", encoding="utf-8") as file:
+            file.write("\n".join(lines))
+
+
+def seconds_for(command, folder):
+    """Returns the processor time, which other scripts that run beside this one barely change."""
+    shutil.rmtree("out", ignore_errors=True)
+    operands, exit_code = {"write": ([folder, "out"], 1), "show": ([folder], 0)}[command]
+    before = resource.getrusage(resource.RUSAGE_CHILDREN)
+    run = subprocess.run([os.environ["PROGRAM"], command] + operands, stdout=subprocess.DEVNULL)
+    after = resource.getrusage(resource.RUSAGE_CHILDREN)
+    assert run.returncode == exit_code, run  # The stations' names aren't recorded.
+    return after.ru_utime + after.ru_stime - before.ru_utime - before.ru_stime
+
+
+def compare(name, trains_at, schedules, commands):
+    """`trains_at` gives the day's trains, from the hours at which the rare ones run."""
+    write_day("hourly", trains_at(HOURLY))
+    for command in commands:
+        usual = seconds_for(command, "hourly")
+        for hours in schedules:
+            write_day("rare", trains_at(hours))
+            taken = seconds_for(command, "rare")
+            if taken > 2 * usual:  # The machine may have slowed down, so time both once more.
+                usual, taken = seconds_for(command, "hourly"), seconds_for(command, "rare")
+            report = f"{name} at {hours}: {command} took {taken:.1f} s, and {usual:.1f} s if hourly"
+            assert taken <= 2 * usual, report
+            print(report)
+
+
+def shuttle_day(hours, town=40, country=20):
+    """Most trains turn back five stations early, and a shuttle serves the stations beyond."""
+    trains = []
+    for n, start in enumerate(range(5 * 3600, 23 * 3600, 120)):
+        end = town - 5 if n % 4 else town
+        trains += [(range(end), 1, start), (range(end)[::-1], 2, start + 120 * (town - end))]
+    beyond = range(town - 1, town + country)
+    for hour in hours:
+        trains += [(beyond, 3, hour * 3600), (beyond[::-1], 3, hour * 3600 + 120 * country + 300)]
+    return trains
+
+
+compare("a shuttle", shuttle_day, [[7, 19], [19]], ["write", "show"])
