@@ -3,7 +3,7 @@
 
 Each day is timed against the same day with its rare trains running hourly.
 """
-import os, resource, shutil, subprocess
+import functools, os, random, resource, shutil, subprocess
 
 SAMPLE = os.path.join(os.path.dirname(__file__), "../sample")
 HOURLY = range(5, 24)
@@ -70,4 +70,31 @@ def shuttle_day(hours, town=40, country=20):
     return trains
 
 
+def drawn_day(seed, hours, stations=48):
+    """The busy trains miss some stations, at either end or on the way, which only rare ones serve.
+
+    Those may be shuttles, or run the whole line.
+    """
+    rng = random.Random(seed)
+    first = rng.choice([0, 8, 16])
+    end = first + stations - 16
+    missed = rng.sample(range(first + 1, end - 1), rng.choice([0, 6]))
+    busy = [n for n in range(first, end) if n not in missed]
+    split = rng.choice([first + 1, stations // 2, stations - 1])
+    routes = rng.choice([[range(stations)], [range(split + 1), range(split - 1, stations)]])
+    trains = []
+    for n, start in enumerate(range(5 * 3600, 23 * 3600, 120)):
+        stops = busy[3:-3] if n % 4 else busy
+        trains += [(stops, 1, start + 120 * (stops[0] - first)),
+                   (stops[::-1], 2, start + 120 * (end - stops[-1]))]
+    for hour in hours:
+        for n, route in enumerate(routes):
+            start = hour * 3600 + 300 * n
+            trains += [(route, 3, start + 120 * route[0]),
+                       (route[::-1], 4, start + 120 * (stations - route[-1]))]
+    return trains
+
+
 compare("a shuttle", shuttle_day, [[7, 19], [19]], ["write", "show"])
+for seed in range(6):
+    compare(f"drawn day {seed}", functools.partial(drawn_day, seed), [[6, 22]], ["write"])
