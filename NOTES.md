@@ -52,7 +52,8 @@
 - A change or a later train is recommended only if it's a quickest way to that station, and the
   other train stops there itself. A station whose quickest way needs two more trains gets no advice.
 - A change is preferred to waiting for the same arrival, and is made at the last stop that works.
-  Nobody is told to double back.
+  Nobody is told to double back. Of trains that arrive together, the one that's named is the first
+  to leave that can be caught, and then the first in timetable.csv.
 - A train to wait for leaves at least the transfer time after the one being announced, and isn't
   named while a quicker train is still in the station.
 - Having exactly the transfer time is enough. A change on one platform needs its time too.

@@ -83,6 +83,15 @@ test "a train that ends early connects at its last stop" {
   expect tips_for(trains, "L1") == ["D by L3 at C"]
 }
 
+test "of trains that arrive together, the first that can be caught is named" {
+  ends_early = "L1: A1 8:00, B1 8:02"
+  (early, late) = ("X3: B2 8:03, C2 8:09", "X5: B1 8:05, C1 8:09")
+  expect tips_for([ends_early, early, late], "L1") == ["C by X3 at B"]
+  expect tips_for([ends_early, late, early], "L1") == ["C by X3 at B"]
+  expect tips_for([ends_early, early, late], "L1", ",,,61") == ["C by X5 at B"]
+  expect tips_for([ends_early, "X7: B1 8:03, C1 8:09", early], "L1") == ["C by X7 at B"]
+}
+
 test "nobody is told to double back" {
   expect tips_for(["X1: A2 8:01, F1 8:06", "L2: F2 8:07, E2 8:09"], "X1") == []
 }
@@ -124,8 +133,10 @@ test "the advice is what a passenger who tries everything would give" (drawn: Dr
       needs_tip =
         is_before.has(start.from.station) and not first.any(hop => hop.to.station == station)
       match given.first_where(tip => tip.station == station)?.way {
-        some(:change(connection)) => expect needs_tip and changes.has(connection)
-        some(:wait_for(other)) => expect needs_tip and changes.is_empty() and waits.has(other)
+        some(:change(connection)) => expect needs_tip
+          and changes.min_by(each => (-each.off.arrive, each.on.depart)) == connection
+        some(:wait_for(other)) =>
+          expect needs_tip and changes.is_empty() and waits.min_by(each => each.depart) == other
         none => expect not needs_tip or (changes.is_empty() and waits.is_empty())
       }
     }
