@@ -238,6 +238,8 @@ src/clashes.stet and src/timetable_sheets.stet.
   recordings. Another checks the playlists against the timetable for 60 stations and 1,140 trains,
   which the program writes in about 3 seconds. Its search for quicker journeys covers only a sample
   of the departures.
+- That a busy day with some rarely served stations takes at most twice as long as it would if they
+  had a train every hour.
 - That the output folder appears whole or not at all, even after a crash.
 
 ## What's checked at run time

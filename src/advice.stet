@@ -66,20 +66,21 @@ fn Choices.new(network: Network, departure: Hop) -> Choices {
   }
 }
 
-// Prefers the change that leaves the passenger seated the longest, and never doubles back.
-fn Choices.find_way(self, network: Network, to: StationId, deadline: Arrival) -> Way? {
+// Prefers the change that leaves the passenger seated the longest, and never doubles back. No train
+// that they could take gets there before `soonest`, so only those that arrive just then are tried.
+fn Choices.find_way(self, network: Network, to: StationId, soonest: Arrival) -> Way? {
   // Once a stop is too late for a change, so is every stop after it.
   in_time = @alighting.partition_point(
     ((off, passenger)) => @departure.meets_before(off.to.station, to)
-      and network.might_reach(passenger, to, deadline)
+      and network.might_reach(passenger, to, soonest)
   )
   for (off, passenger) in reverse @alighting[..in_time] {
-    if network.direct_train(passenger, to, deadline) is some(on) {
+    if network.direct_train(passenger, to, soonest) is some(on) {
       return :change(Connection { off, on })
     }
   }
 
-  :wait_for(try network.direct_train(@waiting, to, deadline))
+  :wait_for(try network.direct_train(@waiting, to, soonest))
 }
 
 // Returns the quickest way to each station ahead that this train reaches late or not at all. A

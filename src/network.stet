@@ -7,7 +7,7 @@ part proofs/network
 import ./clock { Time, day_end }
 import ./journeys { can_catch, can_follow, has_time, is_journey, is_unbeaten, runs, stops_by }
 import ./line { Platform, StationId }
-import ./timetable { Hop, Timetable }
+import ./timetable { Hop, Timetable, TrainId }
 
 // A time of arrival, which is `day_end` if there's no way to get there today.
 pub type Arrival = Int where 0 <= it <= day_end
@@ -127,6 +127,7 @@ pub type Network {
   pub readonly timetable: Timetable,
   schedule: Schedule,
   by_destination: List<Arrivals>,
+  arriving: Map<(StationId, Arrival), List<TrainId>>,  // the trains that stop there just then
 }
   claim has_every_hop(@timetable, @schedule.hops)
   claim every hop in @schedule.hops { runs(@timetable, hop) }
@@ -142,7 +143,14 @@ pub fn Network.new(take timetable: Timetable) -> Network {
     timetable.line.stations.size,
     station => arrivals_at(timetable, schedule, StationId(station)),
   )
-  Network { timetable, schedule, by_destination }
+  var arriving = Map<(StationId, Arrival), List<TrainId>>()
+  for train in timetable.trains {
+    for hop in train.hops {
+      arriving.get_or_insert((hop.to.station, hop.arrive), []).push(hop.train)
+    }
+  }
+
+  Network { timetable, schedule, by_destination, arriving }
 }
 
 // Returns the soonest arrival at each station of the line, by its id, for someone who is at `from`
@@ -204,27 +212,28 @@ pub fn Network.might_reach(self, passenger: Passenger, to: StationId, deadline: 
   @by_destination[Int(to)].waiting[passenger.next_departure] <= deadline
 }
 
-// Returns the first departure that the passenger can catch, and that itself reaches `to` by the
-// deadline.
-pub fn Network.direct_train(self, passenger: Passenger, to: StationId, deadline: Arrival) -> Hop? {
+// Returns the first departure that the passenger can catch, and that itself reaches `to` at this
+// time. It starts from the few trains that arrive then, since a station that's rarely served may
+// leave hours of other departures to wait through.
+pub fn Network.direct_train(self, passenger: Passenger, to: StationId, arrival: Arrival) -> Hop? {
   claim if result is some(departure) {
     runs(@timetable, departure)
       and has_time(@timetable, passenger.platform, passenger.time, departure)
-      and stops_by(@timetable, departure, to, deadline)
+      and stops_by(@timetable, departure, to, arrival)
   }
 
-  waiting = @by_destination[Int(to)].waiting
-  var at = passenger.next_departure
-  while at < @schedule.hops.size and waiting[at] <= deadline {
-    departure = @schedule.hops[at]
+  var first: Hop? = none
+  for train in try @arriving.get((to, arrival)) {
+    departure = @timetable.trains[train].hops.first_where(
+      hop => hop.from.station == passenger.platform.station
+    ) else continue
+    if first is some(sooner) and sooner.depart <= departure.depart { continue }
     if can_catch(@timetable, passenger.platform, passenger.time, departure)
         and @timetable.onward(departure)
-          .any(hop => hop.to.station == to and hop.arrive <= deadline) {
-      return departure
+          .any(hop => hop.to.station == to and hop.arrive == arrival) {
+      first = departure
     }
-
-    at = @schedule.next_here[at]
   }
 
-  none
+  first
 }
