@@ -1,10 +1,7 @@
 # Notes
 
 ## Open questions
-- Is it right that a train gets no melody if that would overlap a warning's hold? The melody's
-  ticket doesn't mention warnings. A melody can't be moved or cut short, and rule 9 keeps the hold
-  clear, so for now the warning is played and the melody isn't. It takes a stop that's shorter than
-  the melody, or a train that starts just after another has ended or passed there.
+None.
 
 ## Rules that must always hold
 1. If I'm told that a train is first to my station, nothing that leaves later gets me there sooner.
@@ -33,13 +30,20 @@
   or starts on this same train, and a train that leaves earlier but is still in the station once the
   announcement has begun. A tie in arrival doesn't count, nor does a train that leaves just as the
   announcement begins.
-- A station's name that's typed into a pattern is played as it's written, even if the two languages
-  then name different stops.
+- A pattern's own words are played as they're written, even if they call a train first, or name
+  different stops in the two languages.
 - An overtaking is announced at its one likely stop, and needs no passing time.
 - Times are taken as they're written, with or without seconds. If two trains have the same time at
   different stations, the one that's further along is ahead, whether it's arriving, leaving or
   passing. A tie says nothing if the overtaking train has that time at this same station too, or on
   both sides of it.
+- A train that starts at a station overtakes nothing there.
+- A `connection` pattern needn't give `{other_time}`.
+- The warning wins: a train whose melody would overlap a hold gets none, and only the count shows
+  it.
+- A melody may begin before its train arrives, or while another pulls in.
+- A train that's turning back doesn't keep its platform.
+- A sheet that may have been cut short isn't questioned.
 - An announcement doesn't wait for a train that ends at its platform, but only for its warning.
 - An unrecorded phrase's length is never guessed. Its sentence is left out of both languages, and if
   it's required, the train isn't announced.
@@ -92,5 +96,3 @@
   one reason, and a missing recording comes before a lack of time.
 - A melody may begin just as a hold ends. If a hold costs a train its melody, its announcement is
   just as it would be without `--melody`.
-- A melody doesn't wait for its train, so at a stop that's shorter than the melody, it begins before
-  the train gets there.

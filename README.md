@@ -21,6 +21,8 @@ dropped. `write` makes a folder, which has to be new or empty:
 | to-record.csv | the phrases with no recording, each language's most needed first. Fill in their seconds, and add the rows to phrases.csv |
 | left-out.csv | each sentence that isn't played, and why |
 
+An empty folder is replaced by the new one, and so loses its permissions.
+
 An announcement begins 90 seconds before its train leaves (`--lead`), but not before the platform's
 previous train has left. It's played in Japanese and then in English, with half a second after each
 sentence. If it wouldn't end by the departure, optional sentences are dropped from both languages.
@@ -30,7 +32,8 @@ isn't recorded (the folder is still written), 2 for a mistake in the input, and 
 couldn't be written.
 
 ## The sheets
-They're CSV files in UTF-8, in one folder. Columns of your own are ignored.
+They're CSV files in UTF-8, in one folder. A sheet can't be a link to a file outside that folder.
+Columns of your own are ignored.
 
 | File | Columns | Notes |
 |-|-|-|
@@ -76,6 +79,12 @@ to use `{stations}`, and a `first_as_far_as` one `{at}`.
 | overtaken | for each train that stops, and leaves ahead of it | those three, `{other_time}`, `{other_platform}` |
 | connection | for each change that's the quickest way somewhere | `{stations}`, `{at}` and the four `{other_…}` |
 | wait_for | for each later train that's the quickest way somewhere | `{stations}` and the four `{other_…}` |
+
+It's wise to put `{other_time}` in a `connection` pattern, though it isn't required. Without it,
+passengers may take the words to mean an earlier train at that platform, which they've no time to
+catch.
+
+A train that starts at a station overtakes nothing there.
 
 ## Warnings
 Three more topics warn a platform of a train that's coming in. A train gets no warning where it
