@@ -211,8 +211,7 @@ first under another topic, it's played as it's written.
   the check for that refuses no other timetable. A train counts only for an instant where it starts
   or ends, so the time that it stands there to turn back isn't checked.
 - **No long gaps.** No playlist is made from a train that has more than two hours between one of its
-  times and the next. The check of a train's times refuses no train that keeps to that limit, goes
-  one way and never goes back in time.
+  times and the next. The check for that refuses no other train, unless its rows are out of order.
 
 The claims from "What's played" to "Melodies" are in src/playlist.stet. The rest are in
 src/warnings.stet, src/playlist_warnings.stet, src/inputs.stet, src/outputs.stet, src/main.stet,
