@@ -44,6 +44,8 @@ pub spec fn is_sound(timetable: Timetable, briefing: Briefing) -> Bool {
 pub data Planner { network: Network, overtakings: List<List<Overtaking>>, lead: Lead }
 
 pub fn Planner.new(take timetable: Timetable, lead: Lead) -> Planner {
+  claim identical(result.network.timetable, old timetable)
+
   overtakings = overtaking.overtakings(timetable)
   Planner { network: Network(timetable), overtakings, lead }
 }

@@ -138,6 +138,8 @@ pub type Network {
   }
 
 pub fn Network.new(take timetable: Timetable) -> Network {
+  claim identical(result.timetable, old timetable)
+
   schedule = Schedule(timetable)
   by_destination = List.filled_by(
     timetable.line.stations.size,
