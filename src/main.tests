@@ -1,27 +1,20 @@
-// These tests run the real main on a simulated machine, with the sample line in the folder `in`.
-import csv
-import server/scenarios {
-  CommandResult, check_all_or_nothing, check_concurrent, read_file, run_command, start_command,
-  write_file,
-}
+// These tests, and those in scenarios/, run the real main on a simulated machine.
+import server/scenarios { CommandResult, read_file, run_command, start_command, write_file }
 import ./clock
 import ./fixtures { Few }
+import ./scenarios/results { refusal, rows_of }
+import ./scenarios/sheets { Sheets, sample }
 
-const sample = embed "../sample/"
-
-fn with_sample(scene: fn()) {
+// Runs a scene with just these sheets, in the folder `in`.
+pub fn with_sheets(sheets: Sheets, scene: fn()) {
   scenarios.run(main, autostart: false, () => {
-    for (name, bytes) in sample { write_file("in/{name}", bytes) }
+    for (name, text) in sheets.files() { write_file("in/{name}", text) }
     scene()
   })
 }
 
-fn refusal(message: Str) -> CommandResult {
-  CommandResult { exit_code: 2, stderr: "announce: {message}\n" }
-}
-
 test "show gives the stops, first arrivals, overtakings, tips and script" with scenarios {
-  with_sample(() => {
+  with_sheets(sample, () => {
     expect run_command("show in --station unabara --train 101") == CommandResult {
       stdout: """
         Unabara 08:00:00, platform 1: Local 101 for Yunosawa
@@ -51,7 +44,7 @@ test "show gives the stops, first arrivals, overtakings, tips and script" with s
 }
 
 test "show names a train to wait for, and an overtaking that has no one place" with scenarios {
-  with_sample(() => {
+  with_sheets(sample, () => {
     write_file(
       "in/timetable.csv",
       """
@@ -75,7 +68,7 @@ test "show names a train to wait for, and an overtaking that has no one place" w
 }
 
 test "the train that an announcement waits for doesn't count against it" with scenarios {
-  with_sample(() => {
+  with_sheets(sample, () => {
     write_file(
       "in/timetable.csv",
       """
@@ -96,178 +89,8 @@ test "the train that an announcement waits for doesn't count against it" with sc
   })
 }
 
-fn rows_of(path: Str) -> List<Text> {
-  (read_file(path) else panic("{path} wasn't written")).lines().map(line => copy line)
-}
-
-fn summary(announced: Int, dropped: Int, unrecorded: Int) -> Text {
-  "Departures announced: {announced} of 21\nOptional sentences dropped for time: {dropped}\n"
-    + "Phrases still to be recorded: {unrecorded}\n"
-}
-
-test "write makes a playlist for every platform" with scenarios {
-  with_sample(() => {
-    expect run_command("write in out") == CommandResult { stdout: summary(21, 0, 0) }
-    expect rows_of("out/playlists/unabara/1.csv")[..3] == [
-      "start,end,train,language,phrase",
-      "07:58:30.000,07:58:30.370,101,ja,1",
-      "07:58:30.370,07:58:31.810,101,ja,番線の電車は",
-    ]
-    expect rows_of("out/playlists/yunosawa/1.csv") == ["start,end,train,language,phrase"]
-    expect rows_of("out/to-record.csv").size == 1 and rows_of("out/left-out.csv").size == 1
-  })
-}
-
-test "sentences that are dropped for time are listed" with scenarios {
-  with_sample(() => {
-    expect run_command("write in out --lead 45") == CommandResult { stdout: summary(21, 10, 0) }
-    expect rows_of("out/left-out.csv").size == 11
-    expect rows_of("out/left-out.csv")[2]
-      == "unabara,1,08:00:00,101,yes,no time,"
-        + "黄色い線の内側でお待ちください。,Please wait behind the yellow line."
-  })
-}
-
-test "a train that there's no time to announce needs attention" with scenarios {
-  with_sample(() => {
-    expect run_command("write in out --lead 5")
-      == CommandResult { exit_code: 1, stdout: summary(0, 0, 0) }
-    expect rows_of("out/left-out.csv")[1].starts_with("unabara,1,08:00:00,101,no,no time,")
-  })
-}
-
-test "recording what to-record.csv lists completes the playlists" with scenarios {
-  with_sample(() => {
-    write_file("in/phrases.csv", "language,phrase,seconds\n")
-    expect run_command("write in first")
-      == CommandResult { exit_code: 1, stdout: summary(0, 0, 99) }
-    expect rows_of("first/to-record.csv")[1] == "ja,8時,"
-
-    record_all("first")
-    expect run_command("write in second") == CommandResult { stdout: summary(21, 0, 0) }
-  })
-}
-
-// Does as README.md says: fills in the seconds, and adds the rows to phrases.csv.
-fn record_all(out: Str) {
-  var recorded = csv.Writer.for_programs(',')
-  for row in cells_of("{out}/to-record.csv") { recorded.write_row(row[..2] + ["0.1"] + row[3..]) }
-
-  known = read_file("in/phrases.csv") else panic("the sample has phrases")
-  write_file("in/phrases.csv", "{known}\n{recorded.take_text()}")
-}
-
-test "a row of to-record.csv can be added to phrases.csv" with scenarios {
-  with_sample(() => {
-    write_file(
-      "in/phrases.csv",
-      rows_of("in/phrases.csv").filter(row => not row.contains("Wakaba")).join("\n"),
-    )
-    expect run_command("write in first").stdout == summary(21, 0, 1)
-    record_all("first")
-    expect run_command("write in second") == CommandResult { stdout: summary(21, 0, 0) }
-  })
-}
-
-// Returns the cells of the rows below the header.
-fn cells_of(path: Str) -> List<List<Text>> {
-  copy csv.rows(read_file(path) else panic("{path} wasn't written"), ',')[1..]
-}
-
-type PhraseRow = Int where 0 <= it < 99
-type PhraseRows = List<PhraseRow> where it.size <= 3
-type ShortLead = Int where 1 <= it <= 60
-
-test "the files account for every train, sentence and phrase" (lost: PhraseRows, lead: ShortLead)
-    with scenarios {
-  with_sample(() => {
-    phrases = cells_of("in/phrases.csv").map(row => (row[0], row[1]))
-    unrecorded = Set.of(lost.map(at => phrases[at]))
-    var sheet = rows_of("in/phrases.csv")
-    for at in lost { sheet[at + 1] = ",," }
-    write_file("in/phrases.csv", sheet.join("\n"))
-    exit_code = run_command("write in out --lead {lead}").exit_code
-
-    // A pause comes before each English sentence, so the gaps count the ones that are played.
-    var announced = Set<(Text, Text)>(), sentences_played = 0
-    for station in cells_of("in/stations.csv") {
-      for platform in station[3].words() {
-        cues = cells_of("out/playlists/{station[0]}/{platform}.csv")
-        for at, cue in cues {
-          expect phrases.has((cue[3], cue[4])) and not unrecorded.has((cue[3], cue[4]))
-          announced.add((station[0], cue[2]))
-          if cue[3] == "en" and cue[0] != cues[at - 1][1] { sentences_played += 1 }
-        }
-      }
-    }
-
-    left_out = cells_of("out/left-out.csv")
-    silent = Set.of(left_out.filter(row => row[4] == "no").map(row => (row[0], row[3])))
-    expect announced.size + silent.size == 21 and not announced.has_any(silent)
-    expect sentences_played + left_out.size
-      == run_command("show in --lead {lead}").stdout.count("\n  en: ")
-
-    // These are the sample's two required patterns.
-    expect left_out
-      .filter(row => row[6].contains("番線の電車は") or row[6].contains("停車駅は"))
-      .all(row => row[4] == "no")
-    expect Set.of(cells_of("out/to-record.csv").map(row => (row[0], row[1]))) == unrecorded
-    expect exit_code == if silent.is_empty() and unrecorded.is_empty() { 0 } else { 1 }
-  })
-}
-
-test "whatever is listed, recording it is enough" (lost: PhraseRows, words: Text) with scenarios {
-  with_sample(() => {
-    var sheet = rows_of("in/phrases.csv")
-    for at in lost { sheet[at + 1] = ",," }
-    write_file("in/phrases.csv", sheet.join("\n"))
-
-    // A brace outside a slot is refused.
-    var wording = copy words
-    for brace in "\{}\u{ff5b}\u{ff5d}".chars { wording = wording.replace("{brace}", "") }
-    wording = "\{here}{wording}\{platform}"
-    var patterns = csv.Writer.for_programs(',')
-    for row in csv.rows(read_file("in/patterns.csv") else panic("the sample has patterns"), ',') {
-      patterns.write_row(row)
-    }
-
-    patterns.write_row(["departure", "required", wording, wording])
-    write_file("in/patterns.csv", patterns.take_text())
-
-    _ = run_command("write in first")
-    record_all("first")
-    expect run_command("write in second") == CommandResult { stdout: summary(21, 0, 0) }
-  })
-}
-
-test "write never replaces a folder's files" with scenarios {
-  with_sample(() => {
-    expect run_command("write in in") == CommandResult {
-      exit_code: 3,
-      stderr: "announce: couldn't make the new folder in: it already exists\n",
-    }
-  })
-}
-
-test "whatever fails, the folder is whole or isn't there" with scenarios {
-  with_sample(() => {
-    // Each file adds faults to try, so the line is cut down to two stations.
-    write_file("in/stations.csv", "station,ja,en,platforms\na,海原,Unabara,1 2\nb,中川,Nakagawa,1")
-    write_file("in/transfers.csv", "station,from,to,seconds\n,,,60")
-    write_file(
-      "in/timetable.csv",
-      "train,type,station,platform,arrive,depart\n1,local,a,1,,8:00\n1,,b,1,8:02,",
-    )
-    check_all_or_nothing("write in out")
-  })
-}
-
-test "of two runs at once, just one makes the folder" with scenarios {
-  with_sample(() => check_concurrent("write in out", "write in out --lead 45", busy: ["busy"]))
-}
-
 test "input that can't be used is refused" with scenarios {
-  with_sample(() => {
+  with_sheets(sample, () => {
     expect run_command("show in --station x") == refusal("there's no station 'x' in stations.csv")
     expect run_command("show in --train x") == refusal("there's no train 'x' in timetable.csv")
     expect run_command("show x") == refusal("\"x/stations.csv\": no such file or folder")
@@ -283,7 +106,7 @@ test "input that can't be used is refused" with scenarios {
 }
 
 test "a reader that goes away ends the tool with 141" with scenarios {
-  with_sample(() => {
+  with_sheets(sample, () => {
     process = start_command("show in")
     process.close_output()
     expect process.wait_for_exit(1m) == 141
@@ -295,7 +118,7 @@ fn clash(trains: Str, place: Str, time: Str) -> CommandResult {
 }
 
 test "a platform that's mistyped as another train's is refused" with scenarios {
-  with_sample(() => {
+  with_sheets(sample, () => {
     rows = rows_of("in/timetable.csv").join("\n")
     write_file("in/timetable.csv", rows.replace("201,,nakagawa,2", "201,,nakagawa,1"))
     expect run_command(each("write in out", "show in", "show in --station wakaba --train 102"))
@@ -362,7 +185,7 @@ test "trains clash across midnight, however their times are written" with scenar
 }
 
 test "a clash names the stop's own line, after a pass and a blank row" with scenarios {
-  with_sample(() => {
+  with_sheets(sample, () => {
     write_file(
       "in/timetable.csv",
       """
