@@ -1,7 +1,5 @@
 // These tests, and those in scenarios/, run the real main on a simulated machine.
 import server/scenarios { CommandResult, read_file, run_command, start_command, write_file }
-import ./clock
-import ./fixtures { Few }
 import ./scenarios/results { refusal, rows_of }
 import ./scenarios/sheets { Sheets, sample }
 
@@ -113,20 +111,6 @@ test "a reader that goes away ends the tool with 141" with scenarios {
   })
 }
 
-fn clash(trains: Str, place: Str, time: Str) -> CommandResult {
-  refusal("timetable.csv: trains {trains} are both at {place} at {time}")
-}
-
-test "a platform that's mistyped as another train's is refused" with scenarios {
-  with_sheets(sample, () => {
-    rows = rows_of("in/timetable.csv").join("\n")
-    write_file("in/timetable.csv", rows.replace("201,,nakagawa,2", "201,,nakagawa,1"))
-    expect run_command(each("write in out", "show in", "show in --station wakaba --train 102"))
-      == clash("101 (line 5) and 201 (line 11)", "platform 1 of nakagawa", "08:08:30")
-    expect read_file("out/left-out.csv") is none
-  })
-}
-
 // Writes a required departure pattern, and then these.
 fn write_patterns(others: [Str]) {
   pattern = `departure,required,{platform}番線、{destination}行きです。,Platform {platform} for {destination}.`
@@ -146,199 +130,6 @@ fn write_short_line(rows: [Text]) {
   en = "1 2 Platform for Aoba Bessho Chuo".words().map(phrase => "en,{phrase},1\n")
   write_file("in/phrases.csv", "language,phrase,seconds\n{(ja + en).join("")}")
   write_file("in/timetable.csv", "train,type,station,platform,arrive,depart\n{rows.join("\n")}")
-}
-
-fn run_short_line(command: Str, rows: [Text]) -> CommandResult {
-  write_short_line(rows)
-  run_command(command)
-}
-
-// Runs a command on that line with a local that stands at Bessho, and another train's rows.
-fn run_beside_local(command: Str, other: [Text]) -> CommandResult {
-  local: List<Text> = ["101,local,aoba,1,,8:00", "101,,bessho,1,8:03,8:07", "101,,chuo,1,8:11,"]
-  run_short_line(command, local + other)
-}
-
-test "a train can't call, come the other way or end where another is standing" with scenarios {
-  scenarios.run(main, autostart: false, () => {
-    expect run_beside_local("write in out", [
-      "201,express,aoba,2,,8:02", "201,,bessho,1,8:04:30,8:05:30", "201,,chuo,2,8:08,",
-    ]) == clash("101 (line 3) and 201 (line 6)", "platform 1 of bessho", "08:04:30")
-    expect run_beside_local("show in", [
-      "102,local,chuo,2,,8:03", "102,,bessho,1,8:06:59,8:08", "102,,aoba,2,8:11,",
-    ]) == clash("101 (line 3) and 102 (line 6)", "platform 1 of bessho", "08:06:59")
-    expect run_beside_local("write in out", ["103,local,aoba,2,,8:02", "103,,bessho,1,8:05,"])
-      == clash("101 (line 3) and 103 (line 6)", "platform 1 of bessho", "08:05:00")
-  })
-}
-
-test "trains clash across midnight, however their times are written" with scenarios {
-  scenarios.run(main, autostart: false, () => {
-    expect run_short_line("show in --station aoba", [
-      "191,local,aoba,1,,23:56",
-      "191,,bessho,2,23:59,0:02",
-      "191,,chuo,1,0:05,",
-      "193,local,bessho,2,,24:00:30",
-      "193,,chuo,2,24:03,",
-    ]) == clash("191 (line 3) and 193 (line 5)", "platform 2 of bessho", "24:00:30")
-  })
-}
-
-test "a clash names the stop's own line, after a pass and a blank row" with scenarios {
-  with_sheets(sample, () => {
-    write_file(
-      "in/timetable.csv",
-      """
-        train,type,station,platform,arrive,depart
-        1,express,unabara,2,,8:02
-        1,,sakuradai,pass,,8:03
-
-        1,,wakaba,1,8:05,
-        2,local,unabara,1,,8:00
-        2,,wakaba,1,8:04,8:06
-        2,,nakagawa,1,8:08,
-        """,
-    )
-    expect run_command("show in")
-      == clash("2 (line 7) and 1 (line 5)", "platform 1 of wakaba", "08:05:00")
-  })
-}
-
-test "a train may arrive just as another leaves" with scenarios {
-  scenarios.run(main, autostart: false, () => {
-    expect run_beside_local("show in --station bessho", [
-      "102,local,chuo,2,,8:03", "102,,bessho,1,8:07,8:08", "102,,aoba,2,8:11,",
-    ])
-      == CommandResult {
-        stdout: """
-          Bessho 08:07:00, platform 1: Local 101 for Chuo
-            stops: Chuo
-            first to: Chuo
-            ja: 1番線、中央行きです。
-            en: Platform 1 for Chuo.
-          Bessho 08:08:00, platform 1: Local 102 for Aoba
-            stops: Aoba
-            first to: Aoba
-            ja: 1番線、青葉行きです。
-            en: Platform 1 for Aoba.
-
-          """,
-      }
-  })
-}
-
-test "a train may turn back under a new number" with scenarios {
-  scenarios.run(main, autostart: false, () => {
-    expect run_short_line("write in out", [
-      "101,local,aoba,1,7:55,8:00",
-      "101,,bessho,1,8:03,8:09",
-      "102,local,bessho,1,8:03,8:09",
-      "102,,aoba,1,8:12,",
-    ])
-      == CommandResult {
-        stdout: "Departures announced: 2 of 2\nOptional sentences dropped for time: 0\n"
-          + "Phrases still to be recorded: 0\n",
-      }
-  })
-}
-
-test "a train may pass one that's standing" with scenarios {
-  scenarios.run(main, autostart: false, () => {
-    expect run_beside_local("show in --train 101", [
-      "201,express,aoba,1,,8:03:30", "201,,bessho,pass,,8:05", "201,,chuo,1,8:06:30,",
-    ])
-      == CommandResult {
-        stdout: """
-          Aoba 08:00:00, platform 1: Local 101 for Chuo
-            stops: Bessho, Chuo
-            first to: Bessho
-            overtaken at Bessho by Express 201
-            for Chuo: wait for Express 201 (08:03:30, platform 1)
-            ja: 1番線、中央行きです。
-            en: Platform 1 for Chuo.
-          Bessho 08:07:00, platform 1: Local 101 for Chuo
-            stops: Chuo
-            first to: Chuo
-            ja: 1番線、中央行きです。
-            en: Platform 1 for Chuo.
-
-          """,
-      }
-  })
-}
-
-test "a train can't run through beside a platform where another is standing" with scenarios {
-  scenarios.run(main, autostart: false, () => {
-    expect run_beside_local(each("write in out", "show in"), [
-      "201,express,aoba,2,,8:02",
-      "201,,bessho,pass 1,,8:04:30",
-      "201,,chuo,2,8:07,",
-    ]) == clash("101 (line 3) and 201 (line 6)", "platform 1 of bessho", "08:04:30")
-  })
-}
-
-data DrawnRow { is_second_platform: Bool, passes: Few, wait: Few, run: Few }
-data DrawnRun { is_up: Bool, trim: Few, start: Few, rows: [DrawnRow; 3] }
-
-// A row of the timetable as a person would read it. A plain `pass` is at no platform.
-data Visit { train: Int, line: Int, place: Text?, from: Int, until: Int }
-
-// Returns a timetable with its trains' rows mixed together, and what each row means. It begins just
-// before midnight, and its times are a few seconds apart, so that they often touch.
-fn draw_rows(runs: [DrawnRun]) -> (List<Text>, List<Visit>) {
-  var rows = List<Text>(), visits = List<Visit>()
-  var times = runs.map(run => 24 * 3600 - 4 + run.start * 2)
-  for step in 0..3 {
-    for train, run in runs {
-      (first, last) = (if run.trim == 1 { 1 } else { 0 }, if run.trim == 2 { 1 } else { 2 })
-      if step < first or step > last { continue }
-      row = run.rows[step]
-      station = ["aoba", "bessho", "chuo"][if run.is_up { 2 - step } else { step }]
-      is_pass = row.passes >= 2 and first < step < last
-      is_plain_pass = is_pass and row.passes == 3
-      platform = if row.is_second_platform { "2" } else { "1" }
-      cell = if is_plain_pass { "pass" } else if is_pass { "pass {platform}" } else { platform }
-      arrive = times[train]
-      depart = if is_pass { arrive } else { arrive + row.wait * 2 }
-      times[train] = depart + 1 + row.run
-      rows.push("{train},local,{station},{cell},{clock.format(arrive)},{clock.format(depart)}")
-      visits.push(Visit {
-        train,
-        line: rows.size + 1,
-        place: if is_plain_pass { none } else { "platform {platform} of {station}" },
-        from: if step == first { depart } else { arrive },
-        until: if step == last { arrive } else { depart },
-      })
-    }
-  }
-
-  (rows, visits)
-}
-
-test "a timetable is refused just if two trains share a platform, and the message names two that do" (
-  runs: [DrawnRun; 4],
-) with scenarios {
-  (rows, visits) = draw_rows(runs)
-  var refusals = List<CommandResult>()
-  for one in visits {
-    place = one.place else continue
-    for other in visits.filter(each => each.train != one.train and each.place == place) {
-      if one.from < other.until and other.from < one.until {
-        trains = "{one.train} (line {one.line}) and {other.train} (line {other.line})"
-        refusals.push(clash(trains, place, clock.format(max(one.from, other.from))))
-      }
-    }
-  }
-
-  scenarios.run(main, autostart: false, () => {
-    shown = run_short_line("show in", rows)
-    written = run_command("write in out")
-    if refusals.is_empty() {
-      expect shown.exit_code == 0 and written.stdout.starts_with("Departures announced")
-    } else {
-      expect refusals.has(shown) and written == shown and read_file("out/left-out.csv") is none
-    }
-  })
 }
 
 // Three stations, with a pattern for each warning. In each language, a departure takes 10 seconds,

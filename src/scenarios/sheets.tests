@@ -52,3 +52,28 @@ pub const sample = Sheets {
   phrases: sample_rows("phrases.csv"),
   timetable: sample_rows("timetable.csv"),
 }
+
+// Four stations with two platforms each, where any change takes 30 seconds. The patterns below
+// are recorded, and so is every name but Daimon's.
+pub fn short_line(patterns: [Text], timetable: [Text]) -> Sheets {
+  ja = "1,1;2,1;番線,2;青葉,3;別所,3;中央,3;行きです,3.5;黄色い線の内側でお待ちください,9.5;"
+    + "各駅停車,2;急行,2;が参ります,2.5;当駅止まりです,4.5;電車が通過します,4.5"
+  en = "Platform,3.5;1,1;2,1;for,2;Aoba,3;Bessho,3;Chuo,3;Please wait behind the yellow line,9.5;"
+    + "The,0.5;Local,2;Express,2;is arriving,2;This train ends here,4.5;A train is passing,4.5"
+  Sheets {
+    stations: [
+      "aoba,青葉,Aoba,1 2",
+      "bessho,別所,Bessho,1 2",
+      "chuo,中央,Chuo,1 2",
+      "daimon,大門,Daimon,1 2",
+    ],
+    types: ["local,各駅停車,Local", "express,急行,Express"],
+    transfers: [",,,30"],
+    patterns,
+    phrases: ja.split(';').map(row => "ja,{row}") + en.split(';').map(row => "en,{row}"),
+    timetable,
+  }
+}
+
+// With its pause, this takes 10 seconds in each language.
+pub const platform_for: Text = `departure,required,{platform}番線、{destination}行きです。,Platform {platform} for {destination}.`
