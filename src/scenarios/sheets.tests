@@ -77,3 +77,22 @@ pub fn short_line(patterns: [Text], timetable: [Text]) -> Sheets {
 
 // With its pause, this takes 10 seconds in each language.
 pub const platform_for: Text = `departure,required,{platform}番線、{destination}行きです。,Platform {platform} for {destination}.`
+
+// So does this.
+pub const yellow_line: Text =
+  `departure,1,黄色い線の内側でお待ちください。,Please wait behind the yellow line.`
+
+// Those two, and a warning of each kind, which takes 5 seconds in each language.
+pub const all_patterns: List<Text> = [
+  platform_for,
+  yellow_line,
+  `approaching,required,{type}が参ります。,The {type} is arriving.`,
+  `terminating,required,当駅止まりです。,This train ends here.`,
+  `passing,required,電車が通過します。,A train is passing.`,
+]
+
+// Two locals, which stand at Bessho for 5 seconds and for no time at all.
+pub const brief_stops: List<Text> = [
+  "101,local,aoba,1,,8:00", "101,,bessho,1,8:03,8:03:05", "101,,chuo,1,8:06,",
+  "103,local,aoba,1,,8:10", "103,,bessho,1,8:13,8:13", "103,,chuo,1,8:16,",
+]
