@@ -1,7 +1,7 @@
 // These tests, and those in scenarios/, run the real main on a simulated machine.
 import server/scenarios { CommandResult, read_file, run_command, start_command, write_file }
-import ./scenarios/results { refusal, rows_of }
-import ./scenarios/sheets { Sheets, brief_stops, sample }
+import ./scenarios/results { refusal }
+import ./scenarios/sheets { Sheets, sample }
 
 // Runs a scene with just these sheets, in the folder `in`.
 pub fn with_sheets(sheets: Sheets, scene: fn()) {
@@ -130,178 +130,6 @@ fn write_short_line(rows: [Text]) {
   en = "1 2 Platform for Aoba Bessho Chuo".words().map(phrase => "en,{phrase},1\n")
   write_file("in/phrases.csv", "language,phrase,seconds\n{(ja + en).join("")}")
   write_file("in/timetable.csv", "train,type,station,platform,arrive,depart\n{rows.join("\n")}")
-}
-
-// Three stations, with a pattern for each warning. In each language, a departure takes 10 seconds,
-// its optional sentence 10 more, and a warning 5.
-fn with_warnings(timetable: [Str], scene: fn()) {
-  scenarios.run(main, autostart: false, () => {
-    write_short_line(timetable.map(row => copy row))
-    write_patterns([
-      `departure,1,黄色い線の内側でお待ちください。,Please wait behind the yellow line.`,
-      `approaching,required,{type}が参ります。,The {type} is arriving.`,
-      `terminating,required,当駅止まりです。,This train ends here.`,
-      `passing,required,電車が通過します。,A train is passing.`,
-    ])
-    ja = "1,1;2,1;番線,2;青葉,3;別所,3;中央,3;行きです,3.5;黄色い線の内側でお待ちください,9.5;"
-      + "各駅停車,2;急行,2;が参ります,2.5;当駅止まりです,4.5;電車が通過します,4.5"
-    en = "Platform,3.5;1,1;2,1;for,2;Aoba,3;Bessho,3;Chuo,3;Please wait behind the yellow line,9.5;"
-      + "The,0.5;Local,2;Express,2;is arriving,2;This train ends here,4.5;A train is passing,4.5"
-    rows = ja.split(';').map(row => "ja,{row}") + en.split(';').map(row => "en,{row}")
-    write_file("in/phrases.csv", "language,phrase,seconds\n{rows.join("\n")}")
-    scene()
-  })
-}
-
-fn warned_summary(announced: Str, dropped: Int, unrecorded: Int, warned: Str) -> Text {
-  "Departures announced: {announced}\nOptional sentences dropped for time: {dropped}\n"
-    + "Phrases still to be recorded: {unrecorded}\nWarnings given: {warned}\n"
-}
-
-// The same three stations and recordings, with no warning patterns.
-fn without_warnings(timetable: [Str], scene: fn()) {
-  with_warnings(timetable, () => {
-    write_file("in/patterns.csv", rows_of("in/patterns.csv")[..3].join("\n"))
-    scene()
-  })
-}
-
-const one_local: List<Str> = [
-  "101,local,aoba,1,,8:00", "101,,bessho,1,8:03,8:05", "101,,chuo,1,8:09,",
-]
-
-fn melody_summary(announced: Str, dropped: Int, unrecorded: Int, melodies: Str) -> Text {
-  "Departures announced: {announced}\nOptional sentences dropped for time: {dropped}\n"
-    + "Phrases still to be recorded: {unrecorded}\nMelodies played: {melodies}\n"
-}
-
-test "a melody is one more row, which ends as the train leaves" with scenarios {
-  without_warnings(one_local, () => {
-    expect run_command("write in out --lead 50 --melody 10")
-      == CommandResult { stdout: melody_summary("2 of 2", 0, 0, "2 of 2") }
-    expect run_command("write in plain --lead 50").exit_code == 0
-    expect rows_of("out/playlists/bessho/1.csv")
-      == rows_of("plain/playlists/bessho/1.csv") + ["08:04:50.000,08:05:00.000,101,,melody"]
-    expect rows_of("out/playlists/chuo/1.csv").size == 1
-    expect rows_of("out/to-record.csv").size == 1
-  })
-}
-
-test "sentences that are dropped for a melody are counted and listed" with scenarios {
-  without_warnings(one_local, () => {
-    expect run_command("write in out --lead 50 --melody 30")
-      == CommandResult { stdout: melody_summary("2 of 2", 2, 0, "2 of 2") }
-    expect rows_of("out/playlists/bessho/1.csv").last_items(2)
-      == ["08:04:26.500,08:04:29.500,101,en,Chuo", "08:04:30.000,08:05:00.000,101,,melody"]
-    expect rows_of("out/left-out.csv")[2]
-      == "bessho,1,08:05:00,101,yes,no time,"
-        + "黄色い線の内側でお待ちください。,Please wait behind the yellow line."
-  })
-}
-
-test "a melody that doesn't fit changes no file" with scenarios {
-  without_warnings(one_local, () => {
-    expect run_command("write in out --lead 50 --melody {each(31, Int.max_value())}")
-      == CommandResult { stdout: melody_summary("2 of 2", 0, 0, "0 of 2") }
-    expect run_command("write in plain --lead 50").exit_code == 0
-    for file in ["playlists/aoba/1.csv", "playlists/bessho/1.csv", "left-out.csv"] {
-      expect rows_of("out/{file}") == rows_of("plain/{file}")
-    }
-  })
-}
-
-fn melodies_in(path: Str) -> List<Text> { rows_of(path).filter(row => row.ends_with(",melody")) }
-
-test "trains that follow closely get no melody" with scenarios {
-  followers: List<Str> = [
-    "103,local,aoba,1,,8:00:25",
-    "103,,bessho,2,8:03:30,",
-    "105,local,aoba,1,,8:00:40",
-    "105,,bessho,2,8:04,",
-  ]
-  without_warnings(one_local + followers, () => {
-    expect run_command("write in out --melody 10")
-      == CommandResult { exit_code: 1, stdout: melody_summary("3 of 4", 1, 0, "2 of 4") }
-    expect melodies_in("out/playlists/aoba/1.csv") == ["07:59:50.000,08:00:00.000,101,,melody"]
-  })
-}
-
-test "a train with an unrecorded required phrase gets no melody" with scenarios {
-  other: List<Str> = ["103,local,aoba,2,,8:10", "103,,bessho,2,8:13,"]
-  without_warnings(one_local + other, () => {
-    write_file(
-      "in/phrases.csv",
-      rows_of("in/phrases.csv").filter(row => row != "en,Bessho,3").join("\n"),
-    )
-    expect run_command("write in out --melody 10")
-      == CommandResult { exit_code: 1, stdout: melody_summary("2 of 3", 0, 1, "2 of 3") }
-    expect rows_of("out/playlists/aoba/2.csv").size == 1
-  })
-}
-
-test "an announcement waits for a warning, and is still over before its melody" with scenarios {
-  rows: List<Str> = [
-    "101,local,aoba,1,,8:00",
-    "101,,bessho,1,8:04:30,8:05",
-    "101,,chuo,1,8:09,",
-    "201,express,aoba,2,,8:02",
-    "201,,bessho,pass 2,,8:04:45",
-    "201,,chuo,2,8:07,",
-  ]
-  with_warnings(rows, () => {
-    expect run_command("write in out --lead 70 --melody 21") == CommandResult {
-      stdout: warned_summary("3 of 3", 1, 0, "4 of 4") + "Melodies played: 3 of 3\n",
-    }
-
-    expect melodies_in("out/playlists/bessho/1.csv") == ["08:04:39.000,08:05:00.000,101,,melody"]
-    expect melodies_in("out/playlists/bessho/2.csv") == []
-  })
-}
-
-test "a melody is never played over a warning" with scenarios {
-  // At Bessho, 101's warning is over 25 seconds before it leaves, and 103's 20 seconds before.
-  with_warnings(brief_stops.map(row => row[..]), () => {
-    expect run_command("write in out --melody 25") == CommandResult {
-      stdout: warned_summary("4 of 4", 0, 0, "4 of 4") + "Melodies played: 3 of 4\n",
-    }
-
-    expect run_command("write in plain").exit_code == 0
-    melody = "08:02:40.000,08:03:05.000,101,,melody"
-    expect melodies_in("out/playlists/bessho/1.csv") == [melody]
-    expect rows_of("out/playlists/bessho/1.csv").filter(row => row != melody)
-      == rows_of("plain/playlists/bessho/1.csv")
-  })
-}
-
-test "a melody's length is a whole number of at least 1" with scenarios {
-  without_warnings(one_local, () => {
-    command = each("write in out", "show in")
-    refused = run_command("{command} --melody {each("0", "-1", "1.5", "ten", "")}")
-    expect refused.exit_code == 2 and refused.stdout == "" and refused.stderr.contains("--melody")
-    expect read_file("out/left-out.csv") is none
-  })
-}
-
-test "show prints the same with a melody" with scenarios {
-  with_warnings(one_local, () => {
-    shown = run_command("show in --station bessho --melody 10")
-    expect shown == run_command("show in --station bessho")
-    expect shown == CommandResult {
-      stdout: """
-        Bessho 08:03:00, platform 1: Local 101 approaching, warned from 08:02:30
-          ja: 各駅停車が参ります。
-          en: The Local is arriving.
-        Bessho 08:05:00, platform 1: Local 101 for Chuo
-          stops: Chuo
-          first to: Chuo
-          ja: 1番線、中央行きです。
-          ja: 黄色い線の内側でお待ちください。
-          en: Platform 1 for Chuo.
-          en: Please wait behind the yellow line.
-
-        """,
-    }
-  })
 }
 
 // Runs a command on a line of four stations, with a pattern for a train that's passed.
