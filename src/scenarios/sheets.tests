@@ -53,8 +53,8 @@ pub const sample = Sheets {
   timetable: sample_rows("timetable.csv"),
 }
 
-// Four stations with two platforms each, where any change takes 30 seconds. The patterns below
-// are recorded, and so is every name but Daimon's.
+// Four stations with two platforms each, where any change takes 30 seconds. It has recordings for
+// `all_patterns`, and for every name but Daimon's.
 pub fn short_line(patterns: [Text], timetable: [Text]) -> Sheets {
   ja = "1,1;2,1;番線,2;青葉,3;別所,3;中央,3;行きです,3.5;黄色い線の内側でお待ちください,9.5;"
     + "各駅停車,2;急行,2;が参ります,2.5;当駅止まりです,4.5;電車が通過します,4.5"
@@ -96,3 +96,7 @@ pub const brief_stops: List<Text> = [
   "101,local,aoba,1,,8:00", "101,,bessho,1,8:03,8:03:05", "101,,chuo,1,8:06,",
   "103,local,aoba,1,,8:10", "103,,bessho,1,8:13,8:13", "103,,chuo,1,8:16,",
 ]
+
+// This one has no recordings in English, so it suits `show`.
+pub const train_for: Text =
+  `departure,required,{destination}行きです。,This train is for {destination}.`
