@@ -1,7 +1,7 @@
 // These tests, and those in scenarios/, run the real main on a simulated machine.
 import server/scenarios { run_command, start_command, write_file }
 import ./scenarios/results { refusal }
-import ./scenarios/sheets { Sheets, sample }
+import ./scenarios/sheets { Sheets, sample, short_line, train_for }
 
 // Runs a scene with just these sheets, in the folder `in`.
 pub fn with_sheets(sheets: Sheets, scene: fn()) {
@@ -24,6 +24,18 @@ test "a mistake in a sheet is named with its file and line" with scenarios {
   with_sheets(Sheets { ..sample, types: ["local,普通,Local"] }, () => {
     expect run_command("show in")
       == refusal("timetable.csv, line 10: there's no type 'express' in types.csv")
+  })
+}
+
+test "every pair of platforms needs a transfer time, even where no train goes" with scenarios {
+  sheets = Sheets {
+    ..short_line([train_for], ["101,local,aoba,1,,8:00", "101,,bessho,1,8:03,"]),
+    transfers: ["aoba,,,30", "bessho,,,30", "chuo,1,2,60", "daimon,,,30"],
+  }
+
+  with_sheets(sheets, () => {
+    expect run_command("show in --station aoba")
+      == refusal("transfers.csv: no row gives the time from platform 1 to 1 at chuo")
   })
 }
 

@@ -169,3 +169,131 @@ test "a train may be passed at the moment that it leaves" with scenarios {
     }
   })
 }
+
+// An express leaves Bessho's platform 2 two minutes after a local has arrived at platform 1.
+fn close_connection(transfers: [Text]) -> Sheets {
+  patterns: List<Text> = [
+    train_for,
+    `connection,1,{stations}へは、{at}で、{other_time}発の{other_type}にお乗り換えください。,"For {stations}, change at {at} to the {other_time} {other_type}."`,
+    `wait_for,1,{stations}へは、{other_time}発の{other_type}が先に着きます。,"For {stations}, the {other_time} {other_type} arrives first."`,
+    `overtaken,2,{at}では、{other_platform}番線の{other_type}が先に発車します。,At {at} the {other_type} leaves first from platform {other_platform}.`,
+  ]
+  timetable: List<Text> = [
+    "101,local,aoba,1,,8:00",
+    "101,,bessho,1,8:03,8:06",
+    "101,,chuo,1,,8:09",
+    "101,,daimon,1,8:12,",
+    "201,express,aoba,2,,8:02",
+    "201,,bessho,2,8:04,8:05",
+    "201,,daimon,2,8:09,",
+  ]
+  Sheets { ..short_line(patterns, timetable), transfers }
+}
+
+test "a change may take exactly the time of the way back's row" with scenarios {
+  with_sheets(close_connection([",,,30", "bessho,,,300", "bessho,2,1,120"]), () => {
+    expect run_command("show in --station aoba --train 101") == CommandResult {
+      stdout: """
+        Aoba 08:00:00, platform 1: Local 101 for Daimon
+          stops: Bessho, Chuo, Daimon
+          first to: Bessho, Chuo
+          overtaken at Bessho by Express 201
+          for Daimon: change at Bessho to Express 201 (08:05:00, platform 2)
+          ja: 大門行きです。
+          ja: 大門へは、別所で、8時5分発の急行にお乗り換えください。
+          ja: 別所では、2番線の急行が先に発車します。
+          en: This train is for Daimon.
+          en: For Daimon, change at Bessho to the 8:05 Express.
+          en: At Bessho the Express leaves first from platform 2.
+
+        """,
+    }
+  })
+}
+
+test "if a change takes a second too long, passengers wait for the other train" with scenarios {
+  with_sheets(close_connection([",,,30", "bessho,2,1,120", "bessho,1,2,121"]), () => {
+    expect run_command("show in --station aoba --train 101") == CommandResult {
+      stdout: """
+        Aoba 08:00:00, platform 1: Local 101 for Daimon
+          stops: Bessho, Chuo, Daimon
+          first to: Bessho, Chuo
+          overtaken at Bessho by Express 201
+          for Daimon: wait for Express 201 (08:02:00, platform 2)
+          ja: 大門行きです。
+          ja: 大門へは、8時2分発の急行が先に着きます。
+          ja: 別所では、2番線の急行が先に発車します。
+          en: This train is for Daimon.
+          en: For Daimon, the 8:02 Express arrives first.
+          en: At Bessho the Express leaves first from platform 2.
+
+        """,
+    }
+  })
+}
+
+test "an earlier train that's still in the station counts against being first" with scenarios {
+  patterns: List<Text> = [
+    train_for,
+    `first,1,{stations}へ先に着きます。,It is first to {stations}.`,
+    `first_as_far_as,2,{at}まで先に着きます。,It is first as far as {at}.`,
+  ]
+  timetable: List<Text> = [
+    "101,local,aoba,1,,8:00",
+    "101,,bessho,1,,8:02",
+    "101,,chuo,1,,8:05",
+    "101,,daimon,1,8:08,",
+    "201,express,aoba,2,,7:59",
+    "201,,chuo,2,8:03,",
+  ]
+  with_sheets(short_line(patterns, timetable), () => {
+    expect run_command("show in --station aoba --train 101") == CommandResult {
+      stdout: """
+        Aoba 08:00:00, platform 1: Local 101 for Daimon
+          stops: Bessho, Chuo, Daimon
+          first to: Bessho, Daimon
+          ja: 大門行きです。
+          ja: 別所、大門へ先に着きます。
+          ja: 別所まで先に着きます。
+          en: This train is for Daimon.
+          en: It is first to Bessho and Daimon.
+          en: It is first as far as Bessho.
+
+        """,
+    }
+  })
+}
+
+test "an up train after midnight is announced as the type that it leaves as" with scenarios {
+  patterns: List<Text> = [
+    `departure,required,{time}発、{type}、{destination}行きです。,This is the {time} {type} for {destination}.`,
+    `every_station,1,各駅に止まります。,It stops at every station.`,
+    `skips,required,{stations}には止まりません。,It does not stop at {stations}.`,
+  ]
+  timetable: List<Text> = [
+    "292,express,daimon,2,,0:05",
+    "292,local,bessho,2,24:09,24:10",
+    "292,,aoba,2,0:13,",
+  ]
+  with_sheets(short_line(patterns, timetable), () => {
+    expect run_command("show in") == CommandResult {
+      stdout: """
+        Bessho 24:10:00, platform 2: Local 292 for Aoba
+          stops: Aoba
+          first to: Aoba
+          ja: 0時10分発、各駅停車、青葉行きです。
+          ja: 各駅に止まります。
+          en: This is the 0:10 Local for Aoba.
+          en: It stops at every station.
+        Daimon 24:05:00, platform 2: Express 292 for Aoba
+          stops: Bessho, Aoba
+          first to: Bessho, Aoba
+          ja: 0時5分発、急行、青葉行きです。
+          ja: 中央には止まりません。
+          en: This is the 0:05 Express for Aoba.
+          en: It does not stop at Chuo.
+
+        """,
+    }
+  })
+}

@@ -97,6 +97,6 @@ pub const brief_stops: List<Text> = [
   "103,local,aoba,1,,8:10", "103,,bessho,1,8:13,8:13", "103,,chuo,1,8:16,",
 ]
 
-// This one has no recordings in English, so it suits `show`.
+// `short_line` has no recording of this one's English.
 pub const train_for: Text =
   `departure,required,{destination}行きです。,This train is for {destination}.`

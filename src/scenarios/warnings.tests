@@ -2,7 +2,7 @@
 import server/scenarios { CommandResult, read_file, run_command }
 import ../main { with_sheets }
 import ./results { refusal, rows_of, summary }
-import ./sheets { all_patterns, brief_stops, platform_for, short_line }
+import ./sheets { Sheets, all_patterns, brief_stops, platform_for, short_line, train_for }
 
 const skipping_express: List<Text> = [
   "101,local,aoba,1,,8:00", "101,,bessho,1,8:03,8:07", "101,,chuo,1,8:11,",
@@ -215,5 +215,40 @@ test "warnings are counted if there's any pattern, even when none is due" with s
   with_sheets(short_line([platform_for, `passing,required,あ,a`], brief_stops), () => {
     expect run_command("write in out")
       == CommandResult { stdout: summary("4 of 4", warnings: "0 of 0") }
+  })
+}
+
+test "a warning is listed after its platform's departures, as unrecorded ahead of late"
+    with scenarios {
+  patterns: List<Text> = [train_for, `approaching,required,電車が参ります。,A train is arriving.`]
+  timetable: List<Text> = [
+    "101,local,aoba,1,,8:00",
+    "101,,bessho,1,8:03,8:03:05",
+    "101,,chuo,1,8:06,",
+  ]
+  phrases: List<Text> = [
+    "ja,中央,1",
+    "ja,行きです,1",
+    "en,This train is for,1",
+    "en,Chuo,1",
+    "ja,電車が参ります,2",
+  ]
+  with_sheets(Sheets { ..short_line(patterns, timetable), phrases }, () => {
+    expect run_command("write in out --lead 4 --warn 1 --melody 1") == CommandResult {
+      exit_code: 1,
+      stdout: summary("0 of 2", unrecorded: 1, warnings: "0 of 1", melodies: "0 of 2"),
+    }
+
+    for station in ["aoba", "bessho", "chuo", "daimon"] {
+      for platform in [1, 2] {
+        expect rows_of("out/playlists/{station}/{platform}.csv").size == 1
+      }
+    }
+
+    expect rows_of("out/left-out.csv")[1..] == [
+      "aoba,1,08:00:00,101,no,no time,中央行きです。,This train is for Chuo.",
+      "bessho,1,08:03:05,101,no,no time,中央行きです。,This train is for Chuo.",
+      "bessho,1,08:03:00,101,no,warning: a phrase isn't recorded,電車が参ります。,A train is arriving.",
+    ]
   })
 }

@@ -5,7 +5,7 @@ import server/scenarios {
 }
 import ../main { with_sheets }
 import ./results { cells_of, rows_of, summary }
-import ./sheets { Sheets, phrase_in, sample }
+import ./sheets { Sheets, phrase_in, sample, short_line, train_for }
 
 test "write makes a playlist for every platform" with scenarios {
   with_sheets(sample, () => {
@@ -133,6 +133,18 @@ test "write never replaces a folder's files" with scenarios {
   })
 }
 
+test "a folder that has a file is left as it was" with scenarios {
+  with_sheets(short_line([train_for], ["101,local,aoba,1,,8:00", "101,,bessho,1,8:03,"]), () => {
+    write_file("out/yesterday.csv", "kept\n")
+    expect run_command("write in out") == CommandResult {
+      exit_code: 3,
+      stderr: "announce: couldn't make the new folder out: it already exists\n",
+    }
+
+    expect read_file("out/yesterday.csv") == "kept\n" and read_file("out/left-out.csv") is none
+  })
+}
+
 test "whatever fails, the folder is whole or isn't there" with scenarios {
   // Each file adds faults to try, so the line is cut down to two stations.
   sheets = Sheets {
@@ -149,4 +161,45 @@ test "of two runs at once, just one makes the folder" with scenarios {
   with_sheets(sample, () => check_concurrent("write in out", "write in out --lead 45", busy: [
     "busy",
   ]))
+}
+
+test "a short sentence is kept where a more important one doesn't fit" with scenarios {
+  patterns: List<Text> = [
+    train_for,
+    `every_station,1,各駅に止まります。,It stops at every station.`,
+    `departure,2,ご注意ください。,Please take care.`,
+    `first,3,{stations}へ先に着きます。,It is first to {stations}.`,
+  ]
+  timetable: List<Text> = [
+    "101,local,aoba,1,,8:00",
+    "101,,bessho,1,8:03,",
+  ]
+  phrases: List<Text> = [
+    "ja,別所,1",
+    "ja,行きです,1",
+    "en,This train is for,1",
+    "en,Bessho,1",
+    "ja,各駅に止まります,10",
+    "en,It stops at every station,10",
+    "ja,ご注意ください,2",
+    "en,Please take care,2",
+    "en,It is first to,1",
+  ]
+  with_sheets(Sheets { ..short_line(patterns, timetable), phrases }, () => {
+    expect run_command("write in out --lead 10")
+      == CommandResult { exit_code: 1, stdout: summary("1 of 1", dropped: 1, unrecorded: 1) }
+    expect rows_of("out/playlists/aoba/1.csv")[1..] == [
+      "07:59:50.000,07:59:51.000,101,ja,別所",
+      "07:59:51.000,07:59:52.000,101,ja,行きです",
+      "07:59:52.500,07:59:54.500,101,ja,ご注意ください",
+      "07:59:55.000,07:59:56.000,101,en,This train is for",
+      "07:59:56.000,07:59:57.000,101,en,Bessho",
+      "07:59:57.500,07:59:59.500,101,en,Please take care",
+    ]
+    expect rows_of("out/left-out.csv")[1..] == [
+      "aoba,1,08:00:00,101,yes,no time,各駅に止まります。,It stops at every station.",
+      "aoba,1,08:00:00,101,yes,a phrase isn't recorded,別所へ先に着きます。,It is first to Bessho.",
+    ]
+    expect rows_of("out/to-record.csv")[1..] == ["ja,へ先に着きます,"]
+  })
 }
