@@ -12,6 +12,7 @@ import ./patterns { Pattern, has_required_departure }
 import ./playlist { MelodyLength }
 import ./recordings { Recordings }
 import ./report
+import ./summary { Summary }
 import ./timetable { TrainId, are_runs, has_no_long_gap }
 import ./warnings { Notice }
 
@@ -64,9 +65,11 @@ spec fn has_playlists(station: Int, count: Int) -> Bool {
   }
 }
 
-// Writes every platform's playlist, and the two lists of what they lack.
+// Writes every platform's playlist, and the two lists of what they lack. It counts the playlists in
+// `summary`.
 fn add_sheets(
   edit tree: file_trees.TreeWriter,
+  edit summary: Summary,
   planner: Planner,
   patterns: [Pattern],
   recordings: Recordings,
@@ -118,6 +121,7 @@ fn add_sheets(
       proof playlist.holds_are_respected(recordings, timed, holds, announcements)
       shortfall.add_all(timetable, recordings, announcements)
       shortfall.add_warnings(timetable, recordings, timed)
+      summary.add(timed, announcements)
       name = "playlists/{station.code}/{timetable.line.label(platform)}.csv"
       tree.add_file(name, fill: add => add(outputs.playlist_sheet(timetable, timed, announcements)))
     }
@@ -140,7 +144,7 @@ fn write(sheets: Path, out: Path, lead: Lead, notice: Notice, melody: MelodyLeng
   recordings = inputs.load_recordings(sheets) catch e { fail Failure.bad_input("{e}") }
   planner = Planner(timetable, lead)
 
-  var shortfall = Shortfall()
+  var shortfall = Shortfall(), summary = Summary(patterns, melody)
   options = system.TreeOptions {
     max_total_bytes: Size.largest(),
     mode: 0o666,
@@ -148,13 +152,13 @@ fn write(sheets: Path, out: Path, lead: Lead, notice: Notice, melody: MelodyLeng
   }
 
   file_trees.save_tree_with(out, options, (edit tree) => {
-    shortfall = add_sheets(edit tree, planner, patterns, recordings, notice, melody)
+    shortfall = add_sheets(edit tree, edit summary, planner, patterns, recordings, notice, melody)
   }) catch e {
     fail Failure.write_failed("couldn't make the new folder {out}: {e}")
   }
 
-  summary = shortfall.summary(warnings.has_patterns(patterns), melody is not none)
-  io.with_stdout(print => print("{summary}\n")) catch e {
+  counts = summary.text(shortfall.unrecorded_phrases())
+  io.with_stdout(print => print("{counts}\n")) catch e {
     fail Failure.write_failed("the folder was written, but not its summary: {e}")
   }
 

@@ -72,25 +72,18 @@ pub fn playlist_sheet(
 // What the playlists lack, gathered one platform at a time.
 pub type Shortfall {
   left_out: csv.Writer,
-  uses: Map<Phrase, Int> = Map(),  // how many sentences need each unrecorded phrase
-  departures: Int = 0,
-  silent_departures: Size = 0,
-  dropped_for_time: Int = 0,
-  melodies: Int = 0,
-  warnings: Int = 0,
-  warnings_left_out: Size = 0,
+  uses: Map<Phrase, Int> = Map(),          // how many sentences need each unrecorded phrase
+  pub readonly has_unheard: Bool = false,  // a train isn't announced, or a warning isn't given
 }
 
 pub spec fn Shortfall.lists(self, phrase: Phrase) -> Bool { @uses.has(phrase) }
-pub spec fn Shortfall.has_silent_train(self) -> Bool { @silent_departures > 0 }
-pub spec fn Shortfall.lacks_warning(self) -> Bool { @warnings_left_out > 0 }
 
 pub spec fn needs(recordings: Recordings, announcement: Announcement, phrase: Phrase) -> Bool {
   any sentence in announcement.script { lacks(recordings, sentence, phrase) }
 }
 
 pub spec fn Shortfall.reports(self, recordings: Recordings, announcement: Announcement) -> Bool {
-  (@has_silent_train() or not announcement.is_silent()) and every phrase: Phrase {
+  (@has_unheard or not announcement.is_silent()) and every phrase: Phrase {
     @lists(phrase) or not needs(recordings, announcement, phrase)
   }
 }
@@ -100,14 +93,13 @@ pub spec fn warning_needs(recordings: Recordings, timed: TimedWarning, phrase: P
 }
 
 pub spec fn Shortfall.reports_warning(self, recordings: Recordings, timed: TimedWarning) -> Bool {
-  (@lacks_warning() or timed.outcome is :given(_, _)) and every phrase: Phrase {
+  (@has_unheard or timed.outcome is :given(_, _)) and every phrase: Phrase {
     @lists(phrase) or not warning_needs(recordings, timed, phrase)
   }
 }
 
 pub fn Shortfall.new() -> Shortfall {
-  claim not result.lacks_warning()
-  claim not result.has_silent_train() and every phrase: Phrase { not result.lists(phrase) }
+  claim not result.has_unheard and every phrase: Phrase { not result.lists(phrase) }
 
   var left_out = csv.Writer.for_people(',')
   left_out.write_row(["station", "platform", "depart", "train", "announced", "reason", "ja", "en"])
@@ -129,8 +121,7 @@ fn Shortfall.add(
   announcement: Announcement,
 ) {
   proved require owns_up(recordings, announcement)
-  claim @lacks_warning() == (old self).lacks_warning()
-  claim @has_silent_train() == ((old self).has_silent_train() or announcement.is_silent())
+  claim @has_unheard == (old @has_unheard or announcement.is_silent())
   claim every phrase: Phrase {
     @lists(phrase) == ((old self).lists(phrase) or needs(recordings, announcement, phrase))
   }
@@ -149,9 +140,7 @@ fn Shortfall.add(
   }
 
   departure = announcement.departure
-  @departures += 1
-  if announcement.is_silent() { @silent_departures += 1 }
-  if announcement.melody is not none { @melodies += 1 }
+  if announcement.is_silent() { @has_unheard = true }
   for at, omission in announcement.omissions {
     invariant csv.Writer.write_row.calls.size == at
     invariant every phrase: Phrase {
@@ -162,7 +151,6 @@ fn Shortfall.add(
     }
 
     sentence = announcement.script[omission.position]
-    if omission.reason is :no_time and not announcement.is_silent() { @dropped_for_time += 1 }
     count_missing(edit @uses, recordings, sentence)
     @left_out.write_row([
       timetable.station(departure.from.station).code,
@@ -184,10 +172,8 @@ pub fn Shortfall.add_all(
   announcements: [Announcement],
 ) {
   proved require every each in announcements { owns_up(recordings, each) }
-  claim @lacks_warning() == (old self).lacks_warning()
   claim csv.Writer.write_row.calls.size == announcements.sum(each => each.omissions.size)
-  claim @has_silent_train()
-    == ((old self).has_silent_train() or announcements.any(each => each.is_silent()))
+  claim @has_unheard == (old @has_unheard or announcements.any(each => each.is_silent()))
   claim every phrase: Phrase {
     @lists(phrase)
       == ((old self).lists(phrase) or any each in announcements { needs(recordings, each, phrase) })
@@ -203,8 +189,7 @@ fn Shortfall.add_warning(
   timed: TimedWarning,
 ) {
   proved require is_rightly_timed(recordings, timed)
-  claim @has_silent_train() == (old self).has_silent_train()
-  claim @lacks_warning() == ((old self).lacks_warning() or timed.outcome is :left_out(_))
+  claim @has_unheard == (old @has_unheard or timed.outcome is :left_out(_))
   claim every phrase: Phrase {
     @lists(phrase) == ((old self).lists(phrase) or warning_needs(recordings, timed, phrase))
   }
@@ -223,9 +208,8 @@ fn Shortfall.add_warning(
       and en == sentence.text(:en)
   }
 
-  @warnings += 1
   :left_out(obstacle) = timed.outcome else return
-  @warnings_left_out += 1
+  @has_unheard = true
   stay = timed.warning.stay
   for sentence in timed.warning.script {
     count_missing(edit @uses, recordings, sentence)
@@ -251,9 +235,7 @@ pub fn Shortfall.add_warnings(
   proved require every each in warnings { is_rightly_timed(recordings, each) }
   claim csv.Writer.write_row.calls.size
     == warnings.sum(each => if each.outcome is :left_out(_) { each.warning.script.size } else { 0 })
-  claim @has_silent_train() == (old self).has_silent_train()
-  claim @lacks_warning()
-    == ((old self).lacks_warning() or warnings.any(each => each.outcome is :left_out(_)))
+  claim @has_unheard == (old @has_unheard or warnings.any(each => each.outcome is :left_out(_)))
   claim every phrase: Phrase {
     @lists(phrase)
       == ((old self).lists(phrase)
@@ -264,10 +246,12 @@ pub fn Shortfall.add_warnings(
 }
 
 pub fn Shortfall.needs_attention(self) -> Bool {
-  claim result == (@has_silent_train() or @lacks_warning() or any phrase: Phrase { @lists(phrase) })
+  claim result == (@has_unheard or any phrase: Phrase { @lists(phrase) })
 
-  @silent_departures > 0 or @warnings_left_out > 0 or not @uses.is_empty()
+  @has_unheard or not @uses.is_empty()
 }
+
+pub fn Shortfall.unrecorded_phrases(self) -> Size { @uses.size }
 
 pub fn Shortfall.take_left_out_sheet(edit self) -> Text {
   "{byte_order_mark}{@left_out.take_text()}"
@@ -288,18 +272,4 @@ pub fn Shortfall.to_record_sheet(self) -> Text {
   }
 
   "{byte_order_mark}{sheet.take_text()}"
-}
-
-pub fn Shortfall.summary(self, has_warning_patterns: Bool, has_melody: Bool) -> Text {
-  var lines = """
-    Departures announced: {@departures - @silent_departures} of {@departures}
-    Optional sentences dropped for time: {@dropped_for_time}
-    Phrases still to be recorded: {@uses.size}
-    """
-  if has_warning_patterns {
-    lines.add("\nWarnings given: {@warnings - @warnings_left_out} of {@warnings}")
-  }
-
-  if has_melody { lines.add("\nMelodies played: {@melodies} of {@departures}") }
-  lines
 }
