@@ -49,10 +49,14 @@ type Failure = bad_input(Text) | write_failed(Text)
 // so far.
 spec fn reports_all(shortfall: Shortfall, recordings: Recordings) -> Bool {
   (every playlist.for_platform(_, _, _, _, _, _) returned announcements {
-    every each in announcements { shortfall.reports(recordings, each) }
+    every each in announcements {
+      shortfall.reports(recordings, each.script, is_heard: not each.is_silent())
+    }
   })
     and every playlist.time_warnings(_, _) returned made {
-      every each in made.0 { shortfall.reports_warning(recordings, each) }
+      every each in made.0 {
+        shortfall.reports(recordings, each.warning.script, is_heard: each.outcome is :given(_, _))
+      }
     }
 }
 
@@ -91,7 +95,7 @@ fn add_sheets(
 
   // Sentences that are only dropped for time are listed too.
   claim after playlist.for_platform(_, _, _, _, _, _) returned made {
-    Shortfall.add_all(announcements: made) called
+    Shortfall.add_announcements(announcements: made) called
   }
 
   // A platform's announcements give way to just the warnings that are due there.
@@ -119,7 +123,7 @@ fn add_sheets(
       (timed, holds) = playlist.time_warnings(due, recordings)
       announcements = playlist.for_platform(planner, patterns, recordings, platform, holds, melody)
       proof playlist.holds_are_respected(recordings, timed, holds, announcements)
-      shortfall.add_all(timetable, recordings, announcements)
+      shortfall.add_announcements(timetable, recordings, announcements)
       shortfall.add_warnings(timetable, recordings, timed)
       summary.add(timed, announcements)
       name = "playlists/{station.code}/{timetable.line.label(platform)}.csv"

@@ -1,14 +1,16 @@
 // The sheets that the write command makes.
 import csv
 import ./clashes { has_clash }
-import ./clock
+import ./clock { Time }
 import ./language { Bilingual, Language }
+import ./line { Platform }
 import ./playlist {
-  Announcement, Cue, Melody, TimedWarning, is_rightly_timed, owns_up, respects_holds,
+  Announcement, Cue, Melody, Reason, TimedWarning, is_rightly_timed, owns_up, respects_holds,
 }
 import ./recordings { Phrase, Recordings, lacks }
-import ./timetable { Timetable, TrainId }
 import ./sentences { Sentence }
+import ./stays { Stay }
+import ./timetable { Hop, Timetable, TrainId }
 
 // Excel needs this to show Japanese in a UTF-8 file.
 const byte_order_mark = "\u{feff}"
@@ -78,24 +80,19 @@ pub type Shortfall {
 
 pub spec fn Shortfall.lists(self, phrase: Phrase) -> Bool { @uses.has(phrase) }
 
-pub spec fn needs(recordings: Recordings, announcement: Announcement, phrase: Phrase) -> Bool {
-  any sentence in announcement.script { lacks(recordings, sentence, phrase) }
+pub spec fn needs(recordings: Recordings, script: [Sentence], phrase: Phrase) -> Bool {
+  any sentence in script { lacks(recordings, sentence, phrase) }
 }
 
-pub spec fn Shortfall.reports(self, recordings: Recordings, announcement: Announcement) -> Bool {
-  (@has_unheard or not announcement.is_silent()) and every phrase: Phrase {
-    @lists(phrase) or not needs(recordings, announcement, phrase)
-  }
-}
-
-pub spec fn warning_needs(recordings: Recordings, timed: TimedWarning, phrase: Phrase) -> Bool {
-  any sentence in timed.warning.script { lacks(recordings, sentence, phrase) }
-}
-
-pub spec fn Shortfall.reports_warning(self, recordings: Recordings, timed: TimedWarning) -> Bool {
-  (@has_unheard or timed.outcome is :given(_, _)) and every phrase: Phrase {
-    @lists(phrase) or not warning_needs(recordings, timed, phrase)
-  }
+// The staff are told if an announcement or a warning isn't heard, and of each phrase that it needs.
+pub spec fn Shortfall.reports(
+  self,
+  recordings: Recordings,
+  script: [Sentence],
+  is_heard: Bool,
+) -> Bool {
+  (@has_unheard or is_heard)
+    and every phrase: Phrase { @lists(phrase) or not needs(recordings, script, phrase) }
 }
 
 pub fn Shortfall.new() -> Shortfall {
@@ -106,15 +103,43 @@ pub fn Shortfall.new() -> Shortfall {
   Shortfall { left_out }
 }
 
-fn count_missing(edit counts: Map<Phrase, Int>, recordings: Recordings, sentence: Sentence) {
-  claim every phrase: Phrase {
-    counts.has(phrase) == ((old counts).has(phrase) or lacks(recordings, sentence, phrase))
-  }
-
-  for phrase in Set.of(recordings.missing(sentence)) { counts.increment(phrase) }
+// What a sentence is left out of, and how its row shows that.
+table Source       | announced: Str | before_reason: Str {
+  announcement     | "yes"          | ""
+  silent_departure | "no"           | ""
+  warning          | "no"           | "warning: "
 }
 
-fn Shortfall.add(
+// Where and when it would have been heard.
+data Occasion { source: Source, platform: Platform, time: Time, train: TrainId }
+
+// Gives a sentence its row of left-out.csv, and counts the phrases of it that aren't recorded.
+fn Shortfall.leave_out(
+  edit self,
+  timetable: Timetable,
+  recordings: Recordings,
+  occasion: Occasion,
+  sentence: Sentence,
+  reason: Reason,
+) {
+  claim every phrase: Phrase {
+    @lists(phrase) == ((old self).lists(phrase) or lacks(recordings, sentence, phrase))
+  }
+
+  for phrase in Set.of(recordings.missing(sentence)) { @uses.increment(phrase) }
+  @left_out.write_row([
+    timetable.station(occasion.platform.station).code,
+    timetable.line.label(occasion.platform),
+    clock.format(occasion.time),
+    timetable.trains[occasion.train].code,
+    occasion.source.announced,
+    "{occasion.source.before_reason}{reason.text}",
+    sentence.text(:ja),
+    sentence.text(:en),
+  ])
+}
+
+fn Shortfall.add_announcement(
   edit self,
   timetable: Timetable,
   recordings: Recordings,
@@ -123,7 +148,7 @@ fn Shortfall.add(
   proved require owns_up(recordings, announcement)
   claim @has_unheard == (old @has_unheard or announcement.is_silent())
   claim every phrase: Phrase {
-    @lists(phrase) == ((old self).lists(phrase) or needs(recordings, announcement, phrase))
+    @lists(phrase) == ((old self).lists(phrase) or needs(recordings, announcement.script, phrase))
   }
 
   // Each omission gets a row, which says what the sentence is and whether the train is announced.
@@ -139,7 +164,9 @@ fn Shortfall.add(
       and en == sentence.text(:en)
   }
 
-  departure = announcement.departure
+  Hop { from, depart, train, .. } = announcement.departure
+  source: Source = if announcement.is_silent() { :silent_departure } else { :announcement }
+  occasion = Occasion { source, platform: from, time: depart, train }
   if announcement.is_silent() { @has_unheard = true }
   for at, omission in announcement.omissions {
     invariant csv.Writer.write_row.calls.size == at
@@ -151,21 +178,11 @@ fn Shortfall.add(
     }
 
     sentence = announcement.script[omission.position]
-    count_missing(edit @uses, recordings, sentence)
-    @left_out.write_row([
-      timetable.station(departure.from.station).code,
-      timetable.line.label(departure.from),
-      clock.format(departure.depart),
-      timetable.trains[departure.train].code,
-      if announcement.is_silent() { "no" } else { "yes" },
-      omission.reason.text,
-      sentence.text(:ja),
-      sentence.text(:en),
-    ])
+    @leave_out(timetable, recordings, occasion, sentence, omission.reason)
   }
 }
 
-pub fn Shortfall.add_all(
+pub fn Shortfall.add_announcements(
   edit self,
   timetable: Timetable,
   recordings: Recordings,
@@ -176,10 +193,11 @@ pub fn Shortfall.add_all(
   claim @has_unheard == (old @has_unheard or announcements.any(each => each.is_silent()))
   claim every phrase: Phrase {
     @lists(phrase)
-      == ((old self).lists(phrase) or any each in announcements { needs(recordings, each, phrase) })
+      == ((old self).lists(phrase)
+        or any each in announcements { needs(recordings, each.script, phrase) })
   }
 
-  for announcement in announcements { @add(timetable, recordings, announcement) }
+  for announcement in announcements { @add_announcement(timetable, recordings, announcement) }
 }
 
 fn Shortfall.add_warning(
@@ -191,7 +209,7 @@ fn Shortfall.add_warning(
   proved require is_rightly_timed(recordings, timed)
   claim @has_unheard == (old @has_unheard or timed.outcome is :left_out(_))
   claim every phrase: Phrase {
-    @lists(phrase) == ((old self).lists(phrase) or warning_needs(recordings, timed, phrase))
+    @lists(phrase) == ((old self).lists(phrase) or needs(recordings, timed.warning.script, phrase))
   }
 
   // If it's left out, each of its sentences gets a row.
@@ -202,27 +220,18 @@ fn Shortfall.add_warning(
     cells is [_, _, _, train, announced, reason, ja, en]
       and train == timetable.trains[timed.warning.stay.train].code
       and announced == "no"
-      and timed.outcome is :left_out(obstacle)
-      and reason == obstacle.text
+      and timed.outcome is :left_out(cause)
+      and reason == "warning: {cause.text}"
       and ja == sentence.text(:ja)
       and en == sentence.text(:en)
   }
 
-  :left_out(obstacle) = timed.outcome else return
+  :left_out(reason) = timed.outcome else return
+  Stay { platform, arrive, train, .. } = timed.warning.stay
+  occasion = Occasion { source: :warning, platform, time: arrive, train }
   @has_unheard = true
-  stay = timed.warning.stay
   for sentence in timed.warning.script {
-    count_missing(edit @uses, recordings, sentence)
-    @left_out.write_row([
-      timetable.station(stay.platform.station).code,
-      timetable.line.label(stay.platform),
-      clock.format(stay.arrive),
-      timetable.trains[stay.train].code,
-      "no",
-      obstacle.text,
-      sentence.text(:ja),
-      sentence.text(:en),
-    ])
+    @leave_out(timetable, recordings, occasion, sentence, reason)
   }
 }
 
@@ -239,7 +248,7 @@ pub fn Shortfall.add_warnings(
   claim every phrase: Phrase {
     @lists(phrase)
       == ((old self).lists(phrase)
-        or any each in warnings { warning_needs(recordings, each, phrase) })
+        or any each in warnings { needs(recordings, each.warning.script, phrase) })
   }
 
   for timed in warnings { @add_warning(timetable, recordings, timed) }

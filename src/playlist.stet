@@ -77,6 +77,7 @@ fn lay_out(sentences: [Spoken], holds: Holds, start: Int) -> Bilingual<List<Cue>
   Bilingual { ja: ja.cues, en: en.cues }
 }
 
+// Why a sentence isn't played. The last is never a warning's reason.
 pub table Reason | text: Str {
   unrecorded     | "a phrase isn't recorded"
   no_time        | "no time"

@@ -1,12 +1,7 @@
 // Lays a platform's warnings out in time. Each is played whole, or not at all.
 part of playlist
 
-pub table Obstacle | text: Str {
-  unrecorded       | "warning: a phrase isn't recorded"
-  no_time          | "warning: no time"
-}
-
-pub type Outcome = given(cues: Bilingual<List<Cue>>, hold: Hold) | left_out(Obstacle)
+pub type Outcome = given(cues: Bilingual<List<Cue>>, hold: Hold) | left_out(Reason)
 pub data TimedWarning { warning: Warning, outcome: Outcome }
 
 // When a warning would be over in both languages, going by phrases.csv.
@@ -37,6 +32,7 @@ pub spec fn is_rightly_timed(recordings: Recordings, timed: TimedWarning) -> Boo
   match timed.outcome {
     :left_out(:unrecorded) => not is_complete
     :left_out(:no_time) => is_complete and end > arrive
+    :left_out(:train_silent) => false
     :given(cues, hold) => is_complete
       and says_whole(recordings, warning.script, cues.ja, :ja)
       and says_whole(recordings, warning.script, cues.en, :en)
