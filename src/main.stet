@@ -7,11 +7,12 @@ import ./clashes { has_clash }
 import ./clock { Time }
 import ./inputs
 import ./line { StationId }
-import ./outputs { Shortfall }
+import ./outputs
 import ./patterns { Pattern, has_required_departure }
 import ./playlist { MelodyLength }
 import ./recordings { Recordings }
 import ./report
+import ./shortfall { Shortfall }
 import ./summary { Summary }
 import ./timetable { TrainId, are_runs, has_no_long_gap }
 import ./warnings { Notice }
