@@ -75,7 +75,7 @@ fn stay_at(id: TrainId, train: Train, call: Size) -> Stay? {
   }
 
   depart = if call < train.hops.size { train.hops[call].depart } else { arrive }
-  Stay { train: id, call, line: train.stop_lines[call], platform, arrive, depart }
+  Stay { train: id, call, line: train.stops[call].line, platform, arrive, depart }
 }
 
 pub fn all_stays(timetable: Timetable) -> List<Stay> {

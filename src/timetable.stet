@@ -23,12 +23,17 @@ pub data Hop {
   arrive: Time,
 } where depart < arrive
 
+// A train's stop at a platform. `kind` is its type from there on, and `line` is its line of
+// timetable.csv.
+pub data Stop { platform: Platform, arrive: Time, depart: Time, kind: KindId, line: Int }
+  where arrive <= depart
+
 // A train's run through a station without stopping, which may be beside a platform. `hop` is the
 // position of the hop that it's making, and `line` is its line of timetable.csv.
 pub data Pass { station: StationId, platform: Platform?, time: Time, hop: Size, line: Int }
 
-// `stop_lines` has the line of timetable.csv for each of its stops, in order.
-pub data Train { code: Text, hops: List<Hop>, passes: List<Pass>, stop_lines: List<Int> }
+// Each list is in the order of travel. A hop has the same position as the stop that it leaves.
+pub data Train { code: Text, stops: List<Stop>, passes: List<Pass>, hops: List<Hop> }
 
 pub data Timetable { line: Line, transfers: Transfers, kinds: List<Kind>, trains: List<Train> }
 

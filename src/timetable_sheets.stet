@@ -6,8 +6,8 @@ import ./journeys { runs_through }
 import ./line { Line, Platform, StationId, read_name }
 import ./sheet { Mistake, Origin }
 import ./timetable {
-  Hop, Kind, KindId, Pass, Timetable, Train, TrainId, are_runs, has_no_long_gap, is_due_soon,
-  is_one_run, passes_on_the_way,
+  Hop, Kind, KindId, Pass, Stop, Timetable, Train, TrainId, are_runs, has_no_long_gap, is_one_run,
+  passes_on_the_way,
 }
 import ./transfers { Transfers }
 
@@ -27,22 +27,16 @@ pub fn read_kinds(text: Str) -> List<Kind> {
   kinds
 }
 
-data CallRow {
-  train: Text,
-  kind: Text?,
-  station: Text,
-  platform: Text,
-  arrive: Text?,
-  depart: Text?,
-}
+// A row of the timetable, as it's written.
+data Cells { train: Text, kind: Text?, station: Text, platform: Text, arrive: Text?, depart: Text? }
 
-CallRow is csv.Csv { kind as "type" }
+Cells is csv.Csv { kind as "type" }
 
 // A train stops at a platform, or runs through beside one, or on a track that has none.
 type Track = stop(Platform) | pass(Platform?)
 
-// A row of the timetable, with its names looked up.
-data Call {
+// The same row, with its times read and its names looked up.
+data Row {
   origin: Origin,
   kind: KindId?,
   station: StationId,
@@ -67,33 +61,57 @@ fn label_passed(cell: Str) -> Str? {
   if cell.starts_with("pass") and unicode.words(cell) is ["pass", label] { label } else { none }
 }
 
-fn read_call(origin: Origin, row: CallRow, timetable: Timetable) -> Call {
-  if row.train.is_empty() { fail origin.mistake("the row names no train") }
-  station = timetable.line.station_in(origin, row.station)
-  arrive = read_time(origin, row.arrive else row.depart)
-  depart = read_time(origin, row.depart else row.arrive)
+fn read_row(origin: Origin, cells: Cells, timetable: Timetable) -> Row {
+  if cells.train.is_empty() { fail origin.mistake("the row names no train") }
+  station = timetable.line.station_in(origin, cells.station)
+  arrive = read_time(origin, cells.arrive else cells.depart)
+  depart = read_time(origin, cells.depart else cells.arrive)
   if depart < arrive { fail origin.mistake("the train leaves before it arrives") }
-  beside = label_passed(row.platform)
-  is_passing = row.platform == "pass" or beside is not none
+  beside = label_passed(cells.platform)
+  is_passing = cells.platform == "pass" or beside is not none
   if is_passing and arrive != depart { fail origin.mistake("a passing train has just one time") }
 
-  Call {
+  Row {
     origin,
-    kind: if row.kind is some(code) { read_kind(origin, timetable, code) } else { none },
+    kind: if cells.kind is some(code) { read_kind(origin, timetable, code) } else { none },
     station,
     track: if is_passing {
       :pass(beside.map(label => timetable.line.platform_in(origin, station, label)))
     } else {
-      :stop(timetable.line.platform_in(origin, station, row.platform))
+      :stop(timetable.line.platform_in(origin, station, cells.platform))
     },
     arrive,
     depart,
   }
 }
 
-// A longer gap is taken for two runs under one number, or for a slip such as 1:00 for 13:00.
+fn check_ends(code: Str, rows: [Row]) {
+  first = rows[0]
+  last = rows[rows.size - 1]
+  if rows.size < 2 { fail first.origin.mistake("train {code} has only one row") }
+  if last.track is :pass(_) { fail last.origin.mistake("a train has to end at a platform") }
+  if first.track is :pass(_) {
+    fail first.origin.mistake("a train has to start at a platform")
+  }
+}
+
+// A train keeps to one direction, and its times never go backward.
+fn check_order(before: Row, row: Row, is_down: Bool) {
+  if row.station == before.station or (before.station < row.station) != is_down {
+    fail row.origin.mistake("a train's rows have to follow the line in one direction")
+  }
+
+  if row.arrive < before.depart {
+    fail row.origin.mistake("the train gets here before it leaves the station before")
+  }
+}
+
+// In seconds. A longer gap is taken for two runs under one number, or for a slip such as 1:00 for
+// 13:00.
+const longest_gap = 2 * 3600
+
 fn check_gap(code: Str, origin: Origin, earlier: Time, later: Time) {
-  if later - earlier > 2 * 3600 {
+  if later - earlier > longest_gap {
     times = "{clock.format(earlier)} and {clock.format(later)}"
     fail origin.mistake(
       "train {code} has more than two hours between one time and the next, {times}"
@@ -101,121 +119,94 @@ fn check_gap(code: Str, origin: Origin, earlier: Time, later: Time) {
   }
 }
 
-// Checks that a train keeps to one direction, and that its times never go backward or leap ahead.
-// It may stand for any time before it starts or after it ends.
-fn check_order(code: Str, calls: [Call]) {
-  claim succeeds == every at in 1..calls.size {
-    (before, call) = (calls[at - 1], calls[at])
-    call.station != before.station
-      and (before.station < call.station) == (calls[0].station < calls[1].station)
-      and 0 <= call.arrive - before.depart <= 2 * 3600
-      and (at == calls.size - 1 or call.depart - call.arrive <= 2 * 3600)
+// One mistyped time can cause both a gap and a later row that's out of order, so this makes both
+// checks of a row before it goes on to the next.
+fn check_order_and_gaps(code: Str, rows: [Row]) {
+  claim succeeds == every at in 1..rows.size {
+    (before, row) = (rows[at - 1], rows[at])
+    row.station != before.station
+      and (before.station < row.station) == (rows[0].station < rows[1].station)
+      and 0 <= row.arrive - before.depart <= 2 * 3600
+      and (at == rows.size - 1 or row.depart - row.arrive <= 2 * 3600)
   }
 
-  for at in 1..calls.size {
-    before = calls[at - 1]
-    call = calls[at]
-    is_down = calls[0].station < calls[1].station
-    if call.station == before.station or (before.station < call.station) != is_down {
-      fail call.origin.mistake("a train's rows have to follow the line in one direction")
-    }
+  for at in 1..rows.size {
+    (before, row) = (rows[at - 1], rows[at])
+    check_order(before, row, is_down: rows[0].station < rows[1].station)
+    check_gap(code, row.origin, before.depart, row.arrive)
 
-    if call.arrive < before.depart {
-      fail call.origin.mistake("the train gets here before it leaves the station before")
-    }
-
-    check_gap(code, call.origin, before.depart, call.arrive)
-    if at < calls.size - 1 { check_gap(code, call.origin, call.arrive, call.depart) }
+    // A train may stand for any time before it starts or after it ends.
+    if at < rows.size - 1 { check_gap(code, row.origin, row.arrive, row.depart) }
   }
+}
+
+fn check_running_times(rows: [Row]) {
+  var left = rows[0].depart
+  for row in rows[1..] {
+    if row.track is :pass(_) { continue }
+    if row.arrive <= left {
+      fail row.origin.mistake("the train takes no time from its last stop, so give seconds too")
+    }
+
+    left = row.depart
+  }
+}
+
+fn hop_between(train: TrainId, position: Size, from: Stop, to: Stop) -> Hop {
+  Hop {
+    train,
+    position,
+    kind: from.kind,
+    from: from.platform,
+    depart: from.depart,
+    to: to.platform,
+    arrive: to.arrive,
+  }
+}
+
+// Makes a train from rows that have been checked.
+fn build_train(id: TrainId, code: Str, first_kind: KindId, rows: [Row]) -> Train {
+  var stops = List<Stop>(), passes = List<Pass>(), kind = first_kind
+  for row in rows {
+    kind = row.kind else kind
+    Row { station, arrive, depart, .. } = row
+    line = row.origin.line
+    match row.track {
+      :stop(platform) => stops.push(Stop { platform, arrive, depart, kind, line })
+      :pass(platform) =>
+        passes.push(Pass { station, platform, time: depart, hop: stops.size - 1, line })
+    }
+  }
+
+  hops = List.filled_by(stops.size - 1, at => hop_between(id, at, stops[at], stops[at + 1]))
+  Train { code, stops, passes, hops }
 }
 
 // The last type that these rows give.
-spec fn kind_after(calls: [Call]) -> KindId? {
-  last = calls.last() else return none
-  last.kind else kind_after(calls[..calls.size - 1])
+spec fn kind_after(rows: [Row]) -> KindId? {
+  last = rows.last() else return none
+  last.kind else kind_after(rows[..rows.size - 1])
 }
 
 // One of the rows has the train leave this platform at this time, as this type.
-spec fn has_departure(calls: [Call], from: Platform, depart: Time, kind: KindId) -> Bool {
-  any at, call in calls {
-    call.track == :stop(from) and call.depart == depart and kind_after(calls[..at + 1]) == kind
+spec fn has_departure(rows: [Row], from: Platform, depart: Time, kind: KindId) -> Bool {
+  any at, row in rows {
+    row.track == :stop(from) and row.depart == depart and kind_after(rows[..at + 1]) == kind
   }
 }
 
-fn read_train(id: TrainId, code: Str, calls: [Call]) -> Train {
+fn read_train(id: TrainId, code: Str, rows: [Row]) -> Train {
   claim if succeeds { is_one_run(result.hops, id) and passes_on_the_way(result) }
   claim if succeeds { has_no_long_gap(result) }
   claim if succeeds {
-    every hop in result.hops { has_departure(calls, hop.from, hop.depart, hop.kind) }
+    every hop in result.hops { has_departure(rows, hop.from, hop.depart, hop.kind) }
   }
 
-  first = calls[0]
-  last = calls[calls.size - 1]
-  if calls.size < 2 { fail first.origin.mistake("train {code} has only one row") }
-  if last.track is :pass(_) { fail last.origin.mistake("a train has to end at a platform") }
-  :stop(start) = first.track else fail first.origin.mistake("a train has to start at a platform")
-  var kind = first.kind else fail first.origin.mistake("a train's first row needs its type")
-  check_order(code, calls)
-
-  var train = Train { code, hops: [], passes: [], stop_lines: [first.origin.line] }
-  var from = start, depart = first.depart, next_kind = kind
-  for done, call in calls[1..] {
-    invariant if train.hops.last() is some(hop) { hop.to == from and hop.arrive <= depart }
-    invariant kind_after(calls[..done + 1]) == next_kind
-      and has_departure(calls, from, depart, kind)
-    invariant depart <= calls[done].depart
-    invariant if calls[done].track is :stop(_) {
-      every pass in train.passes { pass.hop < train.hops.size }
-    }
-
-    invariant every pass in train.passes {
-      if train.hops.get(pass.hop) is some(hop) {
-        hop.depart <= pass.time <= hop.arrive
-      } else {
-        pass.hop == train.hops.size and depart <= pass.time <= calls[done].depart
-      }
-    }
-
-    // A stop's departure joins the train only with the next hop.
-    invariant first.depart == (train.hops.first()?.depart else depart)
-    invariant every time in first.depart..calls[done].arrive {
-      is_due_soon(train, time) or time < depart <= time + 2 * 3600
-    }
-
-    invariant if calls[done].track is :stop(_) { depart == calls[done].depart }
-
-    spec before = train
-    next_kind = call.kind else next_kind
-    position = train.hops.size
-    match call.track {
-      :stop(to) => {
-        if call.arrive <= depart {
-          fail call.origin.mistake(
-            "the train takes no time from its last stop, so give seconds too"
-          )
-        }
-
-        train.hops.push(Hop { train: id, position, kind, from, depart, to, arrive: call.arrive })
-        train.stop_lines.push(call.origin.line)
-        from = to
-        depart = call.depart
-        kind = next_kind
-      }
-      :pass(platform) => train.passes.push(Pass {
-        station: call.station,
-        platform,
-        time: call.depart,
-        hop: position,
-        line: call.origin.line,
-      })
-    }
-
-    prove every time: Int {
-      if is_due_soon(before, time) { is_due_soon(train, time) }
-    }
-  }
-
-  train
+  check_ends(code, rows)
+  kind = rows[0].kind else fail rows[0].origin.mistake("a train's first row needs its type")
+  check_order_and_gaps(code, rows)
+  check_running_times(rows)
+  build_train(id, code, kind, rows)
 }
 
 pub fn read_timetable(
@@ -230,18 +221,18 @@ pub fn read_timetable(
   }
 
   var timetable = Timetable { line, transfers, kinds, trains: [] }
-  var calls_by_train = Map<Text, List<Call>>()
-  for (origin, row) in sheet.rows<CallRow>("timetable.csv", text) {
-    calls_by_train.get_or_insert(row.train, []).push(read_call(origin, row, timetable))
+  var rows_by_train = Map<Text, List<Row>>()
+  for (origin, cells) in sheet.rows<Cells>("timetable.csv", text) {
+    rows_by_train.get_or_insert(cells.train, []).push(read_row(origin, cells, timetable))
   }
 
   // A file that was saved empty would otherwise pass for a quiet day, and silence every platform.
-  if calls_by_train.is_empty() {
+  if rows_by_train.is_empty() {
     fail Mistake { file: "timetable.csv", line: none, message: "it has no trains" }
   }
 
-  for code, calls in calls_by_train {
-    timetable.trains.push(read_train(TrainId(timetable.trains.size), code, calls))
+  for code, rows in rows_by_train {
+    timetable.trains.push(read_train(TrainId(timetable.trains.size), code, rows))
   }
 
   timetable
