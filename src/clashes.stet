@@ -3,12 +3,10 @@ part proofs/clashes
 
 import ./clock
 import ./sheet { Mistake }
-import ./stays {
-  Stay, all_stays, call_count, gets_to, is_stay, leaves, lists_stays, pass_at, platform_at,
-}
-import ./timetable { Timetable, Train, TrainId, are_runs, is_one_run }
+import ./stays { Call, Stay, all_stays, gets_to, is_stay, leaves, lists_stays, platform_at }
+import ./timetable { Timetable, Train, TrainId, are_runs, is_one_run, passes_on_the_way }
 
-spec fn share_platform(one: Train, its_call: Int, other: Train, other_call: Int) -> Bool {
+spec fn share_platform(one: Train, its_call: Call, other: Train, other_call: Call) -> Bool {
   platform_at(one, its_call) is not none
     and platform_at(one, its_call) == platform_at(other, other_call)
     and gets_to(one, its_call) < leaves(other, other_call)
@@ -18,8 +16,8 @@ spec fn share_platform(one: Train, its_call: Int, other: Train, other_call: Int)
 pub spec fn has_clash(timetable: Timetable) -> Bool {
   any a, one in timetable.trains {
     any b, other in timetable.trains {
-      a != b and any its_call in 0..call_count(one) {
-        any other_call in 0..call_count(other) { share_platform(one, its_call, other, other_call) }
+      a != b and any its_call: Call {
+        any other_call: Call { share_platform(one, its_call, other, other_call) }
       }
     }
   }

@@ -54,9 +54,20 @@ pub spec fn passes_on_the_way(train: Train) -> Bool {
   }
 }
 
+// Each hop goes from the stop at its own position to the next.
+pub spec fn joins_its_stops(train: Train) -> Bool {
+  train.stops.size == train.hops.size + 1 and every at, hop in train.hops {
+    (from, to) = (train.stops[at], train.stops[at + 1])
+    hop.from == from.platform
+      and hop.depart == from.depart
+      and hop.to == to.platform
+      and hop.arrive == to.arrive
+  }
+}
+
 pub spec fn are_runs(timetable: Timetable) -> Bool {
   every id: TrainId, train in timetable.trains {
-    is_one_run(train.hops, id) and passes_on_the_way(train)
+    is_one_run(train.hops, id) and joins_its_stops(train) and passes_on_the_way(train)
   }
 }
 

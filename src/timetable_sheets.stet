@@ -7,7 +7,7 @@ import ./line { Line, Platform, StationId, read_name }
 import ./sheet { Mistake, Origin }
 import ./timetable {
   Hop, Kind, KindId, Pass, Stop, Timetable, Train, TrainId, are_runs, has_no_long_gap, is_one_run,
-  passes_on_the_way,
+  joins_its_stops, passes_on_the_way,
 }
 import ./transfers { Transfers }
 
@@ -196,7 +196,10 @@ spec fn has_departure(rows: [Row], from: Platform, depart: Time, kind: KindId) -
 }
 
 fn read_train(id: TrainId, code: Str, rows: [Row]) -> Train {
-  claim if succeeds { is_one_run(result.hops, id) and passes_on_the_way(result) }
+  claim if succeeds {
+    is_one_run(result.hops, id) and joins_its_stops(result) and passes_on_the_way(result)
+  }
+
   claim if succeeds { has_no_long_gap(result) }
   claim if succeeds {
     every hop in result.hops { has_departure(rows, hop.from, hop.depart, hop.kind) }

@@ -4,8 +4,8 @@ import ./facts { Fact }
 import ./line { Platform }
 import ./patterns { Pattern, Topic }
 import ./sentences { Sentence, say_all, says_all }
-import ./stays { Stay, call_count, is_stay, pass_at, platform_at, stays_at }
-import ./timetable { Timetable, Train, are_runs }
+import ./stays { Call, Stay, is_stay, platform_at, stays_at }
+import ./timetable { Hop, Timetable, Train, are_runs }
 
 // How many seconds before a train gets to a platform its warning begins.
 pub type Notice = Int where it >= 1
@@ -13,41 +13,41 @@ pub type Notice = Int where it >= 1
 pub data Warning { stay: Stay, fact: Fact, start: Time, script: List<Sentence> }
 
 // A train gets no warning where it starts.
-spec fn topic_at(train: Train, call: Int) -> Topic? {
-  if pass_at(train, call) is not none { return :passing }
-  if call == 0 { none } else if train.hops.get(call) is none { :terminating } else { :approaching }
+spec fn topic_at(train: Train, call: Call) -> Topic? {
+  :stop(at) = call else return :passing
+  if at == 0 { none } else if train.hops.get(at) is none { :terminating } else { :approaching }
 }
 
-spec fn is_due(train: Train, call: Int, patterns: [Pattern]) -> Bool {
+spec fn is_due(train: Train, call: Call, patterns: [Pattern]) -> Bool {
   any pattern in patterns { topic_at(train, call) == pattern.topic }
 }
 
-// The fact has the right topic and platform, and is about the train's departure from there, or else
-// its last one before.
+// The train's departure from where it makes this call, or else its last one before.
+spec fn hop_at(train: Train, call: Call) -> Hop? {
+  match call {
+    :stop(at) => train.hops.get(min(at, train.hops.size - 1))
+    :pass(at) => if train.passes.get(at) is some(pass) { train.hops.get(pass.hop) } else { none }
+  }
+}
+
+// The fact has the right topic, platform and departure.
 spec fn is_about(timetable: Timetable, fact: Fact, stay: Stay) -> Bool {
   train = timetable.trains.get(Int(stay.train)) else return false
-  hop = pass_at(train, stay.call)?.hop else min(stay.call, train.hops.size - 1)
   topic_at(train, stay.call) == fact.topic
     and fact.warned_at == stay.platform
-    and train.hops.get(hop) == fact.departure
+    and hop_at(train, stay.call) == fact.departure
 }
 
 fn fact_for(timetable: Timetable, stay: Stay) -> Fact? {
-  if stay.call == 0 { return none }
   train = timetable.trains[stay.train]
-  stops = train.hops.size
-  warned_at = stay.platform
-  if stay.call < stops {
-    Fact { topic: :approaching, departure: train.hops[stay.call], warned_at }
-  } else if stay.call == stops {
-    Fact { topic: :terminating, departure: train.hops[stops - 1], warned_at }
-  } else {
-    Fact {
-      topic: :passing,
-      departure: train.hops[train.passes[stay.call - stops - 1].hop],
-      warned_at,
-    }
+  (topic, hop) = match stay.call {
+    :stop(0) => return none
+    :stop(at) if at < train.hops.size => (Topic.approaching, at)
+    :stop(_) => (Topic.terminating, train.hops.size - 1)
+    :pass(at) => (Topic.passing, train.passes[at].hop)
   }
+
+  Fact { topic, departure: train.hops[hop], warned_at: stay.platform }
 }
 
 // No warning begins until the trains of all those before it have got there.
@@ -81,7 +81,7 @@ pub fn due_at(
 
   // No train that stops, ends or runs through here is missed, if its topic has a pattern.
   claim every id, train in timetable.trains {
-    every call in 0..call_count(train) {
+    every call: Call {
       if platform_at(train, call) == platform and is_due(train, call, patterns) {
         any each in result { Int(each.stay.train) == id and each.stay.call == call }
       }

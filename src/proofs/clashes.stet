@@ -10,12 +10,31 @@ spec fn take_turns(stays: [Stay], count: Int) -> Bool {
   }
 }
 
-// A train can't clash with itself.
-proof fn stops_are_in_order(train: Train, id: TrainId, earlier: Int, later: Int) {
-  require is_one_run(train.hops, id), 0 <= earlier < later <= train.hops.size
-  claim leaves(train, earlier) <= gets_to(train, later)
+proof fn stops_are_in_order(train: Train, id: TrainId, earlier: Size, later: Size) {
+  require is_one_run(train.hops, id), earlier < later <= train.hops.size
+  claim leaves(train, :stop(earlier)) <= gets_to(train, :stop(later))
 
   if earlier < later - 1 { stops_are_in_order(train, id, earlier, later - 1) }
+}
+
+// A train can't clash with itself.
+proof fn calls_take_turns(train: Train, id: TrainId, one: Call, other: Call) {
+  require is_one_run(train.hops, id), passes_on_the_way(train), one != other
+  require platform_at(train, one) is not none, platform_at(train, other) is not none
+  claim if one is :stop(_) {
+    leaves(train, one) <= gets_to(train, other) or leaves(train, other) <= gets_to(train, one)
+  }
+
+  if one is :stop(stop) {
+    match other {
+      :stop(at) => stops_are_in_order(train, id, min(stop, at), max(stop, at))
+      :pass(at) => {
+        hop = train.passes[at].hop
+        if stop < hop { stops_are_in_order(train, id, stop, hop) }
+        if hop + 1 < stop { stops_are_in_order(train, id, hop + 1, stop) }
+      }
+    }
+  }
 }
 
 proof fn overlap_is_clash(timetable: Timetable, one: Stay, other: Stay) {
@@ -25,15 +44,7 @@ proof fn overlap_is_clash(timetable: Timetable, one: Stay, other: Stay) {
   claim has_clash(timetable)
 
   if one.train == other.train {
-    train = timetable.trains[one.train]
-    (stop, later) = (min(one.call, other.call), max(one.call, other.call))
-    if pass_at(train, later) is some(pass) {
-      if stop < pass.hop { stops_are_in_order(train, one.train, stop, pass.hop) }
-      if pass.hop + 1 < stop <= train.hops.size {
-        stops_are_in_order(train, one.train, pass.hop + 1, stop)
-      }
-    } else {
-      stops_are_in_order(train, one.train, stop, later)
-    }
+    calls_take_turns(timetable.trains[one.train], one.train, one.call, other.call)
+    calls_take_turns(timetable.trains[one.train], one.train, other.call, one.call)
   }
 }
