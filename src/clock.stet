@@ -6,6 +6,11 @@ pub const day_end = 27 * hour
 // Seconds since the midnight before the service began.
 pub type Time = Int where day_start <= it < day_end
 
+// The same in milliseconds, as a playlist has its times.
+pub type Instant = Int where day_start * 1000 <= it < day_end * 1000
+
+pub fn to_instant(time: Time) -> Instant { time * 1000 }
+
 // Reads H:MM or H:MM:SS. A time after midnight may be written either as 0:10 or as 24:10.
 pub fn parse(text: Str) -> Time? {
   (hours, some(rest)) = text.cut(':') else return none
@@ -24,6 +29,11 @@ fn sixtieths(text: Str) -> Int? {
 // Writes HH:MM:SS, with hours from 24 up after midnight, so that times sort as text.
 pub fn format(time: Time) -> Text {
   "{(time / hour).zero_pad(2)}:{(time / 60 % 60).zero_pad(2)}:{(time % 60).zero_pad(2)}"
+}
+
+// Writes HH:MM:SS.mmm.
+pub fn format_instant(instant: Instant) -> Text {
+  "{format(instant / 1000)}.{(instant % 1000).zero_pad(3)}"
 }
 
 test "a time after midnight comes after the evening's" {

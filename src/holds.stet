@@ -49,9 +49,24 @@ pub fn Holds.wait(self, ready: Int, length: Int) -> Int {
   start
 }
 
+// Returns true if anything that's played between these times would overlap a hold.
+pub fn Holds.overlap(self, start: Int, end: Int) -> Bool {
+  claim result == not is_clear(@spans, start, end)
+
+  // The holds are in order, so only the first that isn't over by `start` needs a look.
+  next = @spans.get(@spans.partition_point(hold => hold.until <= start)) else return false
+  next.from < end
+}
+
 test "a sentence waits for each hold that it would overlap" {
   holds = Holds([Hold { from: 10, until: 20 }, Hold { from: 25, until: 30 }])
   expect holds.wait(5, 5) == 5 and holds.wait(20, 5) == 20 and holds.wait(30, 99) == 30
   expect holds.wait(6, 5) == 20 and holds.wait(19, 1) == 20
   expect holds.wait(5, 6) == 30 and holds.wait(0, 99) == 30
+}
+
+test "touching a hold isn't overlapping it" {
+  holds = Holds([Hold { from: 10, until: 20 }, Hold { from: 25, until: 30 }])
+  expect not holds.overlap(5, 10) and not holds.overlap(20, 25) and not holds.overlap(30, 99)
+  expect holds.overlap(5, 11) and holds.overlap(19, 25) and holds.overlap(0, 99)
 }

@@ -140,7 +140,14 @@ test "a listener is told all about the train, and can follow the advice" (drawn:
     for platform in timetable.line.platforms_at(id) {
       var previous = 0
       briefings = planner.briefings(platform)
-      for at, announcement in for_platform(planner, patterns, recordings, platform, Holds([])) {
+      for at, announcement in for_platform(
+        planner,
+        patterns,
+        recordings,
+        platform,
+        Holds([]),
+        none,
+      ) {
         departure = announcement.departure
         start = max(previous, departure.depart - planner.lead)
         previous = departure.depart

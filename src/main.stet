@@ -9,7 +9,7 @@ import ./inputs
 import ./line { StationId }
 import ./outputs
 import ./patterns { Pattern, has_required_departure }
-import ./playlist { MelodyLength }
+import ./playlist { MelodyLength, WarningPlan }
 import ./recordings { Recordings }
 import ./report
 import ./shortfall { Shortfall }
@@ -55,7 +55,7 @@ spec fn reports_all(shortfall: Shortfall, recordings: Recordings) -> Bool {
     }
   })
     and every playlist.time_warnings(_, _) returned made {
-      every each in made.0 {
+      every each in made.warnings {
         shortfall.reports(recordings, each.warning.script, is_heard: each.outcome is :given(_, _))
       }
     }
@@ -105,11 +105,11 @@ fn add_sheets(
       and last playlist.time_warnings(given, _) returned made
       and warned_at == platform
       and given == due
-      and holds == made.1
+      and holds == made.holds
   }
 
   claim after playlist.time_warnings(_, _) returned made {
-    Shortfall.add_warnings(warnings: made.0) called
+    Shortfall.add_warnings(warnings: made.warnings) called
   }
 
   timetable = planner.network.timetable
@@ -121,7 +121,7 @@ fn add_sheets(
       invariant reports_all(shortfall, recordings) and has_playlists(Int(id), done)
 
       due = warnings.due_at(timetable, patterns, notice, platform)
-      (timed, holds) = playlist.time_warnings(due, recordings)
+      WarningPlan { warnings: timed, holds } = playlist.time_warnings(due, recordings)
       announcements = playlist.for_platform(planner, patterns, recordings, platform, holds, melody)
       proof playlist.holds_are_respected(recordings, timed, holds, announcements)
       shortfall.add_announcements(timetable, recordings, announcements)

@@ -6,10 +6,6 @@ import ./language { Bilingual, Language }
 import ./playlist { Announcement, Cue, Melody, TimedWarning, respects_holds }
 import ./timetable { Timetable, TrainId }
 
-fn cue_time(milliseconds: Int) -> Text {
-  "{clock.format(milliseconds / 1000)}.{(milliseconds % 1000).zero_pad(3)}"
-}
-
 // A row of a playlist.
 data Entry { start: Int, end: Int, train: TrainId, language: Language?, phrase: Str }
 
@@ -51,8 +47,8 @@ pub fn playlist_sheet(
   sheet.write_row(["start", "end", "train", "language", "phrase"])
   for Entry { start, end, train, language, phrase } in entries {
     sheet.write_row([
-      cue_time(start),
-      cue_time(end),
+      clock.format_instant(start),
+      clock.format_instant(end),
       timetable.trains[train].code,
       language?.name else "",
       phrase,

@@ -1,8 +1,9 @@
-// Lays each platform's announcements out in time, in milliseconds since midnight.
+// Lays each platform's announcements out in time, in milliseconds since midnight. The timetable's
+// times are in seconds, and `to_instant` converts each one as it comes in.
 part playlist_terms, playlist_warnings, proofs/playlist
 
 import ./briefing { Briefing, Planner }
-import ./clock { Time, day_start }
+import ./clock { Instant, Time, day_start, to_instant }
 import ./facts { is_due, is_true }
 import ./fitting {
   Spoken, both_end, half_ends, is_in_script_order, is_recording_of, length_with_pause, pause,
@@ -94,7 +95,7 @@ pub data Melody { start: Int, end: Int }
 
 pub data Announcement {
   departure: Hop,
-  start: Time,
+  start: Instant,
   script: List<Sentence>,  // all that there is to say
   played: List<Size>,      // the positions in the script of what's said
   cues: Bilingual<List<Cue>>,
@@ -166,9 +167,9 @@ fn place_melody(
 ) -> Melody? {
   depart = briefing.departure.depart
   if length > depart - briefing.start { return none }
-  (start, end) = ((depart - length) * 1000, depart * 1000)
-  if fitting.end_with(holds, recorded, [], briefing.start * 1000) > start { return none }
-  if holds.wait(start, end - start) > start { return none }
+  (start, end) = (to_instant(depart - length), to_instant(depart))
+  if fitting.end_with(holds, recorded, [], to_instant(briefing.start)) > start { return none }
+  if holds.overlap(start, end) { return none }
   Melody { start, end }
 }
 
@@ -179,7 +180,7 @@ fn announce(
   holds: Holds,
   melody_length: MelodyLength?,
 ) -> Announcement {
-  claim result.departure == briefing.departure and result.start == briefing.start
+  claim result.departure == briefing.departure and result.start == in_milliseconds(briefing.start)
   claim result.script == script
   claim every language: Language {
     is_heard(result, language) and is_playable(recordings, result, language)
@@ -193,7 +194,7 @@ fn announce(
 
   claim owns_up(recordings, result)
   claim has_same_stations(result)
-  claim plays_within(all_cues(result), briefing.start * 1000, briefing.departure.depart * 1000)
+  claim plays_within(all_cues(result), result.start, leaves_at(result))
   claim keeps_clear(holds, all_cues(result))
   claim has_right_melody(recordings, holds, result, melody_length)
   claim melody_is_heard_alone(holds, result)
@@ -205,15 +206,16 @@ fn announce(
     none
   }
 
-  end = melody?.start else (briefing.departure.depart * 1000)
-  chosen = fitting.choose(recorded, holds, briefing.start * 1000, end)
+  start = to_instant(briefing.start)
+  end = melody?.start else to_instant(briefing.departure.depart)
+  chosen = fitting.choose(recorded, holds, start, end)
   is_rushed = chosen is none
   kept: List<Spoken> = if is_complete and take chosen is some(fitted) { fitted } else { [] }
 
   announcement = Announcement {
     departure: briefing.departure,
-    start: briefing.start,
-    cues: lay_out(kept, holds, briefing.start * 1000),
+    start,
+    cues: lay_out(kept, holds, start),
     omissions: omissions(script, recorded, kept, is_rushed),
     played: kept.map(each => each.position),
     script,
@@ -264,7 +266,7 @@ pub fn for_platform(
   recordings: Recordings,
   platform: Platform,
   holds: Holds,
-  melody_length: MelodyLength? = none,
+  melody_length: MelodyLength?,
 ) -> List<Announcement> {
   proved require has_required_departure(patterns)
 
@@ -276,16 +278,12 @@ pub fn for_platform(
 
   // Each has all the time that the lead and the previous train allow.
   claim every at, each in result {
-    each.start == max(
-      each.departure.depart - planner.lead,
-      if at == 0 { day_start } else { result[at - 1].departure.depart },
-    )
+    previous = if at == 0 { day_start } else { result[at - 1].departure.depart }
+    each.start == in_milliseconds(max(each.departure.depart - planner.lead, previous))
   }
 
   // One phrase plays at a time, and each announcement is over by the time that its train leaves.
-  claim every each in result {
-    plays_within(all_cues(each), each.start * 1000, each.departure.depart * 1000)
-  }
+  claim every each in result { plays_within(all_cues(each), each.start, leaves_at(each)) }
 
   claim every a in 0..result.size {
     every b in a + 1..result.size {
@@ -309,7 +307,7 @@ pub fn for_platform(
   claim every each in result {
     every sentence in each.script {
       sentence.fact.departure == each.departure
-        and is_true(planner.network.timetable, each.start, sentence.fact)
+        and is_true(planner.network.timetable, start_time(each), sentence.fact)
         and any pattern in patterns { is_made_from(planner.network.timetable, sentence, pattern) }
     }
   }
@@ -317,7 +315,7 @@ pub fn for_platform(
   // The script has each pattern about the departure, its stops and where it's first.
   claim every each in result {
     every pattern in patterns {
-      if is_due(planner.network.timetable, each.start, each.departure, pattern.topic) {
+      if is_due(planner.network.timetable, start_time(each), each.departure, pattern.topic) {
         any sentence in each.script { is_made_from(planner.network.timetable, sentence, pattern) }
       }
     }

@@ -145,7 +145,7 @@ test "no announcement begins before the day's service" {
   planner = Planner(from_trains(["L1: A1 3:00:30, B1 3:02"]), 90)
   platform = Platform { station: StationId(0), position: 0 }
   playlist =
-    for_platform(planner, read_patterns(pattern_sheet), recorded_but(""), platform, Holds([]))
+    for_platform(planner, read_patterns(pattern_sheet), recorded_but(""), platform, Holds([]), none)
   expect playlist[0].cues.ja[0].start == 3 * 3600 * 1000
 }
 
@@ -167,6 +167,7 @@ test "a listener hears one phrase at a time, and the same stations twice" (
         recordings,
         platform,
         Holds([]),
+        none,
       ) {
         announced += 1
         for cue in announcement.cues.ja + announcement.cues.en {

@@ -2,6 +2,15 @@
 // are stated in these terms.
 part of playlist
 
+spec fn in_milliseconds(seconds: Int) -> Int { seconds * 1000 }
+
+spec fn leaves_at(announcement: Announcement) -> Int {
+  in_milliseconds(announcement.departure.depart)
+}
+
+// When the announcement begins, in the timetable's seconds.
+spec fn start_time(announcement: Announcement) -> Time { announcement.start / 1000 }
+
 // The cues play one at a time, in order, and within these times.
 pub spec fn plays_within(cues: [Cue], from: Int, until: Int) -> Bool {
   (every cue in cues { from <= cue.start < cue.end <= until }) and every a in 0..cues.size {
@@ -81,20 +90,13 @@ spec fn has_time_for(
   positions: [Size],
   end: Int,
 ) -> Bool {
-  ja = script_ends(
-    recordings,
-    holds,
-    announcement.script,
-    positions,
-    :ja,
-    announcement.start * 1000,
-  )
+  ja = script_ends(recordings, holds, announcement.script, positions, :ja, announcement.start)
   script_ends(recordings, holds, announcement.script, positions, :en, ja) <= end
 }
 
 // An announcement has to be over when its melody begins, or else when its train leaves.
 spec fn deadline(announcement: Announcement) -> Int {
-  announcement.melody?.start else (announcement.departure.depart * 1000)
+  announcement.melody?.start else leaves_at(announcement)
 }
 
 spec fn has_required_recordings(recordings: Recordings, script: [Sentence]) -> Bool {
@@ -111,7 +113,7 @@ pub spec fn can_be_announced(
   announcement: Announcement,
 ) -> Bool {
   has_required_recordings(recordings, announcement.script)
-    and has_time_for(recordings, holds, announcement, [], announcement.departure.depart * 1000)
+    and has_time_for(recordings, holds, announcement, [], leaves_at(announcement))
 }
 
 // A sentence that isn't played is optional, and is either unrecorded or too long for what's left.
@@ -143,8 +145,8 @@ pub spec fn has_right_melody(
   length: MelodyLength?,
 ) -> Bool {
   seconds = length else return announcement.melody is none
-  end = announcement.departure.depart * 1000
-  start = end - seconds * 1000
+  end = leaves_at(announcement)
+  start = end - in_milliseconds(seconds)
   can_play = has_required_recordings(recordings, announcement.script)
     and has_time_for(recordings, holds, announcement, [], start)
     and is_clear(holds.spans, start, end)
@@ -155,7 +157,7 @@ pub spec fn has_right_melody(
 // A melody follows an announcement that's over, with its last pause, and no hold overlaps it.
 pub spec fn melody_is_heard_alone(holds: Holds, announcement: Announcement) -> Bool {
   melody = announcement.melody else return true
-  announcement.start * 1000 <= melody.start
+  announcement.start <= melody.start
     and (every cue in all_cues(announcement) { cue.end + pause <= melody.start })
     and is_clear(holds.spans, melody.start, melody.end)
 }

@@ -6,7 +6,7 @@ pub data TimedWarning { warning: Warning, outcome: Outcome }
 
 // When a warning would be over in both languages, going by phrases.csv.
 spec fn warning_ends(recordings: Recordings, warning: Warning) -> Int {
-  warning.start * 1000
+  in_milliseconds(warning.start)
     + warning.script.sum(each => time_in(recordings, each, :ja))
     + warning.script.sum(each => time_in(recordings, each, :en))
 }
@@ -27,7 +27,7 @@ spec fn says_whole(
 // A warning is heard whole, within its hold and before its train gets there, unless it can't be.
 pub spec fn is_rightly_timed(recordings: Recordings, timed: TimedWarning) -> Bool {
   warning = timed.warning
-  (end, arrive) = (warning_ends(recordings, warning), warning.stay.arrive * 1000)
+  (end, arrive) = (warning_ends(recordings, warning), in_milliseconds(warning.stay.arrive))
   is_complete = every each in warning.script { is_recorded(recordings, each) }
   match timed.outcome {
     :left_out(:unrecorded) => not is_complete
@@ -37,7 +37,7 @@ pub spec fn is_rightly_timed(recordings: Recordings, timed: TimedWarning) -> Boo
       and says_whole(recordings, warning.script, cues.ja, :ja)
       and says_whole(recordings, warning.script, cues.en, :en)
       and plays_within(cues.ja + cues.en, hold.from, end)
-      and hold.from == warning.start * 1000
+      and hold.from == in_milliseconds(warning.start)
       and hold.from <= end <= arrive
       and hold.until == if warning.fact.topic is :approaching { end } else { arrive }
   }
@@ -62,8 +62,8 @@ spec fn are_spoken_whole(
 fn outcome_of(warning: Warning, recordings: Recordings) -> Outcome {
   claim is_rightly_timed(recordings, TimedWarning { warning, outcome: result })
 
-  (start, arrive) = (warning.start * 1000, warning.stay.arrive * 1000)
-  var spoken = List<Spoken>(), end = start
+  (start, arrive) = (to_instant(warning.start), to_instant(warning.stay.arrive))
+  var spoken = List<Spoken>(), end: Int = start
   for position, sentence in warning.script {
     invariant are_spoken_whole(recordings, spoken, warning.script[..position], :ja)
     invariant are_spoken_whole(recordings, spoken, warning.script[..position], :en)
@@ -86,17 +86,19 @@ spec fn spans_of(warnings: [TimedWarning]) -> [Hold] {
   warnings.flat_map(each => if each.outcome is :given(_, hold) { [hold] } else { [] })
 }
 
-// Returns what becomes of each warning, and the holds of just those that are given.
-pub fn time_warnings(warnings: [Warning], recordings: Recordings) -> (List<TimedWarning>, Holds) {
+// What becomes of each of a platform's warnings, and the holds of just those that are given.
+pub data WarningPlan { warnings: List<TimedWarning>, holds: Holds }
+
+pub fn time_warnings(warnings: [Warning], recordings: Recordings) -> WarningPlan {
   proved require come_in_turn(warnings)
-  claim result.0.map(each => each.warning) == warnings
-  claim every each in result.0 { is_rightly_timed(recordings, each) }
-  claim result.1.spans == spans_of(result.0)
+  claim result.warnings.map(each => each.warning) == warnings
+  claim every each in result.warnings { is_rightly_timed(recordings, each) }
+  claim result.holds.spans == spans_of(result.warnings)
 
   var timed = List<TimedWarning>(), spans = List<Hold>()
   for at, warning in warnings {
     invariant every hold in spans {
-      every later in warnings[at..] { hold.until <= later.start * 1000 }
+      every later in warnings[at..] { hold.until <= in_milliseconds(later.start) }
     }
 
     outcome = outcome_of(warning, recordings)
@@ -104,7 +106,7 @@ pub fn time_warnings(warnings: [Warning], recordings: Recordings) -> (List<Timed
     timed.push(TimedWarning { warning, outcome })
   }
 
-  (timed, Holds(spans))
+  WarningPlan { warnings: timed, holds: Holds(spans) }
 }
 
 // No other warning, announcement or melody is heard while a warning holds the platform.

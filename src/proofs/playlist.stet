@@ -140,10 +140,10 @@ proof fn timing_follows_script(
   require every at in positions { recorded.any(each => each.position == at) }
   claim every end: Int {
     has_time_for(recordings, holds, announcement, positions, end)
-      == (both_end(holds, picked(recorded, positions), announcement.start * 1000) <= end)
+      == (both_end(holds, picked(recorded, positions), announcement.start) <= end)
   }
 
-  start = announcement.start * 1000
+  start = announcement.start
   half_follows_script(recordings, holds, announcement.script, recorded, positions, :ja, start)
   ja_end = half_ends(holds, picked(recorded, positions), :ja, start)
   half_follows_script(recordings, holds, announcement.script, recorded, positions, :en, ja_end)
@@ -166,7 +166,7 @@ proof fn fitting_keeps_all_it_can(
         and both_end(
           holds,
           picked(recorded, announcement.played + [each.position]),
-          announcement.start * 1000,
+          announcement.start,
         ) > deadline(announcement))
   }
 
