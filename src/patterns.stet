@@ -6,7 +6,8 @@ import ./sheet { Mistake, Origin }
 
 // What a pattern is about. It's spoken once for each such fact about a departure, apart from the
 // last three, which warn of a train that's coming in.
-// A train that passes has no platform or departure time at that station.
+// The columns say which slots a topic has. `has_other_stop` is for the other train's platform and
+// time, which `passed` lacks because that train runs through without stopping.
 pub table Topic   | has_stations: Bool | has_at: Bool | has_other_train: Bool | has_other_stop: Bool {
   departure       | false              | false        | false                 | false
   every_station   | false              | false        | false                 | false
@@ -38,6 +39,7 @@ pub type Slot =
   | other_kind
   | other_destination
 
+// The slot's name in a pattern. The sheets say "type", which is a keyword, so the code says "kind".
 fn Slot.label(self) -> Text { @name.replace("kind", "type") }
 
 pub fn Topic.offers(self, slot: Slot) -> Bool {
