@@ -4,7 +4,10 @@
 The checks read only the playlists and the timetable, so they cover the code between the proved
 functions and the files.
 """
-import bisect, collections, csv, functools, itertools, os, random, subprocess
+import bisect, collections, functools, itertools, os, random, subprocess, sys
+
+sys.dont_write_bytecode = True
+from sheets import clock, read_sheet, write_sheet
 
 STATIONS = 60
 SAME_ISLAND, OTHER_ISLAND = 30, 150
@@ -21,10 +24,6 @@ PATTERNS = {
 }
 
 
-def clock(seconds):
-    return f"{seconds // 3600}:{seconds // 60 % 60:02}:{seconds % 60:02}"
-
-
 @functools.lru_cache(1)  # A phrase usually starts when the one before ends.
 def seconds(text):
     hours, minutes, rest = text.split(":")
@@ -33,17 +32,6 @@ def seconds(text):
 
 def transfer(start, end):
     return SAME_ISLAND if start == end or {start, end} == {1, 2} else OTHER_ISLAND
-
-
-def write_sheet(name, header, rows):
-    with open(f"in/{name}.csv", "w", encoding="utf-8", newline="") as file:
-        csv.writer(file).writerows([header.split(",")] + list(rows))
-
-
-def read_sheet(path):
-    with open(path, encoding="utf-8-sig", newline="") as file:
-        rows = csv.reader(file)
-        return list(map(collections.namedtuple("Row", next(rows))._make, rows))
 
 
 def make_trains():
@@ -69,20 +57,20 @@ def pattern(topic, slots):
 
 def write_inputs(trains):
     os.mkdir("in")
-    write_sheet("stations", "station,ja,en,platforms",
+    write_sheet("in/stations.csv", "station,ja,en,platforms",
                 ((n, f"駅{n}", f"S{n}", "1 2 3 4") for n in range(STATIONS)))
-    write_sheet("types", "type,ja,en", [("L", "各駅停車", "Local"), ("X", "急行", "Express")])
-    write_sheet("transfers", "station,from,to,seconds",
+    write_sheet("in/types.csv", "type,ja,en", [("L", "各駅停車", "Local"), ("X", "急行", "Express")])
+    write_sheet("in/transfers.csv", "station,from,to,seconds",
                 ((n, a, b, transfer(a, b))
                  for n in range(STATIONS) for a in range(1, 5) for b in range(1, 5)))
-    write_sheet("timetable", "train,type,station,platform,arrive,depart",
+    write_sheet("in/timetable.csv", "train,type,station,platform,arrive,depart",
                 ((s.train, s.train[0], s.station, s.platform, clock(s.arrive), clock(s.depart))
                  for stops in trains.values() for s in stops))
     # The two languages have their slots in opposite orders.
-    write_sheet("patterns", "topic,priority,ja,en",
+    write_sheet("in/patterns.csv", "topic,priority,ja,en",
                 ((topic, priority, pattern(topic, slots[::-1]), pattern(topic, slots))
                  for topic, (priority, slots) in PATTERNS.items()))
-    write_sheet("phrases", "language,phrase,seconds", [])
+    write_sheet("in/phrases.csv", "language,phrase,seconds", [])
 
 
 def soonest_arrivals(hops, origin, since):
@@ -239,7 +227,7 @@ def run(out):
 trains = make_trains()
 write_inputs(trains)
 assert run("unrecorded") == 1
-write_sheet("phrases", "language,phrase,seconds",
+write_sheet("in/phrases.csv", "language,phrase,seconds",
             ((row.language, row.phrase, 0.2 if "/" in row.phrase else 0.7)
              for row in read_sheet("unrecorded/to-record.csv")))
 assert run("out") == 0

@@ -3,33 +3,29 @@
 
 Each day is timed against the same day with its rare trains running hourly.
 """
-import functools, os, random, resource, shutil, subprocess
+import functools, os, random, resource, shutil, subprocess, sys
+
+sys.dont_write_bytecode = True
+from sheets import clock, write_sheet
 
 SAMPLE = os.path.join(os.path.dirname(__file__), "../sample")
 HOURLY = range(5, 24)
-
-
-def clock(seconds):
-    return f"{seconds // 3600}:{seconds // 60 % 60:02}:{seconds % 60:02}"
 
 
 def write_day(folder, trains):
     """A train is its stops, its platform and its start. It takes two minutes for each station."""
     shutil.rmtree(folder, ignore_errors=True)
     shutil.copytree(SAMPLE, folder)
-    rows = ["train,type,station,platform,arrive,depart"]
+    rows = []
     for name, (stops, platform, start) in enumerate(trains):
         for stop in stops:
             time = start + 120 * abs(stop - stops[0])
-            rows.append(f"{name},local,s{stop},{platform},{clock(time)},{clock(time + 30)}")
+            rows.append((name, "local", f"s{stop}", platform, clock(time), clock(time + 30)))
     stations = range(1 + max(max(stops) for stops, _, _ in trains))
-    for sheet, lines in {
-        "timetable": rows,
-        "transfers": ["station,from,to,seconds", ",,,60"],
-        "stations": ["station,ja,en,platforms"] + [f"s{n},駅{n},S{n},1 2 3 4" for n in stations],
-    }.items():
-        with open(f"{folder}/{sheet}.csv", "w", encoding="utf-8") as file:
-            file.write("\n".join(lines))
+    write_sheet(f"{folder}/timetable.csv", "train,type,station,platform,arrive,depart", rows)
+    write_sheet(f"{folder}/transfers.csv", "station,from,to,seconds", [("", "", "", 60)])
+    write_sheet(f"{folder}/stations.csv", "station,ja,en,platforms",
+                ((f"s{n}", f"駅{n}", f"S{n}", "1 2 3 4") for n in stations))
 
 
 def seconds_for(command, folder):

@@ -1,11 +1,12 @@
-#!/usr/bin/env python3
-"""Compares the built program's warnings with a slow model of the rules in README.md.
+"""A slow model of README.md's rules for warnings and melodies, and the days to compare it on.
 
-It tries many small timetables whose times often touch, and then a whole day of a long, busy line.
-melody_model.py runs the same days with a melody.
+There are many small timetables whose times often touch, and a whole day of a long, busy line.
+warnings_match_model.py and melodies_match_model.py run them through the built program.
 Times are in seconds in a timetable, and in milliseconds in a playlist.
 """
-import collections, csv, itertools, os, random, shutil, subprocess
+import collections, itertools, os, random, shutil, subprocess
+
+from sheets import clock, read_sheet, write_sheet
 
 DAY_START, PAUSE = 3 * 3600, 500
 LANGUAGES = "ja", "en"
@@ -25,10 +26,6 @@ WARNINGS = [("approaching", "required", "coming {type} {destination}"),
             ("terminating", "required", "ends {here} {type}"),
             ("passing", "required", "passes {platform} {type} {destination}"),
             ("approaching", "required", "back {here} {platform}")]
-
-
-def clock(seconds):
-    return f"{seconds // 3600:02}:{seconds // 60 % 60:02}:{seconds % 60:02}"
 
 
 def cue_time(milliseconds):
@@ -157,28 +154,18 @@ class Model:
         return 0 if is_well and not self.unrecorded else 1, lines
 
 
-def write_sheet(name, header, rows):
-    with open(f"in/{name}.csv", "w", encoding="utf-8", newline="") as file:
-        csv.writer(file).writerows([header.split(",")] + list(rows))
-
-
-def read_sheet(path):
-    with open(path, encoding="utf-8-sig", newline="") as file:
-        return list(map(tuple, csv.reader(file)))[1:]
-
-
 def write_inputs(sheets):
     os.makedirs("in", exist_ok=True)
-    write_sheet("stations", "station,ja,en,platforms",
+    write_sheet("in/stations.csv", "station,ja,en,platforms",
                 ((n, f"S{n}", f"S{n}", " ".join(map(str, sheets.platforms))) for n in range(sheets.stations)))
-    write_sheet("types", "type,ja,en", ["LLL", "XXX"])
-    write_sheet("transfers", "station,from,to,seconds", [("", "", "", 30)])
-    write_sheet("timetable", "train,type,station,platform,arrive,depart",
+    write_sheet("in/types.csv", "type,ja,en", ["LLL", "XXX"])
+    write_sheet("in/transfers.csv", "station,from,to,seconds", [("", "", "", 30)])
+    write_sheet("in/timetable.csv", "train,type,station,platform,arrive,depart",
                 ((row.train, row.kind, row.station,
                   f"pass {row.platform or ''}" if row.topic == "passing" else row.platform,
                   clock(row.arrive), clock(row.depart)) for row in sheets.rows))
-    write_sheet("patterns", "topic,priority,ja,en", (each + each[2:] for each in sheets.patterns))
-    write_sheet("phrases", "language,phrase,seconds",
+    write_sheet("in/patterns.csv", "topic,priority,ja,en", (each + each[2:] for each in sheets.patterns))
+    write_sheet("in/phrases.csv", "language,phrase,seconds",
                 (key + (length / 1000,) for key, length in sheets.lengths.items()))
 
 
@@ -267,15 +254,3 @@ def busy_day():
     rng = random.Random(1)
     return Sheets(60, [1, 2, 3, 4], rows, DEPARTURES + WARNINGS,
                   recordings(60, lambda: rng.randrange(800, 2000)), 55, 30)
-
-
-if __name__ == "__main__":
-    seen = collections.Counter()
-    for seed in range(300):
-        try:
-            seen += compare(small_day(random.Random(seed)))
-        except AssertionError as error:
-            raise AssertionError(f"small day {seed} differs") from error
-    assert min(seen["just in time"], seen["waited"], seen["dropped"], seen["due"] - seen["given"]) > 20, seen
-    print(f"small days: {dict(seen)}")
-    print(f"busy day: {dict(compare(busy_day()))}")

@@ -1,9 +1,9 @@
 #!/usr/bin/env python3
-"""Compares the built program's melodies with the slow model in warning_model.py, on its days."""
+"""Compares the built program's melodies with the slow model in playlist_model.py, on its days."""
 import collections, random, sys
 
 sys.dont_write_bytecode = True
-from warning_model import busy_day, compare, small_day
+from playlist_model import busy_day, compare, small_day
 
 CASES = ("melodies", "no time for a melody", "melody over a hold", "melody touches a hold",
          "melody just in time")
