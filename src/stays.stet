@@ -78,25 +78,31 @@ fn stay_at_stop(id: TrainId, train: Train, at: Size) -> Stay {
   }
 }
 
-// Returns none if the train passes on a track with no platform.
-fn stay_at_pass(id: TrainId, train: Train, at: Size) -> Stay? {
-  Pass { platform, time, line, .. } = train.passes[at]
-  Stay { train: id, call: :pass(at), line, platform: try platform, arrive: time, depart: time }
+// Adds a train's stays at one platform, or at all of them if `only` is none.
+fn add_stays(edit stays: List<Stay>, id: TrainId, train: Train, only: Platform?) {
+  for at, stop in train.stops {
+    if only is none or only == stop.platform { stays.push(stay_at_stop(id, train, at)) }
+  }
+
+  for at, pass in train.passes {
+    Pass { platform: some(platform), time, line, .. } = pass else continue
+    if only is none or only == platform {
+      stays.push(Stay { train: id, call: :pass(at), line, platform, arrive: time, depart: time })
+    }
+  }
+}
+
+fn find_stays(timetable: Timetable, only: Platform?) -> List<Stay> {
+  var stays = List<Stay>()
+  for id: TrainId, train in timetable.trains { add_stays(edit stays, id, train, only) }
+  stays
 }
 
 pub fn all_stays(timetable: Timetable) -> List<Stay> {
   proved require are_runs(timetable)
   claim lists_stays(timetable, result)
 
-  var stays = List<Stay>()
-  for id: TrainId, train in timetable.trains {
-    for at in 0..train.stops.size { stays.push(stay_at_stop(id, train, at)) }
-    for at in 0..train.passes.size {
-      if stay_at_pass(id, train, at) is some(stay) { stays.push(stay) }
-    }
-  }
-
-  stays
+  find_stays(timetable, only: none)
 }
 
 // Returns a platform's stays in order of when they begin, then of when they end, then of their
@@ -118,7 +124,5 @@ pub fn stays_at(timetable: Timetable, platform: Platform) -> List<Stay> {
     }
   }
 
-  all_stays(timetable)
-    .filter(stay => stay.platform == platform)
-    .sorted_by(stay => (stay.arrive, stay.depart, stay.line))
+  find_stays(timetable, only: platform).sorted_by(stay => (stay.arrive, stay.depart, stay.line))
 }
