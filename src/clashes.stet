@@ -3,7 +3,7 @@ part proofs/clashes
 
 import ./clock
 import ./sheet { Mistake }
-import ./stays { Call, Stay, all_stays, gets_to, is_stay, leaves, lists_stays, platform_at }
+import ./stays { Call, Stay, find_stays, gets_to, is_stay, leaves, lists_stays, platform_at }
 import ./timetable { Timetable, Train, TrainId, are_runs, is_one_run, passes_on_the_way }
 
 spec fn share_platform(one: Train, its_call: Call, other: Train, other_call: Call) -> Bool {
@@ -31,9 +31,9 @@ fn find_clash(timetable: Timetable) -> (Stay, Stay)? {
   // A stay of just an instant comes before a longer one that begins with it, since they only touch.
   // In this order, a platform has no clash if each train has left by the time that the next is
   // there.
-  stays = all_stays(timetable)
+  stays = find_stays(timetable, only: none)
     .sorted_by(stay => (stay.platform.station, stay.platform.position, stay.arrive, stay.depart))
-  prove lists_stays(timetable, stays)
+  prove lists_stays(timetable, stays, none)
   for at in 1..stays.size {
     invariant take_turns(stays, at)
 

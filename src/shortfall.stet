@@ -62,6 +62,7 @@ fn Shortfall.leave_out(
   sentence: Sentence,
   reason: Reason,
 ) {
+  claim csv.Writer.write_row.calls.size == 1
   claim every phrase: Phrase {
     @lists(phrase) == ((old self).lists(phrase) or lacks(recordings, sentence, phrase))
   }
@@ -137,7 +138,14 @@ pub fn Shortfall.add_announcements(
         or any each in announcements { needs(recordings, each.script, phrase) })
   }
 
-  for announcement in announcements { @add_announcement(timetable, recordings, announcement) }
+  for at, announcement in announcements {
+    invariant csv.Writer.write_row.calls.size
+      == announcements[..at].sum(each => each.omissions.size)
+
+    prove announcements[..at + 1].sum(each => each.omissions.size)
+      <= announcements.sum(each => each.omissions.size)
+    @add_announcement(timetable, recordings, announcement)
+  }
 }
 
 fn Shortfall.add_warning(

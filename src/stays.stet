@@ -1,7 +1,7 @@
 // The times that trains spend at platforms, whether they stop there or run through.
 import ./clock { Time }
 import ./line { Platform }
-import ./timetable { Pass, Stop, Timetable, Train, TrainId, are_runs }
+import ./timetable { Pass, Stop, Timetable, Train, TrainId, are_runs, is_one_run, joins_its_stops }
 
 // One of a train's stops or passes, by its position in `Train.stops` or `Train.passes`.
 pub type Call = stop(Size) | pass(Size)
@@ -43,25 +43,35 @@ pub data Stay {
   depart: Time,
 }
 
-pub spec fn is_stay(timetable: Timetable, stay: Stay) -> Bool {
-  timetable.trains.get(Int(stay.train)) is some(train)
-    and platform_at(train, stay.call) == stay.platform
+spec fn is_stay_of(train: Train, stay: Stay) -> Bool {
+  platform_at(train, stay.call) == stay.platform
     and gets_to(train, stay.call) == stay.arrive
     and leaves(train, stay.call) == stay.depart
     and stay.arrive <= stay.depart
+}
+
+pub spec fn is_stay(timetable: Timetable, stay: Stay) -> Bool {
+  timetable.trains.get(Int(stay.train)) is some(train) and is_stay_of(train, stay)
 }
 
 pub spec fn has_call(stays: [Stay], train: Int, call: Call) -> Bool {
   any stay in stays { Int(stay.train) == train and stay.call == call }
 }
 
-// There's one stay for each call that a train makes at a platform.
-pub spec fn lists_stays(timetable: Timetable, stays: [Stay]) -> Bool {
-  (every stay in stays { is_stay(timetable, stay) })
+// The call is at a platform, which has to be `only` if that's given.
+spec fn is_wanted(train: Train, call: Call, only: Platform?) -> Bool {
+  platform_at(train, call) is not none and (only is none or platform_at(train, call) == only)
+}
+
+// There's one stay for each call that's wanted, and no other.
+pub spec fn lists_stays(timetable: Timetable, stays: [Stay], only: Platform?) -> Bool {
+  (every stay in stays {
+    is_stay(timetable, stay) and (only is none or only == stay.platform)
+  })
     and stays.all_distinct(stay => (stay.train, stay.call))
     and every id, train in timetable.trains {
       every call: Call {
-        platform_at(train, call) is none or has_call(stays, id, call)
+        not is_wanted(train, call, only) or has_call(stays, id, call)
       }
     }
 }
@@ -78,31 +88,60 @@ fn stay_at_stop(id: TrainId, train: Train, at: Size) -> Stay {
   }
 }
 
-// Adds a train's stays at one platform, or at all of them if `only` is none.
-fn add_stays(edit stays: List<Stay>, id: TrainId, train: Train, only: Platform?) {
+fn stays_of(id: TrainId, train: Train, only: Platform?) -> List<Stay> {
+  proved require is_one_run(train.hops, id) and joins_its_stops(train)
+  claim every stay in result {
+    stay.train == id and is_stay_of(train, stay) and (only is none or only == stay.platform)
+  }
+
+  claim result.all_distinct(stay => stay.call)
+  claim every call: Call {
+    not is_wanted(train, call, only) or has_call(result, Int(id), call)
+  }
+
+  var stays = List<Stay>()
   for at, stop in train.stops {
+    invariant every stay in stays { stay.call is :stop(done) and done < at }
+    invariant every done in 0..at {
+      not is_wanted(train, :stop(done), only) or has_call(stays, Int(id), :stop(done))
+    }
+
     if only is none or only == stop.platform { stays.push(stay_at_stop(id, train, at)) }
   }
 
   for at, pass in train.passes {
+    invariant every stay in stays {
+      if stay.call is :pass(done) { done < at }
+    }
+
+    invariant every call: Call {
+      (call is :pass(later) and later >= at)
+        or not is_wanted(train, call, only)
+        or has_call(stays, Int(id), call)
+    }
+
     Pass { platform: some(platform), time, line, .. } = pass else continue
     if only is none or only == platform {
       stays.push(Stay { train: id, call: :pass(at), line, platform, arrive: time, depart: time })
     }
   }
-}
 
-fn find_stays(timetable: Timetable, only: Platform?) -> List<Stay> {
-  var stays = List<Stay>()
-  for id: TrainId, train in timetable.trains { add_stays(edit stays, id, train, only) }
   stays
 }
 
-pub fn all_stays(timetable: Timetable) -> List<Stay> {
+// Returns the stays at one platform, or at all of them if `only` is none.
+pub fn find_stays(timetable: Timetable, only: Platform?) -> List<Stay> {
   proved require are_runs(timetable)
-  claim lists_stays(timetable, result)
+  claim lists_stays(timetable, result, only)
 
-  find_stays(timetable, only: none)
+  var stays = List<Stay>()
+  for id: TrainId, train in timetable.trains {
+    invariant every stay in stays { Int(stay.train) < Int(id) }
+
+    stays.append(stays_of(id, train, only))
+  }
+
+  stays
 }
 
 // Returns a platform's stays in order of when they begin, then of when they end, then of their

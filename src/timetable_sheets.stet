@@ -1,4 +1,6 @@
 // Reads types.csv and timetable.csv, and refuses a train that couldn't run as it's written.
+part proofs/timetable_sheets
+
 import csv
 import unicode
 import ./clock { Time }
@@ -166,8 +168,13 @@ fn hop_between(train: TrainId, position: Size, from: Stop, to: Stop) -> Hop {
 
 // Makes a train from rows that have been checked.
 fn build_train(id: TrainId, code: Str, first_kind: KindId, rows: [Row]) -> Train {
+  proved require are_checked(rows, first_kind)
+
   var stops = List<Stop>(), passes = List<Pass>(), kind = first_kind
-  for row in rows {
+  for done, row in rows {
+    invariant follow_rows(stops, passes, rows, done)
+    invariant done == 0 or kind_after(rows[..done]) == kind
+
     kind = row.kind else kind
     Row { station, arrive, depart, .. } = row
     line = row.origin.line
@@ -179,7 +186,9 @@ fn build_train(id: TrainId, code: Str, first_kind: KindId, rows: [Row]) -> Train
   }
 
   hops = List.filled_by(stops.size - 1, at => hop_between(id, at, stops[at], stops[at + 1]))
-  Train { code, stops, passes, hops }
+  train = Train { code, stops, passes, hops }
+  proof hops_leave_no_gap(train)
+  train
 }
 
 // The last type that these rows give.
