@@ -142,8 +142,6 @@ pub fn Shortfall.add_announcements(
     invariant csv.Writer.write_row.calls.size
       == announcements[..at].sum(each => each.omissions.size)
 
-    prove announcements[..at + 1].sum(each => each.omissions.size)
-      <= announcements.sum(each => each.omissions.size)
     @add_announcement(timetable, recordings, announcement)
   }
 }

@@ -135,12 +135,7 @@ pub fn find_stays(timetable: Timetable, only: Platform?) -> List<Stay> {
   claim lists_stays(timetable, result, only)
 
   var stays = List<Stay>()
-  for id: TrainId, train in timetable.trains {
-    invariant every stay in stays { Int(stay.train) < Int(id) }
-
-    stays.append(stays_of(id, train, only))
-  }
-
+  for id: TrainId, train in timetable.trains { stays.append(stays_of(id, train, only)) }
   stays
 }
 

@@ -28,6 +28,8 @@ proof fn calls_take_turns(train: Train, id: TrainId, one: Call, other: Call) {
   if one is :stop(stop) {
     match other {
       :stop(at) => stops_are_in_order(train, id, min(stop, at), max(stop, at))
+
+      // A pass is made during one hop, and the stop comes either before that hop or after it.
       :pass(at) => {
         hop = train.passes[at].hop
         if stop < hop { stops_are_in_order(train, id, stop, hop) }
@@ -43,6 +45,7 @@ proof fn overlap_is_clash(timetable: Timetable, one: Stay, other: Stay) {
   require one.platform == other.platform, one.arrive < other.depart, other.arrive < one.depart
   claim has_clash(timetable)
 
+  // Two passes are only instants, so they can't overlap, and one of these is a stop.
   if one.train == other.train {
     calls_take_turns(timetable.trains[one.train], one.train, one.call, other.call)
     calls_take_turns(timetable.trains[one.train], one.train, other.call, one.call)
