@@ -1,6 +1,6 @@
 // Lists what the playlists lack, in left-out.csv and to-record.csv.
 import csv
-import ./clock { Time }
+import ./clock
 import ./line { Platform }
 import ./playlist { Announcement, Reason, TimedWarning, is_rightly_timed, owns_up }
 import ./recordings { Phrase, Recordings, lacks }
@@ -50,8 +50,8 @@ table Source       | announced: Str | before_reason: Str {
   warning          | "no"           | "warning: "
 }
 
-// Where and when it would have been heard.
-data Occasion { source: Source, platform: Platform, time: Time, train: TrainId }
+// Where and when it would have been heard. The time is formatted once, for all of its rows.
+data Occasion { source: Source, platform: Platform, time: Text, train: TrainId }
 
 // Gives a sentence its row of left-out.csv, and counts the phrases of it that aren't recorded.
 fn Shortfall.leave_out(
@@ -71,7 +71,7 @@ fn Shortfall.leave_out(
   @left_out.write_row([
     timetable.station(occasion.platform.station).code,
     timetable.line.label(occasion.platform),
-    clock.format(occasion.time),
+    occasion.time,
     timetable.trains[occasion.train].code,
     occasion.source.announced,
     "{occasion.source.before_reason}{reason.text}",
@@ -105,10 +105,12 @@ fn Shortfall.add_announcement(
       and en == sentence.text(:en)
   }
 
+  if announcement.is_silent() { @has_unheard = true }
+  if announcement.omissions.is_empty() { return }
+
   Hop { from, depart, train, .. } = announcement.departure
   source: Source = if announcement.is_silent() { :silent_departure } else { :announcement }
-  occasion = Occasion { source, platform: from, time: depart, train }
-  if announcement.is_silent() { @has_unheard = true }
+  occasion = Occasion { source, platform: from, time: clock.format(depart), train }
   for at, omission in announcement.omissions {
     invariant csv.Writer.write_row.calls.size == at
     invariant every phrase: Phrase {
@@ -174,7 +176,7 @@ fn Shortfall.add_warning(
 
   :left_out(reason) = timed.outcome else return
   Stay { platform, arrive, train, .. } = timed.warning.stay
-  occasion = Occasion { source: :warning, platform, time: arrive, train }
+  occasion = Occasion { source: :warning, platform, time: clock.format(arrive), train }
   @has_unheard = true
   for sentence in timed.warning.script {
     @leave_out(timetable, recordings, occasion, sentence, reason)
