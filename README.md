@@ -1,68 +1,118 @@
 # announce
 
-Writes the platform announcements for a commuter line, in Japanese and English. From a timetable it
-works out each departure's stops, where it's overtaken, its connections and where it arrives first.
-Then it writes a timed playlist for each platform, with warnings of the trains that are coming in,
-and lists the phrases still to be recorded.
+This command writes the platform announcements for a commuter line, in Japanese and English. It's
+for the information staff of a line where local and express trains share the track, so that the next
+train isn't always the quickest.
 
-Build it with `stet build`, and try it on the line in sample/:
+You give it a timetable, transfer times, sentence patterns and the lengths of your recorded phrases.
+It works out each departure's stops, where it's overtaken, its connections and where it arrives
+first. Then it writes a timed playlist for each platform, and lists the phrases still to be
+recorded. It can also warn of the trains that are coming in, and play a melody before each one
+leaves.
 
-    tmp/main show sample --station unabara --train 101
-    tmp/main write sample tmp/today
-    tmp/main write sample tmp/rushed --lead 45
-    tmp/main write sample tmp/musical --melody 10
+Its main rules are proved for every timetable. A train is called first to a station only if nothing
+that leaves later gets there sooner, every connection allows its transfer time, announcements on a
+platform never overlap, and both languages name the same stops. Reading the sheets, writing the
+files and finding overtakings are only tested. The last sections of this page give the details.
 
-`show` prints what was worked out for each departure, and its whole script before anything is
-dropped. `write` makes a folder, which has to be new or empty:
+## A first run
+Build the program with `stet build`, which makes tmp/main. Then write the playlists for the line of
+eight stations in sample/ to a new folder:
+
+    $ tmp/main write sample tmp/today
+    Departures announced: 21 of 21
+    Optional sentences dropped for time: 0
+    Phrases still to be recorded: 0
+
+Each row of a playlist is one recorded phrase, with the times at which it starts and ends. These
+rows begin the announcement of train 101, which leaves Unabara's platform 1 at 8:00:
+
+    $ head -5 tmp/today/playlists/unabara/1.csv
+    start,end,train,language,phrase
+    07:58:30.000,07:58:30.370,101,ja,1
+    07:58:30.370,07:58:31.810,101,ja,番線の電車は
+    07:58:31.810,07:58:32.450,101,ja,8時
+    07:58:32.450,07:58:33.070,101,ja,ちょうど
+
+The folder has three kinds of file:
 
 | File | What it holds |
 |-|-|
-| playlists/STATION/PLATFORM.csv | each phrase to play, with its start and end |
-| to-record.csv | the phrases with no recording, each language's most needed first. Fill in their seconds, and add the rows to phrases.csv |
-| left-out.csv | each sentence that isn't played, and why |
+| playlists/STATION/PLATFORM.csv | It has each phrase to play on that platform, in order of time. |
+| to-record.csv | It lists the phrases with no recording, with each language's most needed first. |
+| left-out.csv | It lists each sentence that isn't played, and says why. |
 
-An empty folder is replaced by the new one, and so loses its permissions.
+## The day's work
+When the timetable changes, you write the playlists, record the phrases that are listed, and write
+them again. To try that, copy the sample, and have train 103 leave at 8:07 instead of 8:10:
 
-An announcement begins 90 seconds before its train leaves (`--lead`), but not before the platform's
-previous train has left. It's played in Japanese and then in English, with half a second after each
-sentence. If it wouldn't end by the departure, optional sentences are dropped from both languages.
+    $ cp -r sample tmp/line
+    $ sed '/^103,local/s/8:10/8:07/' sample/timetable.csv > tmp/line/timetable.csv
 
-The exit code is 0 if all is well, 1 if a train isn't announced, a warning isn't given or a phrase
-isn't recorded (the folder is still written), 2 for a mistake in the input, and 3 if the output
-couldn't be written.
+**First, write the playlists.** The program never guesses the length of a phrase that isn't
+recorded. It leaves that sentence out of both languages, and if the sentence is required, the train
+isn't announced. Here nobody has recorded the minute of 8:07, so train 103 is silent:
+
+    $ tmp/main write tmp/line tmp/draft
+    Departures announced: 20 of 21
+    Optional sentences dropped for time: 0
+    Phrases still to be recorded: 2
+    $ cat tmp/draft/to-record.csv
+    language,phrase,seconds
+    ja,7分,
+    "en",":07",""
+
+**Next, record what's listed.** Fill in each phrase's length in seconds, and add its row to
+phrases.csv:
+
+    $ echo 'ja,7分,0.64' >> tmp/line/phrases.csv
+    $ echo 'en,:07,0.71' >> tmp/line/phrases.csv
+
+**Then write again, to a new folder.** The program never writes over earlier playlists, so a folder
+can't mix two timetables.
+
+    $ tmp/main write tmp/line tmp/final
+    Departures announced: 21 of 21
+    Optional sentences dropped for time: 0
+    Phrases still to be recorded: 0
+
+If a train still isn't announced, or sentences were dropped, left-out.csv says which and why.
+
+The exit code is 0 if all is well. It's 1 if a train isn't announced, a warning isn't given or a
+phrase isn't recorded, and the folder is still written. It's 2 for a mistake in the input, and 3 if
+the output couldn't be written. You may name an empty folder for the output, but it's replaced by
+the new one, and so loses its permissions.
+
+## Checking what a train will say
+`show` writes no files. It prints what was worked out for each departure, and then its whole script,
+before anything is dropped. `--station` and `--train` narrow it down.
+
+    $ tmp/main show sample --station unabara --train 101 | head -7
+    Unabara 08:00:00, platform 1: Local 101 for Yunosawa
+      stops: Sakuradai, Wakaba, Nakagawa, Matsukaze, Midorino, Takamori, Yunosawa
+      first to: Sakuradai, Wakaba, Nakagawa, Matsukaze, Midorino
+      overtaken at Nakagawa by Express 201
+      overtaken at Midorino by Limited Express 301
+      for Takamori, Yunosawa: change at Nakagawa to Express 201 (08:09:30, platform 2)
+      ja: 1番線の電車は、8時ちょうど発、各駅停車、湯ノ沢行きです。
 
 ## The sheets
-They're CSV files in UTF-8, in one folder. A sheet can't be a link to a file outside that folder.
-Columns of your own are ignored.
+The program reads six CSV files in UTF-8 from one folder, and sample/ has an example of each. One
+folder is one day, so weekdays and holidays need a folder each. Columns of your own are ignored. A
+sheet can't be a link to a file outside its folder.
 
 | File | Columns | Notes |
 |-|-|-|
-| stations.csv | station, ja, en, platforms | In order along the line, with spaces between the platforms. |
-| types.csv | type, ja, en | Local, Express and so on. |
-| timetable.csv | train, type, station, platform, arrive, depart | A row for each stop, in the train's order. One time stands for both, and a blank type is the one before. For the time at which a train runs through a station, write `pass` as its platform, or `pass 2` if it runs beside platform 2. The day runs from 3:00 to 26:59:59, and 0:10 means 24:10. |
+| stations.csv | station, ja, en, platforms | List the stations in order along the line, with spaces between the platforms. |
+| types.csv | type, ja, en | These are the types of train, such as Local and Express. |
+| timetable.csv | train, type, station, platform, arrive, depart | Give a row for each stop, in the train's order. One time stands for both, and a blank type is the one before. For the time at which a train runs through a station, write `pass` as its platform, or `pass 2` if it runs beside platform 2. The day runs from 3:00 to 26:59:59, and 0:10 means 24:10. |
 | transfers.csv | station, from, to, seconds | Leave the platforms blank to cover a station, and the station too to cover the line. The narrowest row applies, both ways unless the way back has its own. Every pair of platforms needs a time. |
-| patterns.csv | topic, priority, ja, en | In the order that they're spoken. The priority is `required`, or a number, where 1 is the most important. One `departure` pattern has to be required. |
+| patterns.csv | topic, priority, ja, en | List the sentences in the order that they're spoken. The priority is `required`, or a number, where 1 is the most important. One `departure` pattern has to be required. |
 | phrases.csv | language, phrase, seconds | A phrase is a name, a platform, an hour, a minute, "and", or a pattern's text between slots. The English minute `:05` is said "oh five". |
 
-A timetable is refused if a train has more than two hours between one of its times and the next,
-whether it's moving or standing, and whatever `--station` and `--train` say. The message names the
-train and the line of the later time.
-- Its times are its first departure, every time on the rows between, including `pass` rows, and its
-  last arrival. So it may stand for any time before it starts or after it ends. Exactly two hours is
-  allowed.
-- That catches 1:00 typed for 13:00 partway through a run, and a number that's used again later in
-  the day. But a number that's used again within two hours, further along the same way, can still
-  join two runs into one. Give each run its own number.
-
-It's also refused if it has two trains at one platform at once, whichever way they're going and
-whatever `--station` and `--train` say. The message names both trains and their lines, since either
-row could be the mistyped one.
-- A train is at a platform from `arrive` to `depart`. Where it starts, only its departure counts,
-  and where it ends, only its arrival, so it can turn back under a new number.
-- Two trains clash if each gets there strictly before the other leaves. So times that only touch are
-  allowed, but a train can't start or end in the middle of another's stop. A train with `pass 2` is
-  at platform 2 for that instant, and a plain `pass` clashes with nothing.
-- If a platform's two ends are used at once, list them as two platforms, such as 1a and 1b.
+## Patterns
+A pattern is a sentence in Japanese and English, with slots such as `{destination}` that are filled
+in for each train. Its topic says when it's spoken.
 
 A pattern's two languages have to use the same slots. Any topic in this table can use `{here}`,
 `{platform}`, `{time}`, `{type}`, `{destination}` and `{stops}`. A `first` or `wait_for` pattern has
@@ -85,6 +135,34 @@ passengers may take the words to mean an earlier train at that platform, which t
 catch.
 
 A train that starts at a station overtakes nothing there.
+
+## Timetables that are refused
+A timetable is refused if a train has more than two hours between one of its times and the next,
+whether it's moving or standing, and whatever `--station` and `--train` say. The message names the
+train and the line of the later time.
+- Its times are its first departure, every time on the rows between, including `pass` rows, and its
+  last arrival. So it may stand for any time before it starts or after it ends. Exactly two hours is
+  allowed.
+- That catches 1:00 typed for 13:00 partway through a run, and a number that's used again later in
+  the day. But a number that's used again within two hours, further along the same way, can still
+  join two runs into one. Give each run its own number.
+
+It's also refused if it has two trains at one platform at once, whichever way they're going and
+whatever `--station` and `--train` say. The message names both trains and their lines, since either
+row could be the mistyped one.
+- A train is at a platform from `arrive` to `depart`. Where it starts, only its departure counts,
+  and where it ends, only its arrival, so it can turn back under a new number.
+- Two trains clash if each gets there strictly before the other leaves. So times that only touch are
+  allowed, but a train can't start or end in the middle of another's stop. A train with `pass 2` is
+  at platform 2 for that instant, and a plain `pass` clashes with nothing.
+- If a platform's two ends are used at once, list them as two platforms, such as 1a and 1b.
+
+## When an announcement is played
+An announcement begins 90 seconds before its train leaves, or as long before as `--lead SECONDS`
+says, but not before the platform's previous train has left. It's played in Japanese and then in
+English, with half a second after each sentence. If it wouldn't end by the departure, optional
+sentences are dropped from both languages. If the required ones don't fit, the train isn't
+announced.
 
 ## Warnings
 Three more topics warn a platform of a train that's coming in. A train gets no warning where it
@@ -159,9 +237,9 @@ It's one row of the platform's playlist, in order of time, and needs no row in p
 - `show` accepts the option, and prints the same as without it.
 
 ## What's proved
-These hold for any timetable, patterns and recordings. They start from the sheets and options as
-they were read, and end at the timed phrases that a playlist is written from. Reading the input and
-writing the files are only tested.
+Stet's compiler proves the rules below for any timetable, patterns and recordings. They start from
+the sheets and options as they were read, and end at the timed phrases that a playlist is written
+from. Reading the input and writing the files are only tested.
 
 Nothing checks a pattern's own text. If it has a station's name typed into it, or calls the train
 first under another topic, it's played as it's written.
@@ -214,10 +292,12 @@ first under another topic, it's played as it's written.
   times and the next. The check for that refuses no other train, unless its rows are out of order.
 
 The claims from "What's played" to "Melodies" are in src/playlist.stet. The rest are in
-src/warnings.stet, src/playlist_warnings.stet, src/inputs.stet, src/outputs.stet, src/main.stet,
-src/clashes.stet and src/timetable_sheets.stet.
+src/warnings.stet, src/playlist_warnings.stet, src/inputs.stet, src/shortfall.stet,
+src/outputs.stet, src/main.stet, src/clashes.stet and src/timetable_sheets.stet.
 
 ## What's only tested
+The tests check the following on chosen and generated timetables, but nothing proves them.
+
 - That no connection or train to wait for is missed, by comparison with a slow model of a passenger.
   The proofs would allow a script with none of them.
 - Finding overtakings, and so whether a `passed` or `overtaken` sentence is true. The tests check
@@ -244,7 +324,7 @@ src/clashes.stet and src/timetable_sheets.stet.
 - All that `show` prints, and putting the phrases and rows into the right files. One test checks
   that the sample's files account for every train, sentence and phrase, with short leads and missing
   recordings. Another checks the playlists against the timetable for 60 stations and 1,140 trains,
-  which the program writes in about 3 seconds. Its search for quicker journeys covers only a sample
+  which the program writes in about 2 seconds. Its search for quicker journeys covers only a sample
   of the departures.
 - That a busy day with some rarely served stations takes at most twice as long as it would if they
   had a train every hour.
@@ -253,3 +333,9 @@ src/clashes.stet and src/timetable_sheets.stet.
 ## What's checked at run time
 The program isn't proved never to panic. It checks as it runs that each pair of platforms has a
 transfer time, that each slot has a value and that each index is in range, and stops if one fails.
+
+## Running the proofs and tests
+`stet prove` checks the proofs, and `stet test --scripts` runs all the tests. Each module's tests
+are beside it in src/, those in src/scenarios/ run whole commands on a simulated machine, and the
+scripts in test/ run the built program. NOTES.md has the rules that must always hold, and the finer
+rules that this page leaves out.
