@@ -75,8 +75,7 @@ SPEC.md and README.md don't give these. The owner decided those that are marked 
   Another train's announcement waits only for that warning, and not for the train (owner).
 - If two trains' times at a platform only touch, the second may have no time for its announcement or
   its warning, and `write` then returns 1. That happens if both start there at the same second, or
-  one runs through just as the other arrives, leaves or runs through. Their rows for that station
-  settle which is warned of first, if their times are the same.
+  one runs through just as the other arrives, leaves or runs through.
 - A warning waits for the platform's previous train even if that one gets no warning itself.
 - An `approaching` warning's hold includes the half second after its last sentence.
 - A sentence waits for a hold in each language separately, so a warning may come between any two.

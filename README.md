@@ -180,7 +180,7 @@ starts, on a plain `pass`, or if its topic has no pattern.
   `pass 2` beside platform 2, which the station has to have, or `pass` on a track with no platform.
 - A warning begins 30 seconds before the train gets there (`--warn`), but not before 03:00, nor
   before the platform's previous train has left, ended or passed. Trains come in order of when they
-  get there, then of when they leave, then of their rows.
+  get there, then of when they leave, then of their rows for that station.
 - It's played in Japanese and then in English, with half a second after each sentence. All that has
   to be over when the train gets there, and exactly then is in time.
 - If it doesn't fit or a phrase is unrecorded, none of it is played, it holds nothing, and `write`
